@@ -1,0 +1,152 @@
+// A quire is a bundle of folded sheets, one inside another.
+//
+// Going through it in reading order, you pass the first half of each sheet on the way in, and the
+// second halves on the way out. Each of those halves is a *place*, counted from 0. Most places hold
+// a leaf, and the leaves that are there today are numbered without gaps, as a librarian would
+// pencil them. Nothing here knows which way the book is read.
+import json { Json }
+
+// These limits are what the drawings have room for.
+pub const max_sheets = 8
+pub type FirstLeaf = Int where 1 <= it <= 99
+
+pub type Half = first | second
+
+// `lost` names the half that was cut away. `added` names the half where a single leaf was put in
+// later, which is held by a stub that shows in the other half.
+pub type Sheet = intact | lost(Half) | added(Half)
+
+pub type Content = original_leaf | added_leaf | lost_leaf | stub
+
+// The outermost sheet comes first.
+pub data Quire { first_leaf: FirstLeaf, sheets: List<Sheet> } where 1 <= sheets.size <= max_sheets
+pub Quire is Json
+
+pub fn regular(first_leaf: FirstLeaf, sheet_count: Int) -> Quire {
+  require 1 <= sheet_count <= max_sheets
+  claim result.is_regular() and result.sheets.size == sheet_count
+  claim result.first_leaf == first_leaf
+
+  Quire { first_leaf, sheets: List.filled(sheet_count, Sheet.intact) }
+}
+
+pub fn Quire.is_regular(self) -> Bool { @sheets.all(sheet => sheet == :intact) }
+
+pub fn Quire.place_count(self) -> Int { 2 * @sheets.size }
+
+// The place on the other side of the same fold.
+pub fn Quire.across(self, place: Int) -> Int { @place_count() - 1 - place }
+
+// How many sheets lie outside the one that has this place.
+pub fn Quire.depth(self, place: Int) -> Int { min(place, @across(place)) }
+
+pub fn Quire.half(self, place: Int) -> Half {
+  if place < @sheets.size { :first } else { :second }
+}
+
+pub fn Quire.content(self, place: Int) -> Content {
+  match @sheets[@depth(place)] {
+    :intact => :original_leaf
+    :lost(half) => if half == @half(place) { :lost_leaf } else { :original_leaf }
+    :added(half) => if half == @half(place) { :added_leaf } else { :stub }
+  }
+}
+
+pub fn Quire.holds_leaf(self, place: Int) -> Bool {
+  @content(place) is :original_leaf | :added_leaf
+}
+
+// The place of each leaf, in reading order.
+fn Quire.leaf_places(self) -> List<Int> {
+  claim every place in result { 0 <= place < @place_count() and @holds_leaf(place) }
+  claim every place in 0..@place_count() { result.has(place) == @holds_leaf(place) }
+  claim every later in 0..result.size {
+    every earlier in 0..later { result[earlier] < result[later] }
+  }
+
+  claim result.size <= @place_count()
+  claim if @is_regular() {
+    result.size == @place_count() and every i, place in result { place == i }
+  }
+
+  var places = List<Int>()
+  for place in 0..@place_count() {
+    if @holds_leaf(place) { places.push(place) }
+  }
+
+  places
+}
+
+pub fn Quire.leaf_count(self) -> Int { @leaf_places().size }
+
+pub fn Quire.last_leaf(self) -> Int { @first_leaf + @leaf_count() - 1 }
+
+pub fn Quire.has_leaf(self, leaf: Int) -> Bool { @first_leaf <= leaf <= @last_leaf() }
+
+pub fn Quire.leaves(self) -> List<Int> { List.filled_by(@leaf_count(), i => @first_leaf + i) }
+
+pub fn Quire.place_of(self, leaf: Int) -> Int {
+  require @has_leaf(leaf)
+
+  @leaf_places()[leaf - @first_leaf]
+}
+
+pub fn Quire.leaf_at(self, place: Int) -> Int? {
+  @leaf_places().find(place).map(index => @first_leaf + index)
+}
+
+// The depth of the sheet that a leaf belongs to.
+pub fn Quire.sheet_of(self, leaf: Int) -> Int {
+  require @has_leaf(leaf)
+
+  @depth(@place_of(leaf))
+}
+
+// The leaf that shares a sheet with this one, if there is one.
+pub fn Quire.partner(self, leaf: Int) -> Int? {
+  require @has_leaf(leaf)
+
+  @leaf_at(@across(@place_of(leaf)))
+}
+
+// An intact sheet has two different leaves, which are each other's partners, and no third.
+pub proof fn intact_sheet_has_two_leaves(quire: Quire, depth: Int) {
+  require 0 <= depth < quire.sheets.size and quire.sheets[depth] == :intact
+  claim quire.leaf_at(depth) is some(a)
+    and quire.leaf_at(quire.across(depth)) is some(b)
+    and a < b
+    and quire.partner(a) == b
+    and quire.partner(b) == a
+    and every leaf in quire.first_leaf..=quire.last_leaf() {
+      (quire.sheet_of(leaf) == depth) == (leaf == a or leaf == b)
+    }
+}
+
+// A leaf stands alone just when it was added, or when the other half of its sheet was lost.
+pub proof fn partners_share_a_sheet(quire: Quire, leaf: Int) {
+  require quire.has_leaf(leaf)
+  claim (quire.partner(leaf) is none) == (quire.sheets[quire.sheet_of(leaf)] != :intact)
+  claim if quire.partner(leaf) is some(other) {
+    other != leaf
+      and quire.has_leaf(other)
+      and quire.partner(other) == leaf
+      and quire.sheet_of(other) == quire.sheet_of(leaf)
+  }
+}
+
+// If a leaf lies between the two leaves of a sheet, so does its partner.
+pub proof fn sheets_never_cross(quire: Quire, outer: Int, inner: Int) {
+  require quire.has_leaf(outer) and quire.has_leaf(inner)
+  claim if quire.partner(outer) is some(end)
+      and outer < inner < end
+      and quire.partner(inner) is some(other) {
+    outer < other < end
+  }
+}
+
+// This is the shortcut that the drill teaches.
+pub proof fn regular_partners_have_one_sum(quire: Quire, leaf: Int) {
+  require quire.is_regular() and quire.has_leaf(leaf)
+  claim quire.leaf_count() == 2 * quire.sheets.size
+  claim quire.partner(leaf) == quire.first_leaf + quire.last_leaf() - leaf
+}

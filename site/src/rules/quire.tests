@@ -1,0 +1,38 @@
+fn partners(quire: Quire) -> List<Int?> { quire.leaves().map(leaf => quire.partner(leaf)) }
+
+test "a regular quire pairs its leaves from the outside in" {
+  expect partners(regular(9, 3)) == [14, 13, 12, 11, 10, 9]
+  expect partners(regular(1, 1)) == [2, 1]
+}
+
+test "a lost leaf takes no number, and leaves its partner alone" {
+  quire = Quire { first_leaf: 1, sheets: [:intact, :lost(:first), :intact] }
+  expect partners(quire) == [5, 3, 2, none, 1]
+  expect quire.content(1) == :lost_leaf and quire.leaf_at(1) is none
+}
+
+test "an added leaf takes a number, and its stub doesn't" {
+  quire = Quire { first_leaf: 1, sheets: [:intact, :added(:first), :intact] }
+  expect partners(quire) == [5, none, 4, 3, 1]
+  expect quire.content(1) == :added_leaf and quire.content(4) == :stub
+}
+
+// The model binds the quire by hand, wrapping each sheet around those inside it, and labels each
+// leaf with its sheet.
+test "partners match a quire that's bound by hand" (quire: Quire) {
+  var pile = List<Int>()
+  for depth, sheet in reverse quire.sheets {
+    if sheet is :intact | :lost(:second) | :added(:first) { pile.insert(0, depth) }
+    if sheet is :intact | :lost(:first) | :added(:second) { pile.push(depth) }
+  }
+
+  expect quire.leaf_count() == pile.size
+  for i, depth in pile {
+    var expected: Int? = none
+    for j, other in pile {
+      if j != i and other == depth { expected = quire.first_leaf + j }
+    }
+
+    expect quire.partner(quire.first_leaf + i) == expected
+  }
+}
