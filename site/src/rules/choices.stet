@@ -1,0 +1,140 @@
+// The answers that a question offers. The wrong ones are what a learner would reach by a common
+// slip, so the one that's picked says what went wrong.
+import random
+import ./pages { Opening, Page, recto, verso }
+import ./question { Answer, Question }
+
+const choice_count = 4
+
+pub type Slip = pages_for_leaves | wrong_side | overlooked_change
+
+// A tempting answer, and the slips that lead to it. A plain miscount has none.
+data Lure { answer: Answer, slips: List<Slip> = [] }
+
+pub fn choices(question: Question) -> List<Answer> {
+  claim result.has(question.right_answer()) and result.size <= choice_count
+  claim every answer in result { result.count(other => other == answer) == 1 }
+
+  var offered: List<Answer> = [question.right_answer()]
+  for lure in lures(question) {
+    if offered.size < choice_count and not offered.has(lure.answer) { offered.push(lure.answer) }
+  }
+
+  var rng = random.new(question.seed)
+  rng.shuffle(edit offered)
+  offered
+}
+
+pub fn slips_in(question: Question, answer: Answer) -> List<Slip> {
+  // Nobody is blamed for being right.
+  claim if answer == question.right_answer() { result.is_empty() }
+
+  if answer == question.right_answer() { return [] }
+  lures(question).first_where(lure => lure.answer == answer)?.slips else []
+}
+
+// The most telling come first. One may repeat another, or turn out to be the right answer.
+fn lures(question: Question) -> List<Lure> {
+  page = question.page
+  match question.form {
+    :join => [pages_lure(:page(verso(page.leaf)))] + partner_lures(question)
+    :join_by_scan => [pages_lure(:leaf(scan_taken_for_leaf(question)))] + partner_lures(question)
+    :opening => opening_lures(question)
+    :facing_scan => [pages_lure(:scan(page.overleaf().scan()))] + nearby_scans(page.scan())
+    :faced_when_new => [
+      change_lure(:page(page.facing())),
+      pages_lure(:page(page.overleaf())),
+      Lure { answer: :lost_leaf },
+      Lure { answer: :page(page.facing().overleaf()) },
+    ]
+    :strip => [
+      pages_lure(:both_sides(page.leaf)),
+      Lure { answer: :page(page.facing()) },
+      Lure { answer: :nothing_missing },
+    ]
+    :text_break => [
+      change_lure(:both_sides(page.leaf + 1)),
+      change_lure(:page(page.facing())),
+      change_lure(:page(page)),
+    ]
+    :missing_number => [
+      pages_lure(:page(Page { ..page, leaf: page.scan() })),
+      pages_lure(:both_sides(page.leaf)),
+      Lure { answer: :page(page.overleaf()) },
+    ]
+    :camera => [
+      side_lure(:page(page.facing())),
+      side_lure(:page(page.overleaf())),
+      pages_lure(:both_sides(page.leaf)),
+    ]
+    :loose_sheet => loose_sheet_lures(question)
+  }
+}
+
+fn pages_lure(answer: Answer) -> Lure { Lure { answer, slips: [:pages_for_leaves] } }
+
+fn side_lure(answer: Answer) -> Lure { Lure { answer, slips: [:wrong_side] } }
+
+fn change_lure(answer: Answer) -> Lure { Lure { answer, slips: [:overlooked_change] } }
+
+// Someone who reads a scan's number as a leaf's looks for that leaf's partner. If the quire has no
+// such leaf, they count in from its last scan.
+fn scan_taken_for_leaf(question: Question) -> Int {
+  (quire, scan) = (question.quire, question.page.scan())
+  if quire.has_leaf(scan) and quire.partner(scan) is some(partner) { return partner }
+  recto(quire.first_leaf).scan() + verso(quire.last_leaf()).scan() - scan
+}
+
+// What the partner would be if the quire were regular.
+fn mirror_leaf(question: Question) -> Int {
+  question.quire.first_leaf + question.quire.last_leaf() - question.page.leaf
+}
+
+// The quire's other leaves, starting with those that a miscount of one would give.
+fn near_misses(question: Question) -> List<Int> {
+  target = question.partner() else mirror_leaf(question)
+  question.quire.leaves()
+    .filter(leaf => leaf != question.page.leaf)
+    .sorted_by(leaf => (leaf - target).abs())
+}
+
+fn is_misled_by_mirror(question: Question) -> Bool {
+  not question.quire.is_regular() and mirror_leaf(question) != question.page.leaf
+}
+
+fn partner_lures(question: Question) -> List<Lure> {
+  var found = List<Lure>()
+  if is_misled_by_mirror(question) { found.push(change_lure(:leaf(mirror_leaf(question)))) }
+  if not question.quire.is_regular() { found.push(Lure { answer: :no_leaf }) }
+  found + near_misses(question).map(leaf => Lure { answer: :leaf(leaf) })
+}
+
+fn loose_sheet_lures(question: Question) -> List<Lure> {
+  var found = List<Lure>()
+  if is_misled_by_mirror(question) { found.push(change_lure(:both_sides(mirror_leaf(question)))) }
+  if question.partner() is some(partner) { found.push(pages_lure(:page(recto(partner)))) }
+  found.push(Lure { answer: :nothing_missing })
+  found + near_misses(question).map(leaf => Lure { answer: :both_sides(leaf) })
+}
+
+// Two pairs of pages are each offered both ways round, so no choice stands out from the others.
+fn opening_lures(question: Question) -> List<Lure> {
+  page = question.page
+  actual = page.opening(question.direction)
+  impostor = if question.seed % 2 == 0 { page.overleaf() } else { page.facing().overleaf() }
+  mistaken = if actual.left == page {
+    Opening { ..actual, right: impostor }
+  } else {
+    Opening { ..actual, left: impostor }
+  }
+
+  [
+    side_lure(:opening(actual.mirrored())),
+    pages_lure(:opening(mistaken)),
+    Lure { answer: :opening(mistaken.mirrored()), slips: [:pages_for_leaves, :wrong_side] },
+  ]
+}
+
+fn nearby_scans(scan: Int) -> List<Lure> {
+  [scan + 2, scan - 2, scan + 3].filter(it => it >= 1).map(it => Lure { answer: :scan(it) })
+}
