@@ -109,6 +109,24 @@ pub fn Quire.partner(self, leaf: Int) -> Int? {
   @leaf_at(@across(@place_of(leaf)))
 }
 
+// Only a leaf with a partner can be cut, so that something is always left of its sheet.
+pub fn Quire.cut(edit self, leaf: Int) {
+  require @has_leaf(leaf) and @partner(leaf) is not none
+
+  place = @place_of(leaf)
+  @sheets[@depth(place)] = :lost(@half(place))
+}
+
+pub fn Quire.add_after(edit self, leaf: Int) {
+  require @has_leaf(leaf) and @sheets.size < max_sheets
+
+  place = @place_of(leaf)
+  match @half(place) {
+    :first => @sheets.insert(@depth(place) + 1, :added(:first))
+    :second => @sheets.insert(@depth(place), :added(:second))
+  }
+}
+
 // An intact sheet has two different leaves, which are each other's partners, and no third.
 pub proof fn intact_sheet_has_two_leaves(quire: Quire, depth: Int) {
   require 0 <= depth < quire.sheets.size and quire.sheets[depth] == :intact

@@ -36,3 +36,29 @@ test "partners match a quire that's bound by hand" (quire: Quire) {
     expect quire.partner(quire.first_leaf + i) == expected
   }
 }
+
+test "cutting a leaf renumbers the later ones, and parts no other pair" (quire: Quire, pick: u8) {
+  leaf = quire.first_leaf + Int(pick) % quire.leaf_count()
+  if quire.partner(leaf) is none { return }
+  var changed = copy quire
+  changed.cut(leaf)
+  var expected = partners(quire).map(partner => match partner {
+    some(other) if other < leaf => some(other)
+    some(other) if other > leaf => some(other - 1)
+    else => none
+  })
+
+  _ = expected.remove(leaf - quire.first_leaf)
+  expect partners(changed) == expected
+}
+
+test "adding a leaf renumbers the later ones, and parts no pair" (quire: Quire, pick: u8) {
+  if quire.sheets.size == max_sheets { return }
+  leaf = quire.first_leaf + Int(pick) % quire.leaf_count()
+  var changed = copy quire
+  changed.add_after(leaf)
+  var expected =
+    partners(quire).map(partner => partner.map(it => if it > leaf { it + 1 } else { it }))
+  expected.insert(leaf + 1 - quire.first_leaf, none)
+  expect partners(changed) == expected
+}
