@@ -33,6 +33,11 @@ pub fn slips_in(question: Question, answer: Answer) -> List<Slip> {
   lures(question).first_where(lure => lure.answer == answer)?.slips else []
 }
 
+// A slip sometimes lands on the right answer by luck, and then the question can't show it up.
+pub fn can_catch(question: Question, slip: Slip) -> Bool {
+  choices(question).any(answer => slips_in(question, answer).has(slip))
+}
+
 // The most telling come first. One may repeat another, or turn out to be the right answer.
 fn lures(question: Question) -> List<Lure> {
   page = question.page
@@ -105,8 +110,11 @@ fn is_misled_by_mirror(question: Question) -> Bool {
 fn partner_lures(question: Question) -> List<Lure> {
   var found = List<Lure>()
   if is_misled_by_mirror(question) { found.push(change_lure(:leaf(mirror_leaf(question)))) }
-  if not question.quire.is_regular() { found.push(Lure { answer: :no_leaf }) }
-  found + near_misses(question).map(leaf => Lure { answer: :leaf(leaf) })
+  nearby = near_misses(question).map(leaf => Lure { answer: :leaf(leaf) })
+
+  // In a regular quire, "no leaf" only makes up the number when there are few leaves to offer.
+  alone: List<Lure> = [Lure { answer: :no_leaf }]
+  found + (if question.quire.is_regular() { nearby + alone } else { alone + nearby })
 }
 
 fn loose_sheet_lures(question: Question) -> List<Lure> {

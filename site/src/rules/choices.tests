@@ -50,3 +50,13 @@ test "any question about a quire of four leaves or more has four choices" (
     }
   }
 }
+
+test "a quire of two sheets still has four choices when the scan's number gives no new one" {
+  question = Question { ..about(:join_by_scan, verso(1)), quire: quire.regular(1, 2) }
+  expect choices(question).size == 4
+}
+
+test "scan 1 is on leaf 1, so it can't tell pages from leaves" {
+  expect not can_catch(about(:join_by_scan, recto(1)), :pages_for_leaves)
+  expect can_catch(about(:join_by_scan, verso(1)), :pages_for_leaves)
+}

@@ -1,0 +1,109 @@
+// Chooses the questions to ask about a manuscript.
+import json { Json }
+import random { Rng }
+import ./choices
+import ./manuscript { Manuscript }
+import ./pages { page_in_scan, recto, verso }
+import ./question { Form, Question, can_ask }
+
+// The slips that the last manuscript showed up. Each adds two questions to the next one.
+pub data Focus { on_pages: Bool = false, on_side: Bool = false }
+pub Focus is Json
+
+// One question is asked for each slot, in one of its forms.
+data Slot { forms: List<Form>, is_irregular: Bool = false }
+
+const page_practice: List<Slot> = [
+  Slot { forms: [:missing_number] },
+  Slot { forms: [:join_by_scan, :facing_scan] },
+]
+
+const side_practice: List<Slot> = [Slot { forms: [:opening] }, Slot { forms: [:camera] }]
+
+// Each of the two usual lessons asks twice about each skill.
+const regular_lesson: List<Slot> = [
+  Slot { forms: [:join] },
+  Slot { forms: [:opening] },
+  Slot { forms: [:strip, :loose_sheet] },
+  Slot { forms: [:join_by_scan] },
+  Slot { forms: [:facing_scan, :opening] },
+  Slot { forms: [:camera, :missing_number] },
+]
+
+const irregular_lesson: List<Slot> = [
+  Slot { forms: [:join, :join_by_scan] },
+  Slot { forms: [:opening, :facing_scan] },
+  Slot { forms: [:strip, :loose_sheet, :camera, :missing_number] },
+  Slot { forms: [:join, :join_by_scan], is_irregular: true },
+  Slot { forms: [:faced_when_new], is_irregular: true },
+  Slot { forms: [:text_break, :loose_sheet], is_irregular: true },
+]
+
+pub fn plan(edit rng: Rng, book: Manuscript, focus: Focus) -> List<Question> {
+  claim every question in result {
+    book.quires.has(question.quire) and question.direction == book.work.direction
+  }
+
+  claim result.size
+    == 6 + (if focus.on_pages { 2 } else { 0 }) + (if focus.on_side { 2 } else { 0 })
+
+  var slots = List<Slot>()
+  if focus.on_pages { slots.extend(page_practice) }
+  if focus.on_side { slots.extend(side_practice) }
+  slots.extend(if book.is_regular() { regular_lesson } else { irregular_lesson })
+
+  var asked = List<Question>()
+  for slot in slots { asked.push(fill(edit rng, slot, book, asked)) }
+  asked
+}
+
+fn fill(edit rng: Rng, slot: Slot, book: Manuscript, asked: [Question]) -> Question {
+  claim book.quires.has(result.quire) and result.direction == book.work.direction
+
+  // The form is drawn first, or one that fits only a single page would hardly ever come up.
+  forms = slot.forms.filter(form => not candidates(book, form, slot.is_irregular).is_empty())
+  form = rng.choice(forms) else panic("an invented manuscript fits a form of every slot")
+  var found = candidates(book, form, slot.is_irregular)
+  rng.shuffle(edit found)
+  chosen = found.min_by(it => staleness(it, asked)) else panic("this form has candidates")
+  Question { ..chosen, seed: u16(rng.below(65_536)) }
+}
+
+// How often this has come up already: as the same question, as the same leaf, and as its partner.
+fn staleness(candidate: Question, asked: [Question]) -> (Int, Int, Int) {
+  (
+    asked.count(it => it.form == candidate.form and it.page == candidate.page),
+    asked.count(it => it.page.leaf == candidate.page.leaf),
+    asked.count(it => it.partner() == candidate.page.leaf),
+  )
+}
+
+fn candidates(book: Manuscript, form: Form, is_irregular: Bool) -> List<Question> {
+  claim every it in result {
+    book.quires.has(it.quire) and it.direction == book.work.direction
+  }
+
+  var found = List<Question>()
+  for quire in book.quires {
+    if quire.is_regular() == is_irregular { continue }
+    for scan in recto(quire.first_leaf).scan()..=verso(quire.last_leaf()).scan() {
+      page = page_in_scan(scan)
+      if not can_ask(form, quire, page) { continue }
+      question = Question { form, quire, direction: book.work.direction, page }
+      if is_telling(question) { found.push(question) }
+    }
+  }
+
+  found
+}
+
+// A question is only worth asking if the slip that it's meant for gives a wrong answer.
+fn is_telling(question: Question) -> Bool {
+  if question.form == :join_by_scan and not choices.can_catch(question, :pages_for_leaves) {
+    return false
+  }
+
+  quire = question.quire
+  if quire.is_regular() or question.form is :faced_when_new | :text_break { return true }
+  question.partner() != quire.first_leaf + quire.last_leaf() - question.page.leaf
+}
