@@ -12,6 +12,7 @@ pub Page is Json
 
 // The two pages that are seen together.
 pub data Opening { left: Page, right: Page }
+pub Opening is Json
 
 pub fn recto(leaf: Int) -> Page { Page { leaf, side: :recto } }
 

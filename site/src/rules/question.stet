@@ -29,6 +29,8 @@ pub type Answer =
   | both_sides(leaf: Int)
   | nothing_missing
 
+pub Answer is Json
+
 // The seed sets the order of the choices.
 pub data Question { form: Form, quire: Quire, direction: Direction, page: Page, seed: u16 = 0 }
   where can_ask(form, quire, page)

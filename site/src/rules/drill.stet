@@ -1,0 +1,127 @@
+// One learner's way through the drill: the manuscript in hand, the answers so far, and what
+// they've mastered.
+import json { Json }
+import random
+import ./choices { Slip }
+import ./lesson { Focus }
+import ./manuscript { Change, Manuscript, Order }
+import ./pages { Direction }
+import ./question { Answer, Question }
+import ./runs { Runs }
+
+pub type Count = Int where 0 <= it
+
+pub type Drill {
+  pub readonly books_finished: Count = 0,
+  pub readonly book: Manuscript,
+  pub readonly focus: Focus = Focus {},
+  pub readonly questions: List<Question>,
+  pub readonly answers: List<Answer> = [],
+
+  // The question that's showing. It stays on one that's been answered, while that's explained.
+  pub readonly position: Count = 0,
+  pub readonly regular: Runs = Runs {},
+  pub readonly irregular: Runs = Runs {},
+  pub readonly right_count: Count = 0,
+  pub readonly miss_count: Count = 0,
+}
+  // Irregular quires appear only after regular ones are secure.
+  claim @regular.is_secure()
+    or (@book.is_regular() and every question in @questions { question.quire.is_regular() })
+  // Nobody gets that far on fewer than nine right answers.
+  claim @regular.joins + @regular.facing + @regular.gaps <= @right_count
+  claim @position <= @answers.size <= min(@position + 1, @questions.size)
+
+pub Drill is Json
+
+// The first manuscript is a single Arabic quire.
+pub fn Drill.new(seed: Int) -> Drill {
+  claim result.regular == Runs {} and result.right_count == 0
+
+  var rng = random.new(seed)
+  order = Order { direction: :right_to_left, quire_count: 1, is_thin: false, changes: [] }
+  book = manuscript.invent(edit rng, order)
+  Drill { book, questions: lesson.plan(edit rng, book, Focus {}) }
+}
+
+pub fn Drill.question(self) -> Question? { @questions.get(@position) }
+
+pub fn Drill.given_answer(self) -> Answer? { @answers.get(@position) }
+
+pub fn Drill.is_finished(self) -> Bool { @position == @questions.size }
+
+// The caller names the question that the learner saw, since another tab may have moved on. A
+// question is answered only once.
+pub fn Drill.answer(edit self, seen: Question, answer: Answer) {
+  spec is_open = (old self).question() == seen and (old self).given_answer() is none
+  claim if is_open { @answers == old @answers + [answer] } else { identical(self, old self) }
+  claim if is_open and answer == seen.right_answer() {
+    @right_count == old @right_count + 1 and @miss_count == old @miss_count
+  } else {
+    @right_count == old @right_count and @regular.is_secure() == (old @regular).is_secure()
+  }
+
+  if @question() != seen or @given_answer() is not none { return }
+  is_right = answer == seen.right_answer()
+  @answers.push(answer)
+  if is_right { @right_count += 1 } else { @miss_count += 1 }
+  edit runs = if seen.quire.is_regular() { @regular } else { @irregular }
+  runs.record(seen.form.skill, is_right)
+}
+
+// A question can't be skipped.
+pub fn Drill.move_on(edit self) {
+  if @position < @answers.size { @position += 1 }
+}
+
+pub fn Drill.has_slipped(self, slip: Slip) -> Bool {
+  for i, answer in @answers {
+    if choices.slips_in(@questions[i], answer).has(slip) { return true }
+  }
+
+  false
+}
+
+pub fn Drill.next_focus(self) -> Focus {
+  Focus { on_pages: @has_slipped(:pages_for_leaves), on_side: @has_slipped(:wrong_side) }
+}
+
+// The direction alternates, unless this one needs more practice.
+pub fn Drill.next_direction(self) -> Direction {
+  direction = @book.work.direction
+  if @has_slipped(:wrong_side) { direction } else { direction.opposite() }
+}
+
+pub fn Drill.open_next_book(edit self, seed: Int) {
+  claim @regular == old @regular and @irregular == old @irregular
+  claim if not (old self).is_finished() {
+    identical(self, old self)
+  } else {
+    spec was = old self
+    @answers.is_empty()
+      and @focus.on_pages == was.has_slipped(:pages_for_leaves)
+      and @focus.on_side == was.has_slipped(:wrong_side)
+      and (@book.work.direction == was.book.work.direction) == was.has_slipped(:wrong_side)
+  }
+
+  if not @is_finished() { return }
+  var rng = random.new(seed)
+  focus = @next_focus()
+  book = manuscript.invent(edit rng, Order {
+    direction: @next_direction(),
+    quire_count: if @books_finished == 0 { 2 } else { 3 },
+    is_thin: focus.on_pages,
+    changes: @next_changes(rng.chance(0.5)),
+  })
+
+  questions = lesson.plan(edit rng, book, focus)
+  books_finished = @books_finished + 1
+  self = Drill { ..self, books_finished, book, focus, questions, answers: [], position: 0 }
+}
+
+// A book has no change, then one at a time, and at last both in the same quire.
+fn Drill.next_changes(self, is_loss: Bool) -> List<Change> {
+  if not @regular.is_secure() { return [] }
+  if @irregular.is_secure() { return [:lose_leaf, :add_leaf] }
+  if is_loss { [:lose_leaf] } else { [:add_leaf] }
+}
