@@ -1,0 +1,123 @@
+// The picture of a quire standing on the table, which glides from one pose to the next.
+import messages
+import ../rules/pages { Direction, Page }
+import ../rules/quire { Quire }
+import ../words
+import ./page_art { PageArt }
+import ./pose { Frame, Pose }
+
+const glide_ms = 850.0
+const stub_width = 26.0
+
+table Say                        | text: Literal? {
+  picture(first: Int, last: Int) | `A quire of leaves {first} to {last}`
+}
+
+Say is translated
+
+// The leaves to draw attention to: those of the answer, and one that was picked by mistake.
+pub data Marks { lit: List<Int> = [], wrong: Int? = none }
+
+pub view Bundle(quire: Quire, direction: Direction, stance: Pose, marks: Marks = Marks {}) {
+  live goal = pose.frame(quire, direction, stance)
+  var moving: Frame = @goal
+
+  // A quire that has gained or lost a sheet has nothing to glide from.
+  live frame = if @moving.stances.size == @goal.stances.size { @moving } else { @goal }
+
+  task glide {
+    restart on @goal
+
+    start = @frame
+    if start != @goal and not Window.matches_media("(prefers-reduced-motion: reduce)") {
+      began = await Window.next_frame()
+      loop {
+        time = (await Window.next_frame() - began) / glide_ms
+        if time >= 1.0 { break }
+        @moving = start.toward(@goal, time * time * (3.0 - 2.0 * time))
+      }
+    }
+
+    @moving = @goal
+  }
+
+  <svg
+    class="bundle"
+    class.fanned={stance == :fanned}
+    viewBox="0 0 {pose.width} {pose.height}"
+    role="img"
+    aria-label={say(:picture(quire.first_leaf, quire.last_leaf()))}
+  >
+    <g transform={@frame.enlargement()}>
+      for place in @frame.back_to_front() {
+        <Place quire={quire} frame={@frame} place={place} is_dim={is_dim(quire, stance, place)}/>
+      }
+      if @frame.reveal > 0.0 {
+        for leaf in quire.leaves() {
+          <Tag leaf={leaf} frame={@frame} place={quire.place_of(leaf)} marks={marks}/>
+        }
+      }
+    </g>
+  </svg>
+}
+
+fn is_dim(quire: Quire, stance: Pose, place: Int) -> Bool {
+  stance is :apart(depth) and quire.depth(place) != depth
+}
+
+view Place(quire: Quire, frame: Frame, place: Int, is_dim: Bool) {
+  live content = quire.content(place)
+  live direction = frame.direction()
+  live side: pages.Side = if frame.is_turned(place) { :verso } else { :recto }
+  live page = quire.leaf_at(place).map(leaf => Page { leaf, side: @side })
+  live extent = if @page is none { stub_width } else { page_art.width }
+
+  // A stub is next to the fold, which is at the right edge of a left-hand page.
+  live start = if pages.hand(@side, @direction) == :left { page_art.width - @extent } else { 0.0 }
+
+  <g class="place sheet-{quire.depth(place)}" transform={frame.placement(place)}>
+    if @content == :lost_leaf {
+      <rect class="ghost-leaf" class.dim={is_dim} width={page_art.width} height={page_art.height}/>
+    }
+    if @page is some(page) {
+      <PageArt
+        page={page}
+        direction={@direction}
+        label={words.page_name(page)}
+        is_added={@content == :added_leaf}
+      />
+    } else {
+      <rect
+        class="stub"
+        class.added={@content == :stub}
+        x={@start}
+        width={@extent}
+        height={page_art.height}
+      />
+    }
+    <rect
+      class="shade"
+      x={@start}
+      width={@extent}
+      height={page_art.height}
+      opacity={frame.shade(place)}
+    />
+    <rect class="veil" class.dim={is_dim} x={@start} width={@extent} height={page_art.height}/>
+    <path class="edge" d="M{@start} 0h{@extent}" opacity={frame.reveal}/>
+  </g>
+}
+
+view Tag(leaf: Int, frame: Frame, place: Int, marks: Marks) {
+  live point = frame.along(place, page_art.width + 20.0)
+
+  <g
+    class="tag"
+    class.lit={marks.lit.has(leaf)}
+    class.wrong={marks.wrong == leaf}
+    transform="translate({@point.x.to_fixed(1)} {@point.y.to_fixed(1)})"
+    opacity={frame.reveal}
+  >
+    <circle r="15"/>
+    <text y="5.5">"{leaf}"</text>
+  </g>
+}

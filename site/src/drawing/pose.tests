@@ -1,0 +1,29 @@
+import ../rules/quire
+
+test "in every pose, the leaves stay in order and inside the picture's width" (bundle: Quire) {
+  middle = bundle.sheets.size
+  for pose in [
+    Pose.shut,
+    :fanned,
+    :apart(0),
+    :open(middle - 1, middle),
+    :open(0, bundle.place_count()),
+  ] {
+    drawn = frame(bundle, :right_to_left, pose)
+    for place in 0..bundle.place_count() {
+      expect place == 0 or drawn.stances[place - 1].degrees <= drawn.stances[place].degrees
+      expect 0.0 < drawn.along(place, page_art.width).x < width
+    }
+  }
+}
+
+test "the first leaf of a fan is on the side where reading starts" {
+  arabic = frame(quire.regular(1, 4), :right_to_left, :fanned)
+  coptic = frame(quire.regular(1, 4), :left_to_right, :fanned)
+  expect arabic.along(0, 100.0).x > width / 2.0 and coptic.along(0, 100.0).x < width / 2.0
+}
+
+test "the two pages of an opening are drawn in front of the others" {
+  expect frame(quire.regular(1, 3), :right_to_left, :open(1, 2)).back_to_front()
+    == [0, 1, 5, 4, 3, 2]
+}
