@@ -4,7 +4,9 @@
 
 :root {
   --font-heading: "Iowan Old Style", "Palatino Linotype", Palatino, Georgia, "Liberation Serif", serif;
+  --font-size: 15px;
   --radius: 10px;
+  --background: light-dark(#faf6ec, #0b1016);
 
   /* The stage is the dark cloth of a scanning table, in light and dark mode alike. */
   --stage: #12202f;
@@ -25,7 +27,44 @@
 .sheet-6 { --sheet: #c5d95c }
 .sheet-7 { --sheet: #e3b8a0 }
 
+/* Every screen is a stage with a panel beside it, or under it on a phone. */
+.desk {
+  display: grid;
+  grid-template-columns: minmax(0, 1fr) minmax(22rem, 28rem);
+  gap: 2rem;
+  align-items: start;
+  max-width: 82rem;
+  margin-inline: auto;
+  padding: 0 1.5rem 1.5rem;
+}
+
 .stage {
+  display: flex;
+  flex-direction: column;
+  gap: 0.75rem;
+  height: clamp(31rem, 100dvh - 6rem, 52rem);
+  padding: 1.25rem 1.5rem;
+  border-radius: 18px;
   color: var(--stage-text);
   background: radial-gradient(ellipse at 50% 42%, #263d55, var(--stage) 72%);
+}
+
+.stage > header { display: flex; flex-wrap: wrap; gap: 0.5rem 1rem; align-items: start; justify-content: space-between }
+.stage .picture { position: relative; flex: 1; min-height: 0 }
+.stage .picture > * { position: absolute; inset: 0 }
+.stage .segmented { background: #ffffff14 }
+.stage .segmented button { color: var(--stage-muted) }
+.stage .segmented button[aria-pressed="true"] { color: var(--stage); background: var(--stage-text) }
+
+.panel { display: grid; gap: 1.1rem; padding-top: 0.5rem }
+.panel hgroup { display: grid; gap: 0.5rem }
+.panel h2 { font: 600 1.6rem / 1.25 var(--font-heading); letter-spacing: 0 }
+.panel p { line-height: 1.55 }
+.panel .eyebrow { color: var(--primary-text); font-size: 0.85rem; font-weight: 600 }
+
+@media (width < 56rem) {
+  .desk { grid-template-columns: minmax(0, 1fr); gap: 0.75rem; padding: 0 0.75rem 1.5rem }
+  .stage { height: clamp(22rem, 50svh, 34rem); gap: 0.4rem; padding: 0.75rem }
+  .panel { gap: 0.8rem; padding-inline: 0.25rem }
+  .panel h2 { font-size: 1.25rem }
 }

@@ -1,10 +1,7 @@
-import ./drawing/bundle { Bundle }
 import ./drawing/page_art
-import ./rules/quire
+import ./screens/workbench { Workbench }
 
 view Page() {
   <page_art.Paints/>
-  <main class="stage">
-    <Bundle quire={quire.regular(1, 4)} direction={:right_to_left} stance={:fanned}/>
-  </main>
+  <main class="desk"><Workbench/></main>
 }

@@ -2,7 +2,7 @@
 //
 // The viewer looks down at it from the front, with the fold at the back. An angle of 0 points at
 // the viewer. Leaves that have been turned have negative angles, and show their versos.
-import ../rules/pages { Direction }
+import ../rules/pages { Direction, Page }
 import ../rules/quire { Quire }
 import ./page_art
 
@@ -24,6 +24,15 @@ pub data Stance { degrees: F64, top: F64 }
 // `mirror` is 1 for a book that's read from left to right, and -1 for the other kind. `reveal` goes
 // from 0 to 1 as the leaves' numbers and the sheets' colors appear.
 pub data Frame { stances: List<Stance>, shift: F64, zoom: F64, mirror: F64, reveal: F64 }
+
+// The quire lying open at this page, with the page that faces it today.
+pub fn open_at(quire: Quire, page: Page) -> Pose {
+  turned = if page.side == :verso { page.leaf } else { page.leaf - 1 }
+  :open(
+    if quire.has_leaf(turned) { quire.place_of(turned) } else { -1 },
+    if quire.has_leaf(turned + 1) { quire.place_of(turned + 1) } else { quire.place_count() },
+  )
+}
 
 pub fn frame(quire: Quire, direction: Direction, pose: Pose) -> Frame {
   Frame {

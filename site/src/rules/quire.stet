@@ -109,6 +109,13 @@ pub fn Quire.partner(self, leaf: Int) -> Int? {
   @leaf_at(@across(@place_of(leaf)))
 }
 
+// This leaf, and then its partner if it has one.
+pub fn Quire.with_partner(self, leaf: Int) -> List<Int> {
+  require @has_leaf(leaf)
+
+  if @partner(leaf) is some(other) { [leaf, other] } else { [leaf] }
+}
+
 // Only a leaf with a partner can be cut, so that something is always left of its sheet.
 pub fn Quire.cut(edit self, leaf: Int) {
   require @has_leaf(leaf) and @partner(leaf) is not none

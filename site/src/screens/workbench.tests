@@ -1,0 +1,56 @@
+import test_tabs { BrowserTab, css, open_tab, wait }
+
+with test_tabs
+
+fn open_workbench() -> BrowserTab { open_tab("/") }
+
+// How far across the picture a leaf's tag is. Its transform is "translate(X Y)".
+fn tag_x(tab: BrowserTab, leaf: Int) -> F64 {
+  transform = tab.attribute(css(".tag", text: "{leaf}"), "transform") else panic("no transform")
+  (x, _) = transform.replace("translate(", "").cut(' ')
+  x.to_float() else panic("the transform has another form")
+}
+
+test "picking a leaf shows its partner, its scans and what its pages face" {
+  tab = open_workbench()
+  tab.click("Leaf 3")
+  expect tab.texts(css("h2")) == ["Leaf 3 joins leaf 6"]
+  expect tab.texts(css(".tag.lit")) == ["3", "6"] and tab.texts(css(".column.lit")) == ["6", "3"]
+  expect tab.texts(css(".side > *"))
+    == ["3r", "Scan 5, on the left", "Faces 2v", "3v", "Scan 6, on the right", "Faces 4r"]
+  tab.click("Leaf 1")
+  expect tab.is_visible("On the outside")
+}
+
+test "switching direction mirrors the drawings, and keeps the joins" {
+  tab = open_workbench()
+  expect tab.texts(css(".column")) == ["8", "7", "6", "5", "4", "3", "2", "1"]
+  expect tag_x(tab, 1) > tag_x(tab, 8)
+  tab.click("Left to right")
+  wait(1s)
+  expect tab.texts(css(".column")) == ["1", "2", "3", "4", "5", "6", "7", "8"]
+  expect tag_x(tab, 1) < tag_x(tab, 8)
+  expect tab.texts(css("h2")) == ["Leaf 2 joins leaf 7"] and tab.is_visible("Scan 3, on the right")
+}
+
+test "each fold is drawn from its two leaves to one point, inside the fold before it" {
+  tab = open_workbench()
+  tab.type("Sheets", "2")
+  folds = ["1", "2"].flat_map(sheet => ["1", "2"].map(half => {
+    tab.attribute(css(".fold:nth-of-type({sheet}) path:nth-of-type({half})"), "d") else ""
+  }))
+
+  expect folds
+    == ["M20 0Q20 56 80 56", "M140 0Q140 56 80 56", "M60 0Q60 28 80 28", "M100 0Q100 28 80 28"]
+}
+
+test "taking sheets away in the middle of a glide keeps a leaf picked" {
+  tab = open_workbench()
+  tab.click("Leaf 8")
+  tab.click("Pulled apart")
+  wait(300ms)
+  tab.type("Sheets", "1")
+  wait(1s)
+  expect tab.texts(css("h2")) == ["Leaf 2 joins leaf 1"]
+  expect tab.is_visible("Sheets: 1 · Leaves: 2 · Pages: 4") and tab.count(css(".place")) == 2
+}
