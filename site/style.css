@@ -15,6 +15,8 @@
   --stage-muted: #aab7c5;
   --gold: #f0c35a;
   --miss: #ff9d83;
+  --right-tone: light-dark(#1c7049, #62cf9b);
+  --wrong-tone: light-dark(#b5371f, #ff9d83);
 }
 
 /* Each sheet has one color, in the picture and in the chart. */
@@ -49,7 +51,7 @@
   background: radial-gradient(ellipse at 50% 42%, #263d55, var(--stage) 72%);
 }
 
-.stage > header { display: flex; flex-wrap: wrap; gap: 0.5rem 1rem; align-items: start; justify-content: space-between }
+.stage > header { display: flex; gap: 0.5rem 1rem; align-items: start; justify-content: space-between }
 .stage .picture { position: relative; flex: 1; min-height: 0 }
 .stage .picture > * { position: absolute; inset: 0 }
 .stage .segmented { background: #ffffff14 }
@@ -59,6 +61,8 @@
 .panel { display: grid; gap: 1.1rem; padding-top: 0.5rem }
 .panel hgroup { display: grid; gap: 0.5rem }
 .panel h2 { font: 600 1.6rem / 1.25 var(--font-heading); letter-spacing: 0 }
+.panel h2:focus { outline: none }
+.panel .large { min-height: 2.9rem; font-size: 1.05rem }
 .panel p { line-height: 1.55 }
 .panel .eyebrow { color: var(--primary-text); font-size: 0.85rem; font-weight: 600 }
 

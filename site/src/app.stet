@@ -1,7 +1,87 @@
+// The frame of the page: its title, its tabs and its keys.
+import messages
+import widgets/shortcuts
+import widgets/tabs
 import ./drawing/page_art
+import ./rules/choices
+import ./rules/question { Answer }
+import ./screens/asking { Asking }
+import ./screens/prompts
 import ./screens/workbench { Workbench }
+import ./study
+
+table Say   | text: Literal? {
+  name      | `Which Leaf Joins Which`
+  sections  | `Sections`
+  drill     | `Drill`
+  workbench | `Workbench`
+}
+
+Say is translated
+
+table Section | label: Say {
+  drill       | :drill
+  workbench   | :workbench
+}
+
+var section = Section.drill
+var listener = shortcuts.Listener()
+
+// The keys 1 to 4 pick a choice, but only while the question can be seen.
+live commands: List<shortcuts.Command<Answer>> = match study.current.question() {
+  some(question) if @section == :drill => {
+    offered = choices.choices(question)
+    List.filled_by(offered.size, i => {
+      shortcuts.Command { id: offered[i], label: prompts.answer_text(offered[i]), keys: "{i + 1}" }
+    })
+  }
+  else => []
+}
+
+fn hear_key(event: KeyEvent) {
+  answer = @listener.press(event, @commands) else return
+  study.answer(study.current.question() else return, answer)
+}
 
 view Page() {
-  <page_art.Paints/>
-  <main class="desk"><Workbench/></main>
+  <div class="app" on.keydown={hear_key(event)}>
+    <title>{say(:name)}</title>
+    <page_art.Paints/>
+    <header class="masthead">
+      <h1><Emblem/>{say(:name)}</h1>
+      <tabs.Tabs
+        id="sections"
+        aria-label={say(:sections)}
+        items={Section.all}
+        selected={@section}
+        on.select={@section = value}
+      >
+        view label(item) { {say(item.label)} }
+      </tabs.Tabs>
+    </header>
+    <main>
+      <tabs.Panel id="sections" class="desk">
+        match @section {
+          :drill => <Drilling/>
+          :workbench => <Workbench/>
+        }
+      </tabs.Panel>
+    </main>
+  </div>
+}
+
+view Drilling() {
+  if study.current.question() is some(question) {
+    <Asking key={study.current.position} drill={study.current} question={question}/>
+  }
+}
+
+// Three nested sheets, seen end on.
+view Emblem() {
+  <svg class="emblem" viewBox="0 0 32 32" aria-hidden="true">
+    <rect width="32" height="32" rx="8"/>
+    <path class="sheet-0" d="M6 8v5q0 13 10 13t10-13v-5"/>
+    <path class="sheet-1" d="M10 8v4q0 10 6 10t6-10v-4"/>
+    <path class="sheet-2" d="M14 8v4q0 6 2 6t2-6v-4"/>
+  </svg>
 }

@@ -2,7 +2,11 @@ import test_tabs { BrowserTab, css, open_tab, wait }
 
 with test_tabs
 
-fn open_workbench() -> BrowserTab { open_tab("/") }
+fn open_workbench() -> BrowserTab {
+  tab = open_tab("/")
+  tab.click("Workbench")
+  tab
+}
 
 // How far across the picture a leaf's tag is. Its transform is "translate(X Y)".
 fn tag_x(tab: BrowserTab, leaf: Int) -> F64 {

@@ -1,0 +1,23 @@
+.masthead {
+  display: flex;
+  flex-wrap: wrap;
+  gap: 0.25rem 2.5rem;
+  align-items: center;
+  max-width: 82rem;
+  margin-inline: auto;
+  padding: 0.9rem 1.5rem;
+}
+
+h1 { display: flex; gap: 0.7rem; align-items: center; margin: 0; font: 600 1.4rem var(--font-heading); letter-spacing: 0 }
+.masthead :global([role="tablist"]) { margin: 0; border: 0; box-shadow: none }
+.masthead :global([role="tab"]) { font-size: 1rem }
+
+.emblem { width: 2.2rem; flex: none }
+.emblem rect { fill: #1b3048 }
+.emblem path { fill: none; stroke: var(--sheet); stroke-width: 2; stroke-linecap: round }
+
+@media (width < 56rem) {
+  .masthead { gap: 0 1rem; padding: 0.6rem 0.75rem }
+  h1 { font-size: 1.15rem }
+  .emblem { width: 1.8rem }
+}

@@ -1,0 +1,49 @@
+// Ways to put the page in a known state.
+import json
+import test_tabs { BrowserTab, open_tab }
+import ./rules/drill { Drill }
+import ./rules/manuscript { Manuscript, Work }
+import ./rules/pages { Direction, Page }
+import ./rules/question { Form, Question }
+import ./rules/quire { Quire }
+
+// Leaves 9 to 16, which are scans 17 to 32.
+pub const plain = quire.regular(9, 4)
+
+// Leaves 9 to 15, with a loss between 10 and 11.
+pub const cut = Quire { first_leaf: 9, sheets: [:intact, :intact, :lost(:first), :intact] }
+
+// Leaves 9 to 15, of which 11 was added.
+pub const patched = Quire { first_leaf: 9, sheets: [:intact, :intact, :added(:first), :intact] }
+
+pub fn open_saved(saved: Str) -> BrowserTab {
+  tab = open_tab("/")
+  tab.store(:local, "drill", saved)
+  tab.reload()
+  tab
+}
+
+// Opens a drill of one question, about the second quire of a book, for a learner who's secure on
+// regular quires.
+pub fn open_question(
+  form: Form,
+  page: Page,
+  about: Quire = plain,
+  direction: Direction = :right_to_left,
+) -> BrowserTab {
+  work = if direction == :right_to_left { Work.herbal } else { :psalter }
+  book = Manuscript { work, shelf_number: 204, quires: [quire.regular(1, 4), about] }
+  question = Question { form, quire: about, direction, page }
+  open_saved(
+    `{"regular":{"joins":3,"facing":3,"gaps":3},"right_count":9,"books_finished":2,`
+      + `"book":`
+      + json.encode(book)
+      + `,"questions":[`
+      + json.encode(question)
+      + `]}`
+  )
+}
+
+pub fn saved_drill(tab: BrowserTab) -> Drill {
+  json.try_decode<Drill>(tab.stored(:local, "drill") else "") else panic("no drill is saved")
+}

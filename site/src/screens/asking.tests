@@ -1,0 +1,78 @@
+import test_tabs { css, open_tab }
+import ../helpers { cut, open_question, patched, saved_drill }
+import ../rules/pages { recto, verso }
+
+with test_tabs
+
+test "a question names its book and quire, and gives away no join" {
+  tab = open_question(:join, recto(11))
+  expect tab.texts(css(".stage header :is(strong, span)")) == [
+    "A Herbal of the Delta",
+    "MS 204 · Arabic, read from right to left",
+    "Quire 2 of 2",
+    "Leaves 9 to 16",
+  ]
+  expect tab.texts(css("h2")) == ["Which leaf shares a sheet with leaf 11?"]
+  expect tab.texts(css(".column")) == ["16", "", "", "", "", "", "", "9"]
+  expect tab.count(css(".fold")) == 0 and tab.count(css(".tag")) == 0
+}
+
+test "a wrong choice is marked beside the right one, and can't be taken back" {
+  tab = open_question(:join, recto(11))
+  tab.click("Leaf 13")
+  expect tab.texts(css(".choice.wrong")) == ["Leaf 13"]
+    and tab.texts(css(".choice.right")) == ["Leaf 14"]
+  expect tab.is_disabled("Leaf 14") and tab.is_focused("Continue")
+  for key in ["1", "2", "3", "4"] { tab.press(key) }
+  tab.reload()
+  expect tab.texts(css(".choice.wrong")) == ["Leaf 13"]
+  expect saved_drill(tab).answers == [:leaf(13)]
+}
+
+test "a number key picks the choice that shows it, but not from another tab of the page" {
+  tab = open_question(:join, recto(11))
+  third = tab.texts(css(".choice .words"))[2]
+  tab.click("Workbench")
+  tab.press("1")
+  tab.click("Drill")
+  tab.press("3")
+  expect tab.texts(css(".choice.wrong")) == [third] and saved_drill(tab).answers.size == 1
+}
+
+test "an opening is drawn the way that its label says" {
+  tab = open_question(:opening, verso(11))
+  tab.click("12r on the left, 11v on the right")
+  expect tab.texts(css(".choice.right bdi")) == ["12r", "11v"]
+    and tab.count(css(".choice.wrong")) == 0
+}
+
+test "the camera that missed a recto is the left one in Arabic, and the right one in Coptic" {
+  (direction, hand) = each((pages.Direction.right_to_left, "left"), (:left_to_right, "right"))
+  tab = open_question(:camera, recto(12), direction: direction)
+  expect tab.texts(css("h2")) == ["The {hand} camera didn't fire. Which scan is missing?"]
+  expect tab.has_text(css("hgroup"), "between leaves 11 and 12")
+}
+
+test "a run of scans hides its gap until it's answered" {
+  tab = open_question(:strip, recto(11))
+  expect tab.texts(css(".strip li")) == ["10", "", "", "12", ""]
+  tab.click("Page 11r")
+  expect tab.texts(css(".strip .name")) == ["10r", "10v", "11r", "11v", "12r", "12v"]
+  expect tab.texts(css(".strip .gap + .name")) == ["11r"]
+}
+
+test "an irregular quire says what happened to it" {
+  expect open_question(:join, recto(11), about: cut).texts(css(".change"))
+    == ["A leaf was lost between leaves 10 and 11."]
+  expect open_question(:join, recto(11), about: patched).texts(css(".change"))
+    == ["Leaf 11 was added later."]
+}
+
+test "two tabs share one drill, and a question is answered only once" {
+  (first, second) = (open_tab("/"), open_tab("/"))
+  first.press("1")
+  second.press("2")
+  second.click("Continue")
+  expect first.is_visible("Question 2 of 6") and second.is_focused(css("h2"))
+  expect saved_drill(first).right_count + saved_drill(first).miss_count == 1
+}
