@@ -72,7 +72,7 @@ view Page() {
 
 view Drilling() {
   if study.current.question() is some(question) {
-    <Asking key={study.current.position} drill={study.current} question={question}/>
+    <Asking key={question} drill={study.current} question={question}/>
   }
 }
 

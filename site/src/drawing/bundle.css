@@ -25,3 +25,8 @@
 .tag.lit circle { fill: var(--gold); stroke: var(--stage) }
 .tag.wrong circle { fill: var(--miss); stroke: var(--stage) }
 .tag.lit text, .tag.wrong text { fill: var(--stage) }
+
+.caption { fill: var(--stage-muted); font: 600 18px var(--font-sans); text-anchor: middle; animation: appear 0.4s }
+.caption.lit { fill: var(--gold) }
+
+@keyframes appear { from { opacity: 0 } }

@@ -9,14 +9,15 @@ import ./pose { Frame, Pose }
 const glide_ms = 850.0
 const stub_width = 26.0
 
-table Say                        | text: Literal? {
-  picture(first: Int, last: Int) | `A quire of leaves {first} to {last}`
+table Say                              | text: Literal? {
+  picture(first: Int, last: Int)       | `A quire of leaves {first} to {last}`
+  caption(side: pages.Side, scan: Int) | `{side, select, recto {Recto} other {Verso}} · scan {scan}`
 }
 
 Say is translated
 
-// The leaves to draw attention to: those of the answer, and one that was picked by mistake.
-pub data Marks { lit: List<Int> = [], wrong: Int? = none }
+// What to draw attention to: the answer's leaves and pages, and a leaf that was picked by mistake.
+pub data Marks { lit: List<Int> = [], lit_pages: List<Page> = [], wrong: Int? = none }
 
 pub view Bundle(quire: Quire, direction: Direction, stance: Pose, marks: Marks = Marks {}) {
   live goal = pose.frame(quire, direction, stance)
@@ -58,7 +59,26 @@ pub view Bundle(quire: Quire, direction: Direction, stance: Pose, marks: Marks =
         }
       }
     </g>
+    if stance is :open(turned, unturned) and @frame == @goal {
+      <Caption page={quire.leaf_at(turned).map(pages.verso)} direction={direction} marks={marks}/>
+      <Caption page={quire.leaf_at(unturned).map(pages.recto)} direction={direction} marks={marks}/>
+    }
   </svg>
+}
+
+// The words under one page of an open quire. There's no page if it's open at one of its ends.
+view Caption(page: Page?, direction: Direction, marks: Marks) {
+  shown = page else return
+  offset = if pages.hand(shown.side, direction) == :left { -120.0 } else { 120.0 }
+
+  <text
+    class="caption"
+    class.lit={marks.lit_pages.has(shown)}
+    x={pose.width / 2.0 + offset}
+    y="400"
+  >
+    {say(:caption(shown.side, shown.scan()))}
+  </text>
 }
 
 fn is_dim(quire: Quire, stance: Pose, place: Int) -> Bool {

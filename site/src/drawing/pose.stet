@@ -53,7 +53,7 @@ fn stance(quire: Quire, pose: Pose, place: Int) -> Stance {
   sheets = F64(quire.sheets.size)
   sign = if quire.half(place) == :first { -1.0 } else { 1.0 }
   match pose {
-    :shut => Stance { degrees: 66.0 + 36.0 * F64(place) / F64(quire.place_count()), top: 68.0 }
+    :shut => Stance { degrees: 66.0 + 36.0 * F64(place) / F64(quire.place_count()), top: 62.0 }
     :fanned => Stance {
       degrees: sign * (84.0 - 70.0 * (F64(depth) + 0.35) / sheets),
       top: 22.0 + 36.0 * F64(depth) / sheets,

@@ -73,6 +73,13 @@ fn faced_when_new(quire: Quire, page: Page) -> Answer? {
 
 pub fn Question.partner(self) -> Int? { @quire.partner(@page.leaf) }
 
+pub fn Question.is_about_sheet(self) -> Bool { @form is :join | :join_by_scan | :loose_sheet }
+
+// The verso, when the book lies open at this question's page.
+pub fn Question.earlier_of_opening(self) -> Page {
+  if @page.side == :verso { @page } else { @page.facing() }
+}
+
 pub fn Question.right_answer(self) -> Answer {
   match @form {
     :join | :join_by_scan => if @partner() is some(leaf) { :leaf(leaf) } else { :no_leaf }

@@ -1,14 +1,14 @@
 // The screen that asks one question.
 import icons { Icon }
 import messages
-import ../drawing/bundle { Bundle }
-import ../drawing/chart_view { Chart }
 import ../rules/drill { Drill }
 import ../rules/question { Question }
 import ../study
 import ./catalog
 import ./choice_grid { ChoiceGrid }
+import ./explanation { Explanation }
 import ./prompts
+import ./question_stage { QuestionStage }
 import ./scan_strip { ScanStrip }
 
 table Say                           | text: Literal? {
@@ -21,16 +21,7 @@ Say is translated
 pub view Asking(drill: Drill, question: Question) {
   live given = drill.given_answer()
 
-  <section class="stage">
-    <header>
-      <catalog.Title book={drill.book}/>
-      <catalog.Extent book={drill.book} quire={question.quire}/>
-    </header>
-    <div class="picture">
-      <Bundle quire={question.quire} direction={question.direction} stance={:shut}/>
-    </div>
-    <Chart quire={question.quire} direction={question.direction} is_hidden/>
-  </section>
+  <QuestionStage book={drill.book} question={question} given={@given}/>
   <section class="panel">
     <hgroup>
       <p class="eyebrow">{say(:position(drill.position + 1, drill.questions.size))}</p>
@@ -44,8 +35,11 @@ pub view Asking(drill: Drill, question: Question) {
       <ScanStrip question={question} is_answered={@given is not none}/>
     }
     <ChoiceGrid question={question} given={@given} on.choose={study.answer(question, value)}/>
-    if @given is not none {
-      <button class="primary large" autofocus on.click={move_on()}>{say(:next)}</button>
+    if @given is some(given) {
+      <Explanation question={question} given={given}/>
+      <button class="primary large" autofocus aria-describedby="explanation" on.click={move_on()}>
+        {say(:next)}
+      </button>
     }
   </section>
 }

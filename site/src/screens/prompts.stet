@@ -50,7 +50,7 @@ pub fn prompt(question: Question) -> Text {
 
 // The sentence under the prompt, which sets the scene.
 pub fn context(question: Question) -> Text {
-  earlier_leaf = min(question.page.leaf, question.page.facing().leaf)
+  earlier_leaf = question.earlier_of_opening().leaf
   say(match question.form {
     :join => :about_join
     :join_by_scan | :facing_scan | :missing_number => :about_scans

@@ -1,0 +1,77 @@
+import test_tabs { BrowserTab, css }
+import ../helpers { cut, open_question, patched }
+
+with test_tabs
+
+fn explain(tab: BrowserTab, choice: Str) -> (Text, Text) {
+  tab.click(choice)
+  (tab.texts(css(".explanation h3")).join(""), tab.texts(css(".explanation p")).join(""))
+}
+
+test "a miscount is shown the sum, and isn't called a slip" {
+  expect explain(open_question(:join, recto(11)), "Leaf 13")
+    == (
+      "Not quite",
+      "Leaves 11 and 14 are the two halves of one sheet. "
+        + "In a regular quire, every pair has the same sum: 11 + 14 = 9 + 16.",
+    )
+}
+
+test "a scan's number that's taken for a leaf's is named as that" {
+  expect explain(open_question(:missing_number, verso(11)), "Page 22v")
+    == (
+      "That mixes up pages and leaves",
+      "Each leaf takes two scans, so leaf 11 has scans 21 and 22. Scan 22 is page 11v.",
+    )
+}
+
+test "the other side of a leaf doesn't face it" {
+  expect explain(open_question(:facing_scan, recto(11)), "Scan 22")
+    == (
+      "That mixes up pages and leaves",
+      "Leaf 11 has two pages, 11r and 11v, which are back to back. Scan 21 is page 11r. "
+        + "The back of one leaf faces the front of the next, so 10v faces 11r. Those are scans 20 and 21.",
+    )
+}
+
+test "the wrong side is explained for an Arabic book" {
+  expect explain(open_question(:opening, verso(11)), "11v on the left, 12r on the right")
+    == (
+      "That opens the book from the wrong side",
+      "The back of one leaf faces the front of the next, so 11v faces 12r. "
+        + "This book is read from right to left, so the recto is on the left and the verso on the right.",
+    )
+}
+
+test "the wrong side is explained for a Coptic book" {
+  expect explain(open_question(:camera, verso(11), direction: :left_to_right), "Page 12r")
+    == (
+      "That opens the book from the wrong side",
+      "The back of one leaf faces the front of the next, so 11v faces 12r. "
+        + "This book is read from left to right, so the verso is on the left and the recto on the right. "
+        + "That camera was over 11v.",
+    )
+}
+
+test "a gap in a run is explained by the pages on each side of it" {
+  expect explain(open_question(:strip, verso(11)), "Page 11v")
+    == ("Right", "Two numbered rectos come in a row, so the verso between them is missing: 11v.")
+}
+
+test "a lost leaf isn't a missing scan" {
+  (verdict, reason) = explain(open_question(:text_break, verso(10), about: cut), "Page 11r")
+  expect verdict == "That overlooks what happened to this quire"
+  expect reason.starts_with("Every page is here. The text jumps after 10v")
+}
+
+test "a leaf is single because of a loss, or because it was added" {
+  expect explain(open_question(:join, recto(13), about: cut), "No leaf")
+    == ("Right", "Leaf 13 stands alone, because the other half of its sheet was lost.")
+  expect explain(open_question(:loose_sheet, recto(11), about: patched), "None")
+    == ("Right", "Leaf 11 was added by itself, and only a stub holds it across the fold.")
+}
+
+test "an added leaf parts two pages that once faced each other" {
+  expect explain(open_question(:faced_when_new, verso(10), about: patched), "Page 12r")
+    == ("Right", "Page 10v lay against 12r, until a leaf was put in between them.")
+}
