@@ -64,7 +64,7 @@
 .panel h2:focus { outline: none }
 .panel .large { min-height: 2.9rem; font-size: 1.05rem }
 .panel p { line-height: 1.55 }
-.panel .eyebrow { color: var(--primary-text); font-size: 0.85rem; font-weight: 600 }
+.panel .eyebrow { display: flex; flex-wrap: wrap; gap: 0.3rem 0.8rem; align-items: center; color: var(--primary-text); font-size: 0.85rem; font-weight: 600 }
 
 @media (width < 56rem) {
   .desk { grid-template-columns: minmax(0, 1fr); gap: 0.75rem; padding: 0 0.75rem 1.5rem }

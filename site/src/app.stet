@@ -7,6 +7,7 @@ import ./rules/choices
 import ./rules/question { Answer }
 import ./screens/asking { Asking }
 import ./screens/prompts
+import ./screens/summary { Summary }
 import ./screens/workbench { Workbench }
 import ./study
 
@@ -73,6 +74,8 @@ view Page() {
 view Drilling() {
   if study.current.question() is some(question) {
     <Asking key={question} drill={study.current} question={question}/>
+  } else {
+    <Summary drill={study.current}/>
   }
 }
 

@@ -1,6 +1,7 @@
 // Ways to put the page in a known state.
 import json
-import test_tabs { BrowserTab, open_tab }
+import test_tabs { BrowserTab, css, open_tab }
+import ./rules/choices { Slip }
 import ./rules/drill { Drill }
 import ./rules/manuscript { Manuscript, Work }
 import ./rules/pages { Direction, Page }
@@ -44,6 +45,29 @@ pub fn open_question(
   )
 }
 
+// Until the first answer, nothing is saved and the page shows the first drill.
 pub fn saved_drill(tab: BrowserTab) -> Drill {
-  json.try_decode<Drill>(tab.stored(:local, "drill") else "") else panic("no drill is saved")
+  json.try_decode<Drill>(tab.stored(:local, "drill") else "") else Drill(1)
+}
+
+// Presses the key of the right answer, or of one that shows just this slip if there is one.
+pub fn answer(tab: BrowserTab, slip: Slip? = none) {
+  question = saved_drill(tab).question() else panic("no question is showing")
+  offered = choices.choices(question)
+  tempting = offered.find_where(it => slip is some(due) and choices.slips_in(question, it) == [due])
+  index = tempting else offered.find(question.right_answer()) else panic("it's always offered")
+  tab.press("{index + 1}")
+}
+
+pub fn answer_the_rest(tab: BrowserTab) {
+  while tab.count(css(".choice")) > 0 {
+    answer(tab)
+    tab.click("Continue")
+  }
+}
+
+pub fn open_drill() -> BrowserTab {
+  tab = open_tab("/")
+  tab.click("Drill")
+  tab
 }

@@ -13,3 +13,8 @@ pub live current = @store.value
 pub fn answer(seen: Question, given: Answer) { @store.change(saved => saved.answer(seen, given)) }
 
 pub fn move_on() { @store.change(saved => saved.move_on()) }
+
+pub fn open_next_book() {
+  seed = Random.below(1_000_000_000)
+  @store.change(saved => saved.open_next_book(seed))
+}

@@ -74,6 +74,18 @@ pub fn Drill.move_on(edit self) {
   if @position < @answers.size { @position += 1 }
 }
 
+pub fn Drill.right_in_book(self) -> Int {
+  var count = 0
+  for i, answer in @answers {
+    if answer == @questions[i].right_answer() { count += 1 }
+  }
+
+  count
+}
+
+// The slip that the question on the screen was added to practice, if it's one of those.
+pub fn Drill.practiced_slip(self) -> Slip? { @focus.practice().get(@position) }
+
 pub fn Drill.has_slipped(self, slip: Slip) -> Bool {
   for i, answer in @answers {
     if choices.slips_in(@questions[i], answer).has(slip) { return true }

@@ -1,7 +1,7 @@
 // Chooses the questions to ask about a manuscript.
 import json { Json }
 import random { Rng }
-import ./choices
+import ./choices { Slip }
 import ./manuscript { Manuscript }
 import ./pages { page_in_scan, recto, verso }
 import ./question { Form, Question, can_ask }
@@ -9,6 +9,14 @@ import ./question { Form, Question, can_ask }
 // The slips that the last manuscript showed up. Each adds two questions to the next one.
 pub data Focus { on_pages: Bool = false, on_side: Bool = false }
 pub Focus is Json
+
+// The slip that each of a lesson's first questions is there to practice.
+pub fn Focus.practice(self) -> List<Slip> {
+  var slips = List<Slip>()
+  if @on_pages { slips.extend(page_practice.map(_ => Slip.pages_for_leaves)) }
+  if @on_side { slips.extend(side_practice.map(_ => Slip.wrong_side)) }
+  slips
+}
 
 // One question is asked for each slot, in one of its forms.
 data Slot { forms: List<Form>, is_irregular: Bool = false }

@@ -14,6 +14,8 @@ import ./scan_strip { ScanStrip }
 table Say                           | text: Literal? {
   position(number: Int, count: Int) | `Question {number} of {count}`
   next                              | `Continue`
+  page_practice                     | `Extra practice: pages and leaves`
+  side_practice                     | `Extra practice: left and right`
 }
 
 Say is translated
@@ -24,7 +26,14 @@ pub view Asking(drill: Drill, question: Question) {
   <QuestionStage book={drill.book} question={question} given={@given}/>
   <section class="panel">
     <hgroup>
-      <p class="eyebrow">{say(:position(drill.position + 1, drill.questions.size))}</p>
+      <p class="eyebrow">
+        <span>{say(:position(drill.position + 1, drill.questions.size))}</span>
+        if drill.practiced_slip() is some(slip) {
+          <span class="badge warning">
+            {say(if slip == :wrong_side { :side_practice } else { :page_practice })}
+          </span>
+        }
+      </p>
       <h2 id="prompt" tabindex="-1">{prompts.prompt(question)}</h2>
       <p>{prompts.context(question)}</p>
     </hgroup>

@@ -1,0 +1,58 @@
+import test_tabs { css }
+import ../helpers { answer, answer_the_rest, open_drill, saved_drill }
+
+with test_tabs
+
+test "a book with no slips is followed by one that opens from the other side" {
+  tab = open_drill()
+  answer_the_rest(tab)
+  expect tab.texts(css("hgroup > *")) == ["Manuscript 1 is finished", "6 of 6 right"]
+  expect tab.texts(css(".coming p"))
+    == ["It opens from the other side, and is read from left to right."]
+  tab.double_click("Open the next manuscript")
+  expect tab.has_text(css(".title"), "Coptic, read from left to right")
+  expect tab.texts(css(".eyebrow span")) == ["Question 1 of 6"]
+  expect saved_drill(tab).books_finished == 1 and saved_drill(tab).answers.is_empty()
+}
+
+test "both slips are reported, and shape the next book as the summary says" {
+  tab = open_drill()
+  tab.click("Page 3v")
+  tab.click("Continue")
+  tab.click("4v on the left, 5r on the right")
+  tab.click("Continue")
+  answer_the_rest(tab)
+  expect tab.texts(css("h2")) == ["4 of 6 right"]
+  expect tab.texts(css(".missed small"))
+    == ["Answer: Leaf 8", "Answer: 5r on the left, 4v on the right"]
+  expect tab.has_text(css(".coming"), "read the same way")
+    and tab.has_text(css(".coming"), "thin quires")
+
+  tab.click("Open the next manuscript")
+  expect tab.has_text(css(".title"), "Arabic, read from right to left")
+  expect tab.is_visible("Question 1 of 10") and tab.count(css(".column")) <= 6
+  var badges = List<Text>()
+  for _ in 0..5 {
+    badges.push(tab.texts(css(".badge")).join(""))
+    answer(tab)
+    tab.click("Continue")
+  }
+
+  (pages_badge, side_badge) = ("Extra practice: pages and leaves", "Extra practice: left and right")
+  expect badges == [pages_badge, pages_badge, side_badge, side_badge, ""]
+}
+
+test "two clean books bring an irregular quire, and three more bring two changes in one" {
+  set_time_limit(120s)
+  tab = open_drill()
+  var changes = List<Int>(), warnings = List<Bool>()
+  for _ in 0..6 {
+    answer_the_rest(tab)
+    changes.push(tab.count(css(".column:is(.lost_leaf, .added_leaf)")))
+    warnings.push(tab.has_text(css(".coming"), "has a leaf lost or added"))
+    tab.click("Open the next manuscript")
+  }
+
+  expect changes == [0, 0, 1, 1, 1, 2]
+  expect warnings == [false, true, true, true, false, false]
+}
