@@ -41,6 +41,8 @@
 }
 
 .stage {
+  position: sticky;
+  top: 1rem;
   display: flex;
   flex-direction: column;
   gap: 0.75rem;
@@ -58,17 +60,17 @@
 .stage .segmented button { color: var(--stage-muted) }
 .stage .segmented button[aria-pressed="true"] { color: var(--stage); background: var(--stage-text) }
 
-.panel { display: grid; gap: 1.1rem; padding-top: 0.5rem }
+.panel { display: flex; flex-direction: column; align-self: stretch; gap: 1rem; padding-top: 0.5rem }
 .panel hgroup { display: grid; gap: 0.5rem }
 .panel h2 { font: 600 1.6rem / 1.25 var(--font-heading); letter-spacing: 0 }
 .panel h2:focus { outline: none }
 .panel .large { min-height: 2.9rem; font-size: 1.05rem }
-.panel p { line-height: 1.55 }
+.panel p { margin: 0; line-height: 1.55 }
 .panel .eyebrow { display: flex; flex-wrap: wrap; gap: 0.3rem 0.8rem; align-items: center; color: var(--primary-text); font-size: 0.85rem; font-weight: 600 }
 
 @media (width < 56rem) {
   .desk { grid-template-columns: minmax(0, 1fr); gap: 0.75rem; padding: 0 0.75rem 1.5rem }
-  .stage { height: clamp(22rem, 50svh, 34rem); gap: 0.4rem; padding: 0.75rem }
+  .stage { position: static; height: clamp(22rem, 50svh, 34rem); gap: 0.4rem; padding: 0.75rem }
   .panel { gap: 0.8rem; padding-inline: 0.25rem }
   .panel h2 { font-size: 1.25rem }
 }

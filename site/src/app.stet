@@ -1,5 +1,6 @@
 // The frame of the page: its title, its tabs and its keys.
 import messages
+import widgets/dialog
 import widgets/shortcuts
 import widgets/tabs
 import ./drawing/page_art
@@ -10,6 +11,9 @@ import ./screens/prompts
 import ./screens/summary { Summary }
 import ./screens/workbench { Workbench }
 import ./study
+
+// Progress is never erased unless the learner has agreed to that.
+claim before study.start_over() { dialog.confirm returned true }
 
 table Say   | text: Literal? {
   name      | `Which Leaf Joins Which`
@@ -68,6 +72,7 @@ view Page() {
         }
       </tabs.Panel>
     </main>
+    <dialog.ConfirmDialog/>
   </div>
 }
 

@@ -15,6 +15,10 @@ pub fn answer(seen: Question, given: Answer) { @store.change(saved => saved.answ
 pub fn move_on() { @store.change(saved => saved.move_on()) }
 
 pub fn open_next_book() {
-  seed = Random.below(1_000_000_000)
+  seed = fresh_seed()
   @store.change(saved => saved.open_next_book(seed))
 }
+
+pub fn start_over() { @store.set(Drill(fresh_seed())) }
+
+fn fresh_seed() -> Int { Random.below(1_000_000_000) }

@@ -7,6 +7,7 @@ import ../study
 import ./catalog
 import ./choice_grid { ChoiceGrid }
 import ./explanation { Explanation }
+import ./progress { Progress }
 import ./prompts
 import ./question_stage { QuestionStage }
 import ./scan_strip { ScanStrip }
@@ -50,6 +51,7 @@ pub view Asking(drill: Drill, question: Question) {
         {say(:next)}
       </button>
     }
+    <Progress drill={drill}/>
   </section>
 }
 

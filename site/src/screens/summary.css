@@ -8,6 +8,6 @@
 
 .review { display: grid; gap: 0.35rem; margin: 0; padding: 0; font-size: 0.9rem; list-style: none }
 .review li { display: flex; gap: 0.6rem; margin: 0 }
-.review small { display: block; color: var(--wrong-tone); font-size: inherit; font-weight: 600 }
+.review small { display: block; color: var(--foreground); font-size: inherit; font-weight: 600 }
 .mark { color: var(--right-tone) }
 .missed .mark { color: var(--wrong-tone) }

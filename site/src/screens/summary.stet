@@ -8,6 +8,7 @@ import ../rules/pages { Direction }
 import ../rules/question { Answer, Question }
 import ../study
 import ./catalog
+import ./progress { Progress }
 import ./prompts
 
 table Say                          | text: Literal? {
@@ -52,6 +53,7 @@ pub view Summary(drill: Drill) {
     <ol class="review">
       for i, given in drill.answers key i { <Review question={drill.questions[i]} given={given}/> }
     </ol>
+    <Progress drill={drill}/>
   </section>
 }
 

@@ -1,0 +1,56 @@
+import test_tabs { BrowserTab, css }
+import ../helpers { answer, cut, open_drill, open_question, open_saved }
+import ../rules/pages { recto }
+
+with test_tabs
+
+fn earned(tab: BrowserTab) -> List<Int> {
+  ["1", "2", "3"].map(n => tab.count(css(".progress dl > div:nth-child({n}) .earned")))
+}
+
+test "a right answer lengthens its own run, and a miss ends only that one" {
+  tab = open_drill()
+  expect tab.texts(css("dt")) == ["Joined leaves", "Facing pages", "Missing scans"]
+  for expected in [[1, 0, 0], [1, 1, 0], [1, 1, 1], [2, 1, 1]] {
+    answer(tab)
+    expect earned(tab) == expected
+    tab.click("Continue")
+  }
+
+  answer(tab, slip: :pages_for_leaves)
+  expect earned(tab) == [2, 0, 1] and tab.is_visible("4 of 5 right so far")
+}
+
+test "the bars stay full until there's an irregular quire to measure" {
+  tab = open_question(:join, recto(11))
+  tab.click("Leaf 13")
+  expect earned(tab) == [3, 3, 3] and tab.has_text(css(".goal"), "Your next manuscript")
+}
+
+test "in a book with an irregular quire, the bars count the answers about it" {
+  tab = open_question(:join, recto(9), about: cut)
+  expect earned(tab) == [0, 0, 0]
+  answer(tab)
+  expect earned(tab) == [1, 0, 0] and tab.has_text(css(".goal"), "on irregular ones")
+}
+
+test "starting over asks first, and then locks irregular quires again" {
+  tab = open_question(:join, recto(9), about: cut)
+  tab.click("Start over")
+  tab.press("1")
+  tab.click("Keep it")
+  expect tab.count(css(".change")) == 1 and tab.is_visible("9 of 9 right so far")
+  tab.click("Start over")
+  tab.click("Erase it")
+  tab.reload()
+  tab.click("Drill")
+  expect tab.count(css(".change")) == 0 and tab.has_text(css(".goal"), "to unlock")
+  expect not tab.is_visible("Start over")
+}
+
+test "a damaged save gives a fresh drill" {
+  tab = open_saved(`{"book":`)
+  tab.click("Drill")
+  answer(tab)
+  expect tab.is_visible("1 of 1 right so far")
+}
