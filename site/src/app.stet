@@ -7,6 +7,7 @@ import ./drawing/page_art
 import ./rules/choices
 import ./rules/question { Answer }
 import ./screens/asking { Asking }
+import ./screens/guide { Guide }
 import ./screens/prompts
 import ./screens/summary { Summary }
 import ./screens/workbench { Workbench }
@@ -18,6 +19,7 @@ claim before study.start_over() { dialog.confirm returned true }
 table Say   | text: Literal? {
   name      | `Which Leaf Joins Which`
   sections  | `Sections`
+  guide     | `Guide`
   drill     | `Drill`
   workbench | `Workbench`
 }
@@ -25,11 +27,12 @@ table Say   | text: Literal? {
 Say is translated
 
 table Section | label: Say {
+  guide       | :guide
   drill       | :drill
   workbench   | :workbench
 }
 
-var section = Section.drill
+var section = if study.current.answered() == 0 { Section.guide } else { :drill }
 var listener = shortcuts.Listener()
 
 // The keys 1 to 4 pick a choice, but only while the question can be seen.
@@ -46,6 +49,11 @@ live commands: List<shortcuts.Command<Answer>> = match study.current.question() 
 fn hear_key(event: KeyEvent) {
   answer = @listener.press(event, @commands) else return
   study.answer(study.current.question() else return, answer)
+}
+
+fn start_drill() {
+  @section = :drill
+  Window.focus("prompt")
 }
 
 view Page() {
@@ -67,6 +75,7 @@ view Page() {
     <main>
       <tabs.Panel id="sections" class="desk">
         match @section {
+          :guide => <Guide on.finish={start_drill()}/>
           :drill => <Drilling/>
           :workbench => <Workbench/>
         }

@@ -48,6 +48,8 @@ pub fn Drill.question(self) -> Question? { @questions.get(@position) }
 
 pub fn Drill.given_answer(self) -> Answer? { @answers.get(@position) }
 
+pub fn Drill.answered(self) -> Int { @right_count + @miss_count }
+
 pub fn Drill.is_finished(self) -> Bool { @position == @questions.size }
 
 // The caller names the question that the learner saw, since another tab may have moved on. A

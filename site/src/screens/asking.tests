@@ -70,6 +70,7 @@ test "an irregular quire says what happened to it" {
 
 test "two tabs share one drill, and a question is answered only once" {
   (first, second) = (open_tab("/"), open_tab("/"))
+  for tab in [first, second] { tab.click("Drill") }
   first.press("1")
   second.press("2")
   second.click("Continue")

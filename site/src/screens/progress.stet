@@ -34,7 +34,6 @@ table skill_name(skill: Skill) -> Say {
 
 pub view Progress(drill: Drill) {
   live shown = if drill.book.is_regular() { drill.regular } else { drill.irregular }
-  live answered = drill.right_count + drill.miss_count
 
   <aside class="progress">
     <dl>
@@ -56,9 +55,9 @@ pub view Progress(drill: Drill) {
         <Icon name={icons.award}/>{say(:mastered)}
       }
     </p>
-    if @answered > 0 {
+    if drill.answered() > 0 {
       <p class="totals">
-        <span>{say(:totals(drill.right_count, @answered))}</span>
+        <span>{say(:totals(drill.right_count, drill.answered()))}</span>
         <button class="link" on.click={ask_to_start_over()}>{say(:start_over)}</button>
       </p>
     }

@@ -1,0 +1,117 @@
+// Five short steps that give a newcomer the words that the drill uses.
+import messages
+import ../drawing/bundle { Bundle, Marks }
+import ../drawing/chart_view { Chart }
+import ../drawing/pose { Pose }
+import ../rules/pages { Direction, recto, verso }
+import ../rules/quire
+import ./controls { DirectionSwitch }
+
+table Say                                     | text: Literal? {
+  step(number: Int, count: Int)               | `Step {number} of {count}`
+  quires                                      | `A book is made of folded sheets`
+  about_quires                                | `Fold a few sheets, tuck one inside another, and you have a <b>quire</b>. Once you know how they nest, you can tell which leaves are joined, which pages face each other, and when a scan is missing.`
+  sheets                                      | `One sheet makes two leaves`
+  about_sheets                                | `Each half of a <b>sheet</b> is a <b>leaf</b>. The first leaf joins the last, the second joins the second to last, and so on to the middle. So if leaf 2 comes loose, leaf 7 goes with it.`
+  sides                                       | `One leaf makes two pages`
+  about_sides                                 | `The side that's read first is the <b>recto</b>, and its back is the <b>verso</b>. Leaf 3 has pages 3r and 3v. Each <b>page</b> gets a scan, so those are scans 5 and 6.`
+  openings                                    | `Facing pages are on different leaves`
+  about_openings                              | `Turn leaf 3, and its back comes to lie beside the front of leaf 4. So 3v <b>faces</b> 4r. In an Arabic book like this one, the recto is always on the left.`
+  directions                                  | `Direction changes only the view`
+  about_directions                            | `A Coptic book opens from the other side, so its rectos are on the right. Switch the direction, and watch: the picture turns around, but leaf 2 still joins leaf 7.`
+  back                                        | `Back`
+  next                                        | `Next`
+  start                                       | `Start the drill`
+  skip                                        | `Skip to the drill`
+  count(sheets: Int, leaves: Int, pages: Int) | `{sheets} sheets make {leaves} leaves and {pages} pages.`
+}
+
+Say is translated
+
+table Step   | heading: Say | body: Say {
+  quires     | :quires      | :about_quires
+  sheets     | :sheets      | :about_sheets
+  sides      | :sides       | :about_sides
+  openings   | :openings    | :about_openings
+  directions | :directions  | :about_directions
+}
+
+const sample = quire.regular(1, 4)
+
+fn stance(step: Step) -> Pose {
+  match step {
+    :quires | :directions => :fanned
+    :sheets => :apart(sample.sheet_of(2))
+    :sides => pose.open_at(sample, recto(3))
+    :openings => pose.open_at(sample, verso(3))
+  }
+}
+
+fn marks(step: Step) -> Marks {
+  match step {
+    :quires => Marks {}
+    :sheets | :directions => Marks { lit: sample.with_partner(2) }
+    :sides => Marks { lit: [3], lit_pages: [recto(3)] }
+    :openings => Marks { lit: [3, 4], lit_pages: [verso(3), recto(4)] }
+  }
+}
+
+pub view Guide(on.finish) {
+  var index = 0
+  var chosen = Direction.right_to_left
+  var has_opened = false
+  live step = Step.all[@index]
+  live is_last = @index == Step.all.size - 1
+
+  // The earlier steps describe an Arabic book, whatever was chosen in the last.
+  live direction = if @is_last { @chosen } else { :right_to_left }
+
+  task open_the_quire {
+    await sleep(400ms)
+    @has_opened = true
+  }
+
+  <section class="stage">
+    <div class="picture">
+      <Bundle
+        quire={sample}
+        direction={@direction}
+        stance={if @has_opened { stance(@step) } else { :shut }}
+        marks={marks(@step)}
+      />
+    </div>
+    <Chart quire={sample} direction={@direction} marks={marks(@step)}/>
+    <p class="count">
+      {say(:count(sample.sheets.size, sample.leaf_count(), 2 * sample.leaf_count()))}
+    </p>
+  </section>
+  <section class="panel guide">
+    <Lesson step={@step}/>
+    if @is_last {
+      <DirectionSwitch direction={@chosen} on.choose={@chosen = value}/>
+    }
+    <div class="buttons">
+      if @index > 0 {
+        <button class="large" on.click={@index -= 1}>{say(:back)}</button>
+      }
+      <button class="primary large" on.click={if @is_last { on.finish() } else { @index += 1 }}>
+        {say(if @is_last { :start } else { :next })}
+      </button>
+    </div>
+    if not @is_last {
+      <button class="link" on.click={on.finish()}>{say(:skip)}</button>
+    }
+  </section>
+}
+
+view Lesson(step: Step) {
+  <hgroup aria-live="polite">
+    <p class="eyebrow">{say(:step(Int(step) + 1, Step.all.size))}</p>
+    <h2>{say(step.heading)}</h2>
+    <p class="body">
+      for i, part in say_parts(step.body) key i {
+        if part.tag == "b" { <dfn>{part.text}</dfn> } else { {part.text} }
+      }
+    </p>
+  </hgroup>
+}
