@@ -3,10 +3,12 @@ import messages
 import ../drawing/bundle { Bundle, Marks }
 import ../drawing/chart_view { Chart }
 import ../drawing/pose { Pose }
+import ../rules/bench { Bench }
 import ../rules/pages { Direction, Page, recto, verso }
-import ../rules/quire { Quire }
+import ../study
 import ../words { page_name }
 import ./controls { DirectionSwitch }
+import ./repair_tools { RepairTools }
 
 table Say                                      | text: Literal? {
   title                                        | `Workbench`
@@ -32,26 +34,30 @@ table Look | label: Say {
   open     | :open
 }
 
-var bundle_shown = quire.regular(1, 4)
+var edited = Bench()
 var direction = Direction.right_to_left
 var look = Look.fanned
-var page = verso(2)
 
-live marks = Marks { lit: @bundle_shown.with_partner(@page.leaf) }
+live bench = @edited.for_learner(study.current.regular)
+live leaf = @bench.picked.leaf
+live marks = Marks { lit: @bench.quire.with_partner(@leaf), lit_pages: [@bench.picked] }
 
 live stance: Pose = match @look {
   :fanned => :fanned
-  :apart => :apart(@bundle_shown.sheet_of(@page.leaf))
-  :open => pose.open_at(@bundle_shown, @page)
+  :apart => :apart(@bench.quire.sheet_of(@leaf))
+  :open => pose.open_at(@bench.quire, @bench.picked)
 }
 
-fn rebind(sheet_count: Int) {
-  @bundle_shown = quire.regular(1, sheet_count)
-  @page.leaf = min(@page.leaf, @bundle_shown.last_leaf())
+// A change is made to the quire that's showing, which isn't always the one that was last edited.
+fn change(step: fn(edit Bench)) {
+  @edited = @bench
+  step(edit @edited)
 }
 
-fn open_at(chosen: Page) {
-  @page = chosen
+fn pick(page: Page) { change((edit it) => it.pick(page)) }
+
+fn open_at(page: Page) {
+  pick(page)
   @look = :open
 }
 
@@ -67,31 +73,38 @@ pub view Workbench() {
       </div>
     </header>
     <div class="picture">
-      <Bundle quire={@bundle_shown} direction={@direction} stance={@stance} marks={@marks}/>
+      <Bundle quire={@bench.quire} direction={@direction} stance={@stance} marks={@marks}/>
     </div>
     <Chart
-      quire={@bundle_shown}
+      quire={@bench.quire}
       direction={@direction}
       marks={@marks}
       is_pickable
-      on.pick={@page.leaf = value}
+      on.pick={pick(Page { ..@bench.picked, leaf: value })}
     />
   </section>
   <section class="panel">
     <hgroup><p class="eyebrow">{say(:title)}</p><Joined/><p>{say(:intro)}</p></hgroup>
     <div class="sides">
-      for side in [recto(@page.leaf), verso(@page.leaf)] key side.side { <PageFacts shown={side}/> }
+      for side in [recto(@leaf), verso(@leaf)] key side.side { <PageFacts shown={side}/> }
     </div>
     <DirectionSwitch direction={@direction} on.choose={@direction = value}/>
     <SheetSlider/>
+    <RepairTools
+      bench={@bench}
+      is_unlocked={study.current.regular.is_secure()}
+      on.cut={change((edit it) => it.cut())}
+      on.add={change((edit it) => it.add())}
+      on.mend={change((edit it) => it.rebind(it.sheet_count()))}
+    />
   </section>
 }
 
 view Joined() {
   <h2 aria-live="polite">
-    match @bundle_shown.partner(@page.leaf) {
-      some(other) => "{say(:joined(@page.leaf, other))}"
-      none => "{say(:single(@page.leaf))}"
+    match @bench.quire.partner(@leaf) {
+      some(other) => "{say(:joined(@leaf, other))}"
+      none => "{say(:single(@leaf))}"
     }
   </h2>
 }
@@ -99,13 +112,13 @@ view Joined() {
 view PageFacts(shown: Page) {
   <button
     class="plain side"
-    aria-pressed={@look == :open and shown == @page}
+    aria-pressed={@look == :open and shown == @bench.picked}
     on.click={open_at(shown)}
   >
     <strong>{page_name(shown)}</strong>
     <span>{say(:page_facts(shown.scan(), pages.hand(shown.side, @direction)))}</span>
     <span>
-      if @bundle_shown.has_leaf(shown.facing().leaf) {
+      if @bench.quire.has_leaf(shown.facing().leaf) {
         {say(:faces(page_name(shown.facing())))}
       } else {
         {say(:outside)}
@@ -115,18 +128,17 @@ view PageFacts(shown: Page) {
 }
 
 view SheetSlider() {
-  live sheet_count = @bundle_shown.sheets.count(sheet => sheet is not :added(_))
-  live leaf_count = @bundle_shown.leaf_count()
+  live leaf_count = @bench.quire.leaf_count()
 
   <label>
-    <span class="totals">{say(:totals(@sheet_count, @leaf_count, 2 * @leaf_count))}</span>
+    <span class="totals">{say(:totals(@bench.sheet_count(), @leaf_count, 2 * @leaf_count))}</span>
     <input
       type="range"
       aria-label={say(:sheets)}
       min="1"
       max="6"
-      value={@sheet_count}
-      on.input={rebind(value)}
+      value={@bench.sheet_count()}
+      on.input={change((edit it) => it.rebind(value))}
     />
   </label>
 }

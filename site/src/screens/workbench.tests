@@ -1,4 +1,5 @@
 import test_tabs { BrowserTab, css, open_tab, wait }
+import ../helpers
 
 with test_tabs
 
@@ -57,4 +58,42 @@ test "taking sheets away in the middle of a glide keeps a leaf picked" {
   wait(1s)
   expect tab.texts(css("h2")) == ["Leaf 2 joins leaf 1"]
   expect tab.is_visible("Sheets: 1 · Leaves: 2 · Pages: 4") and tab.count(css(".place")) == 2
+}
+
+fn open_unlocked_workbench() -> BrowserTab {
+  tab = helpers.open_question(:join, recto(11))
+  tab.click("Workbench")
+  tab
+}
+
+test "a newcomer can't make an irregular quire" {
+  tab = open_workbench()
+  expect tab.is_disabled("Cut out leaf 2") and tab.is_disabled("Add a leaf after 2")
+}
+
+test "a cut leaves its partner alone, and an added leaf has none" {
+  tab = open_unlocked_workbench()
+  tab.click("Cut out leaf 2")
+  expect tab.texts(css("h2")) == ["Leaf 6 joins no other"] and tab.is_disabled("Cut out leaf 6")
+  expect tab.texts(css(".column")) == ["7", "6", "5", "4", "3", "2", "", "1"]
+  tab.click("Leaf 2")
+  tab.click("Add a leaf after 2")
+  expect tab.texts(css("h2")) == ["Leaf 3 joins no other"]
+  expect tab.texts(css(".column")) == ["8", "7", "6", "", "5", "4", "3", "2", "", "1"]
+  expect tab.is_visible("Sheets: 4 · Leaves: 8 · Pages: 16")
+  tab.click("Make it regular")
+  expect tab.texts(css("h2")) == ["Leaf 3 joins leaf 6"]
+}
+
+test "starting over clears an irregular quire from the workbench" {
+  tab = open_unlocked_workbench()
+  tab.click("Cut out leaf 2")
+  expect tab.count(css(".column.lost_leaf")) == 1
+  tab.click("Drill")
+  tab.click("Start over")
+  tab.click("Erase it")
+  tab.click("Workbench")
+  tab.click("Leaf 8")
+  expect tab.count(css(".column.lost_leaf")) == 0
+    and tab.texts(css("h2")) == ["Leaf 8 joins leaf 1"]
 }
