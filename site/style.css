@@ -73,4 +73,11 @@
   .stage { position: static; height: clamp(22rem, 50svh, 34rem); gap: 0.4rem; padding: 0.75rem }
   .panel { gap: 0.8rem; padding-inline: 0.25rem }
   .panel h2 { font-size: 1.25rem }
+  .stage .segmented button { font-size: 0.85rem }
+}
+
+/* On a tall phone, the quire stays in sight while the explanation scrolls under it. */
+@media (width < 56rem) and (height >= 44rem) {
+  :root:has(.unfolds) { scroll-padding-top: calc(50svh + 3rem) }
+  .stage.unfolds { position: sticky; top: 0; z-index: 1 }
 }

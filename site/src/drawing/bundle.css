@@ -30,3 +30,9 @@
 .caption.lit { fill: var(--gold) }
 
 @keyframes appear { from { opacity: 0 } }
+
+@media (width < 56rem) {
+  .caption { font-size: 23px }
+  .tag circle { r: 18px }
+  .tag text { font-size: 21px; translate: 0 2px }
+}

@@ -32,3 +32,9 @@ svg { display: block; width: 100%; height: clamp(2.2rem, 6vh, 3.6rem); overflow:
 
 @keyframes unfold { from { transform: scaleY(0) } }
 @media (prefers-reduced-motion: reduce) { .fold { animation: none } }
+
+@media (width < 56rem) {
+  .column { height: 2rem }
+  svg { height: 1.9rem }
+  .fold path { stroke-width: 2 }
+}

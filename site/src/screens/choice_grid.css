@@ -36,6 +36,10 @@
   font-weight: 500;
 }
 
+@media (width < 30rem) {
+  .choice { gap: 0.5rem; padding-inline: 0.55rem; font-size: 0.95rem }
+}
+
 /* A small open book, whose two pages dip toward the fold. */
 .opening { display: flex; flex: 1; justify-content: center; padding-block: 0.15rem }
 .opening bdi {

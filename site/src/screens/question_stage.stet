@@ -43,7 +43,7 @@ pub view QuestionStage(book: Manuscript, question: Question, given: Answer?) {
     @stance = unfolding.last_pose(question)
   }
 
-  <section id="stage" class="stage">
+  <section class="stage unfolds">
     <header>
       <catalog.Title book={book}/>
       <catalog.Extent book={book} quire={question.quire}/>

@@ -29,7 +29,7 @@ table Say                          | text: Literal? {
 Say is translated
 
 pub view Summary(drill: Drill) {
-  <section id="stage" class="stage">
+  <section class="stage">
     <header><catalog.Title book={drill.book}/></header>
     for quire in drill.book.quires key quire.first_leaf {
       <div class="quire" class.only={drill.book.quires.size == 1}>

@@ -1,0 +1,42 @@
+import test_tabs { BrowserTab, css, open_tab }
+import ./helpers { answer, saved_drill }
+import ./rules/pages
+
+with test_tabs
+
+fn fits(tab: BrowserTab) -> Bool { not tab.overflows_horizontally(css("html")) }
+
+test "every screen fits a small phone" {
+  set_time_limit(120s)
+  tab = open_tab("/")
+  tab.resize(340, 700)
+  expect fits(tab)
+  tab.click("Workbench")
+  tab.type("Sheets", "6")
+  expect fits(tab)
+  tab.click("Drill")
+  for _ in 0..6 {
+    answer(tab)
+    expect fits(tab)
+    tab.click("Continue")
+  }
+
+  expect fits(tab)
+}
+
+test "a double click doesn't answer the question that appears under the pointer" {
+  set_time_limit(120s)
+  tab = helpers.open_drill()
+  tab.resize(1280, 760)
+  helpers.answer_the_rest(tab)
+  tab.point_at("Open the next manuscript", 60.0, 20.0)
+  tab.double_click("Open the next manuscript")
+  expect tab.is_visible("Question 1 of 6") and saved_drill(tab).answers.is_empty()
+}
+
+test "nothing that's pressed at random breaks the page" {
+  set_time_limit(120s)
+  tab = helpers.open_question(:join, pages.recto(11), about: helpers.cut)
+  tab.set_frame_rate(4)
+  tab.run_random_steps(120)
+}
