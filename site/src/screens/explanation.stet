@@ -7,7 +7,7 @@ import ../rules/question { Answer, Question }
 import ../words { page_name }
 
 table Say                               | text: Literal? {
-  right                                 | `Right`
+  right                                 | `Correct`
   miss                                  | `Not quite`
   pages_slip                            | `That mixes up pages and leaves`
   side_slip                             | `That opens the book from the wrong side`

@@ -55,7 +55,7 @@ test "the wrong side is explained for a Coptic book" {
 
 test "a gap in a run is explained by the pages on each side of it" {
   expect explain(open_question(:strip, verso(11)), "Page 11v")
-    == ("Right", "Two numbered rectos come in a row, so the verso between them is missing: 11v.")
+    == ("Correct", "Two numbered rectos come in a row, so the verso between them is missing: 11v.")
 }
 
 test "a lost leaf isn't a missing scan" {
@@ -66,12 +66,12 @@ test "a lost leaf isn't a missing scan" {
 
 test "a leaf is single because of a loss, or because it was added" {
   expect explain(open_question(:join, recto(13), about: cut), "No leaf")
-    == ("Right", "Leaf 13 stands alone, because the other half of its sheet was lost.")
+    == ("Correct", "Leaf 13 stands alone, because the other half of its sheet was lost.")
   expect explain(open_question(:loose_sheet, recto(11), about: patched), "None")
-    == ("Right", "Leaf 11 was added by itself, and only a stub holds it across the fold.")
+    == ("Correct", "Leaf 11 was added by itself, and only a stub holds it across the fold.")
 }
 
 test "an added leaf parts two pages that once faced each other" {
   expect explain(open_question(:faced_when_new, verso(10), about: patched), "Page 12r")
-    == ("Right", "Page 10v lay against 12r, until a leaf was put in between them.")
+    == ("Correct", "Page 10v lay against 12r, until a leaf was put in between them.")
 }

@@ -16,7 +16,7 @@ table Say                        | text: Literal? {
   unlocked                       | `Regular quires are secure. Your next manuscript will have an irregular one.`
   toward_irregular               | `Regular quires are secure. Now get three in a row of each kind on irregular ones.`
   mastered                       | `Regular and irregular quires are both secure. Well done.`
-  totals(right: Int, count: Int) | `{right} of {count} right so far`
+  totals(right: Int, count: Int) | `{right} of {count} correct so far`
   start_over                     | `Start over`
   confirm                        | `Start over?`
   consequence                    | `This erases the progress that's saved in this browser.`

@@ -18,7 +18,7 @@ test "a right answer lengthens its own run, and a miss ends only that one" {
   }
 
   answer(tab, slip: :pages_for_leaves)
-  expect earned(tab) == [2, 0, 1] and tab.is_visible("4 of 5 right so far")
+  expect earned(tab) == [2, 0, 1] and tab.is_visible("4 of 5 correct so far")
 }
 
 test "the bars stay full until there's an irregular quire to measure" {
@@ -39,7 +39,7 @@ test "starting over asks first, and then locks irregular quires again" {
   tab.click("Start over")
   tab.press("1")
   tab.click("Keep it")
-  expect tab.count(css(".change")) == 1 and tab.is_visible("9 of 9 right so far")
+  expect tab.count(css(".change")) == 1 and tab.is_visible("9 of 9 correct so far")
   tab.click("Start over")
   tab.click("Erase it")
   tab.reload()
@@ -52,5 +52,5 @@ test "a damaged save gives a fresh drill" {
   tab = open_saved(`{"book":`)
   tab.click("Drill")
   answer(tab)
-  expect tab.is_visible("1 of 1 right so far")
+  expect tab.is_visible("1 of 1 correct so far")
 }

@@ -13,14 +13,14 @@ import ./prompts
 
 table Say                          | text: Literal? {
   finished(number: Int)            | `Manuscript {number} is finished`
-  score(right: Int, count: Int)    | `{right} of {count} right`
-  was_right                        | `Right`
+  score(right: Int, count: Int)    | `{right} of {count} correct`
+  was_right                        | `Correct`
   was_missed                       | `Missed`
   correction(answer: Text)         | `Answer: {answer}`
   coming                           | `Your next manuscript`
   other_side(direction: Direction) | `It opens from the other side, and is read from {direction, select, right_to_left {right to left} other {left to right}}.`
-  same_side                        | `You opened this one from the wrong side, so it's read the same way, with two extra questions on left and right.`
-  thin                             | `You mixed up pages and leaves, so it has thin quires, and two extra questions on scan numbers.`
+  same_side                        | `You opened this one from the wrong side, so the next is read the same way, with two extra questions on left and right.`
+  thin                             | `You mixed up pages and leaves, so the next has thin quires, and two extra questions on scan numbers.`
   one_change                       | `You're secure on regular quires, so one of its quires has a leaf lost or added.`
   two_changes                      | `You're secure on irregular quires too, so one of its quires has both a lost leaf and an added one.`
   open_next                        | `Open the next manuscript`

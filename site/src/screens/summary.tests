@@ -6,7 +6,7 @@ with test_tabs
 test "a book with no slips is followed by one that opens from the other side" {
   tab = open_drill()
   answer_the_rest(tab)
-  expect tab.texts(css("hgroup > *")) == ["Manuscript 1 is finished", "6 of 6 right"]
+  expect tab.texts(css("hgroup > *")) == ["Manuscript 1 is finished", "6 of 6 correct"]
   expect tab.texts(css(".coming p"))
     == ["It opens from the other side, and is read from left to right."]
   tab.double_click("Open the next manuscript")
@@ -22,7 +22,7 @@ test "both slips are reported, and shape the next book as the summary says" {
   tab.click("4v on the left, 5r on the right")
   tab.click("Continue")
   answer_the_rest(tab)
-  expect tab.texts(css("h2")) == ["4 of 6 right"]
+  expect tab.texts(css("h2")) == ["4 of 6 correct"]
   expect tab.texts(css(".missed small"))
     == ["Answer: Leaf 8", "Answer: 5r on the left, 4v on the right"]
   expect tab.has_text(css(".coming"), "read the same way")
