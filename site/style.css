@@ -19,6 +19,9 @@
   --wrong-tone: light-dark(#b5371f, #ff9d83);
 }
 
+/* Arabic has no italics, so a browser would only slant it. */
+:root:lang(ar) * { font-synthesis-style: none }
+
 /* Each sheet has one color, in the picture and in the chart. */
 .sheet-0 { --sheet: #58b7e8 }
 .sheet-1 { --sheet: #f08fb4 }

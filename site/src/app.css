@@ -12,12 +12,14 @@ h1 { display: flex; gap: 0.7rem; align-items: center; margin: 0; font: 600 1.4re
 .masthead :global([role="tablist"]) { margin: 0; border: 0; box-shadow: none }
 .masthead :global([role="tab"]) { font-size: 1rem }
 
+.language { display: flex; gap: 0.4rem; align-items: center; margin-inline-start: auto; text-decoration: none }
+
 .emblem { width: 2.2rem; flex: none }
 .emblem rect { fill: #1b3048 }
 .emblem path { fill: none; stroke: var(--sheet); stroke-width: 2; stroke-linecap: round }
 
 @media (width < 56rem) {
   .masthead { gap: 0 1rem; padding: 0.6rem 0.75rem }
-  h1 { font-size: 1.15rem }
+  h1 { flex-basis: 100%; font-size: 1.15rem }
   .emblem { width: 1.8rem }
 }

@@ -1,5 +1,8 @@
 // The frame of the page: its title, its tabs and its keys.
+import icons { Icon }
+import locale
 import messages
+import site
 import widgets/dialog
 import widgets/shortcuts
 import widgets/tabs
@@ -12,6 +15,8 @@ import ./screens/prompts
 import ./screens/summary { Summary }
 import ./screens/workbench { Workbench }
 import ./study
+
+const config = site.Config { base: "./" }
 
 // Progress is never erased unless the learner has agreed to that.
 claim before study.start_over() { dialog.confirm returned true }
@@ -71,6 +76,7 @@ view Page() {
       >
         view label(item) { {say(item.label)} }
       </tabs.Tabs>
+      <LanguageLink/>
     </header>
     <main>
       <tabs.Panel id="sections" class="desk">
@@ -90,6 +96,19 @@ view Drilling() {
     <Asking key={question} drill={study.current} question={question}/>
   } else {
     <Summary drill={study.current}/>
+  }
+}
+
+// Each language is a document of its own. A plain host goes by its name, and `stet run` by `lang`.
+view LanguageLink() {
+  if locale.language() == "ar" {
+    <a class="language" href="index.html?lang=en" lang="en">
+      <Icon name={icons.languages}/>"English"
+    </a>
+  } else {
+    <a class="language" href="index.ar.html?lang=ar" lang="ar">
+      <Icon name={icons.languages}/>"العربية"
+    </a>
   }
 }
 

@@ -40,3 +40,17 @@ test "nothing that's pressed at random breaks the page" {
   tab.set_frame_rate(4)
   tab.run_random_steps(120)
 }
+
+fn left_edge(tab: BrowserTab, target: Str) -> F64 { tab.bounding_box(target).x }
+
+test "in Arabic, the drill carries on, and the book's left and right stay where they were" {
+  tab = helpers.open_question(:opening, pages.verso(11))
+  tab.click("العربية")
+  expect tab.texts(css("h2")) == ["ماذا يقابل الصفحة 11ظ، وفي أي جهة؟"]
+  tab.click("12و على اليسار، 11ظ على اليمين")
+  expect left_edge(tab, css(".right bdi", text: "12و"))
+    < left_edge(tab, css(".right bdi", text: "11ظ"))
+  expect left_edge(tab, css(".column", text: "16")) < left_edge(tab, css(".column", text: "9"))
+  tab.click("English")
+  expect tab.texts(css(".explanation h3")) == ["Correct"]
+}

@@ -2,7 +2,6 @@
   display: block;
   width: 100%;
   height: 100%;
-  direction: ltr;
   /* Sheets that are pulled apart run off the bottom, and fade as they go. */
   mask-image: linear-gradient(to top, transparent, black 7%);
 }

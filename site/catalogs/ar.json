@@ -1,0 +1,164 @@
+{
+  "document: Which Leaf Joins Which": "أي ورقة تتصل بأي ورقة",
+  "site/src/app.Say.drill: Drill": "التدريب",
+  "site/src/app.Say.guide: Guide": "الدليل",
+  "site/src/app.Say.name: Which Leaf Joins Which": "أي ورقة تتصل بأي ورقة",
+  "site/src/app.Say.sections: Sections": "الأقسام",
+  "site/src/app.Say.workbench: Workbench": "طاولة العمل",
+  "site/src/drawing/bundle.Say.caption: {side, select, recto {Recto} other {Verso}} · scan {scan}": "{side, select, recto {وجه} other {ظهر}} · الصورة {scan}",
+  "site/src/drawing/bundle.Say.picture: A quire of leaves {first} to {last}": "كراسة من الورقة {first} إلى الورقة {last}",
+  "site/src/drawing/chart_view.Say.leaf: Leaf {leaf}": "الورقة {leaf}",
+  "site/src/drawing/chart_view.Say.lost: Lost leaf": "ورقة مفقودة",
+  "site/src/drawing/chart_view.Say.stub: Stub": "عقب ورقة",
+  "site/src/screens/asking.Say.next: Continue": "متابعة",
+  "site/src/screens/asking.Say.page_practice: Extra practice: pages and leaves": "تدريب إضافي: الصفحات والأوراق",
+  "site/src/screens/asking.Say.position: Question {number} of {count}": "السؤال {number} من {count}",
+  "site/src/screens/asking.Say.side_practice: Extra practice: left and right": "تدريب إضافي: اليمين واليسار",
+  "site/src/screens/catalog.Say.accounts: A Monastery's Grain Accounts": "حسابات غلال الدير",
+  "site/src/screens/catalog.Say.added: Leaf {leaf} was added later.": "أُضيفت الورقة {leaf} لاحقًا.",
+  "site/src/screens/catalog.Say.arabic: MS {number} · Arabic, read from right to left": "مخطوط {number} · عربي، يُقرأ من اليمين إلى اليسار",
+  "site/src/screens/catalog.Say.astrolabe: On the Use of the Astrolabe": "رسالة في العمل بالأسطرلاب",
+  "site/src/screens/catalog.Say.coptic: MS {number} · Coptic, read from left to right": "مخطوط {number} · قبطي، يُقرأ من اليسار إلى اليمين",
+  "site/src/screens/catalog.Say.extent: Leaves {first} to {last}": "الأوراق من {first} إلى {last}",
+  "site/src/screens/catalog.Say.herbal: A Herbal of the Delta": "كتاب في أعشاب الدلتا",
+  "site/src/screens/catalog.Say.lost: A leaf was lost between leaves {before} and {after}.": "فُقدت ورقة بين الورقتين {before} و{after}.",
+  "site/src/screens/catalog.Say.nilometer: Readings of the Nilometer": "قراءات مقياس النيل",
+  "site/src/screens/catalog.Say.optics: A Treatise on Light and Shadow": "مقالة في الضوء والظل",
+  "site/src/screens/catalog.Say.psalter: A Psalter from the Fayyum": "مزامير من الفيوم",
+  "site/src/screens/catalog.Say.quire: Quire {number} of {count}": "الكراسة {number} من {count}",
+  "site/src/screens/catalog.Say.remedies: A Book of Remedies for the Eye": "كتاب في أدوية العين",
+  "site/src/screens/catalog.Say.sayings: Sayings of the Desert Elders": "أقوال شيوخ البرية",
+  "site/src/screens/catalog.Say.tales: Tales of the Red Sea Pilots": "حكايات ربابنة البحر الأحمر",
+  "site/src/screens/controls.Say.direction: Reading direction": "اتجاه القراءة",
+  "site/src/screens/explanation.Say.book_gap: Every page is here. The text jumps after {page} because the book itself has lost a leaf, so there's nothing to shoot again.": "كل الصفحات موجودة. ينقطع النص بعد {page} لأن الكتاب نفسه فقد ورقة، فلا شيء يُعاد تصويره.",
+  "site/src/screens/explanation.Say.both_missing: So both sides of leaf {other} stayed in the box too.": "لذلك بقي وجه الورقة {other} وظهرها في الصندوق أيضًا.",
+  "site/src/screens/explanation.Say.both_slips: That mixes up pages and leaves, and opens from the wrong side": "هذا خلط بين الصفحات والأوراق، وفتح من الجهة الخطأ",
+  "site/src/screens/explanation.Say.camera_missed: That camera was over {page}.": "كانت تلك الكاميرا فوق {page}.",
+  "site/src/screens/explanation.Say.change_slip: That overlooks what happened to this quire": "هذا يُغفل ما حدث لهذه الكراسة",
+  "site/src/screens/explanation.Say.count_places: Count in from both ends, and let a lost leaf or a stub keep its place.": "عُدّ من الطرفين نحو الوسط، واحسب مكان الورقة المفقودة أو العقب.",
+  "site/src/screens/explanation.Say.faced_before: Page {page} lay against {other}, until a leaf was put in between them.": "كانت الصفحة {page} تلاصق {other}، حتى أُدخلت ورقة بينهما.",
+  "site/src/screens/explanation.Say.faced_lost: Page {page} lay against the leaf that's been lost. The numbers were penciled later, so they show no gap.": "كانت الصفحة {page} تلاصق الورقة التي فُقدت. وقد رُقّمت الأوراق بعد ذلك، فلا تظهر فجوة في الأرقام.",
+  "site/src/screens/explanation.Say.faces: The back of one leaf faces the front of the next, so {verso} faces {recto}.": "ظهر الورقة يقابل وجه الورقة التالية، فالصفحة {verso} تقابل {recto}.",
+  "site/src/screens/explanation.Say.hands: {recto_hand, select, left {This book is read from right to left, so the recto is on the left and the verso on the right.} other {This book is read from left to right, so the verso is on the left and the recto on the right.}}": "{recto_hand, select, left {هذا الكتاب يُقرأ من اليمين إلى اليسار، فالوجه على اليسار والظهر على اليمين.} other {هذا الكتاب يُقرأ من اليسار إلى اليمين، فالظهر على اليسار والوجه على اليمين.}}",
+  "site/src/screens/explanation.Say.inserted: Leaf {leaf} was added by itself, and only a stub holds it across the fold.": "أُضيفت الورقة {leaf} وحدها، ولا يمسكها وراء الطية إلا عقب.",
+  "site/src/screens/explanation.Say.joined: Leaves {leaf} and {other} are the two halves of one sheet.": "الورقتان {leaf} و{other} هما نصفا فرخ واحد.",
+  "site/src/screens/explanation.Say.miss: Not quite": "ليست هذه الإجابة",
+  "site/src/screens/explanation.Say.pages_slip: That mixes up pages and leaves": "هذا خلط بين الصفحات والأوراق",
+  "site/src/screens/explanation.Say.recto_gap: Two unnumbered versos come in a row, so the recto between them is missing: {page}.": "توالى ظهران بلا رقم، فالوجه الذي بينهما ناقص: {page}.",
+  "site/src/screens/explanation.Say.right: Correct": "إجابة صحيحة",
+  "site/src/screens/explanation.Say.scan_is: Scan {scan} is page {page}.": "الصورة {scan} هي الصفحة {page}.",
+  "site/src/screens/explanation.Say.scans_face: Those are scans {first} and {second}.": "وهما الصورتان {first} و{second}.",
+  "site/src/screens/explanation.Say.side_slip: That opens the book from the wrong side": "هذا فتح للكتاب من الجهة الخطأ",
+  "site/src/screens/explanation.Say.sum: In a regular quire, every pair has the same sum: {leaf} + {other} = {first} + {last}.": "في الكراسة المنتظمة يتساوى مجموع كل ورقتين متصلتين: {leaf} + {other} = {first} + {last}.",
+  "site/src/screens/explanation.Say.two_pages: Leaf {leaf} has two pages, {recto} and {verso}, which are back to back.": "للورقة {leaf} صفحتان، إحداهما خلف الأخرى: {recto}، ثم {verso}.",
+  "site/src/screens/explanation.Say.two_scans: Each leaf takes two scans, so leaf {leaf} has scans {first} and {second}.": "لكل ورقة صورتان، فللورقة {leaf} الصورتان {first} و{second}.",
+  "site/src/screens/explanation.Say.verso_gap: Two numbered rectos come in a row, so the verso between them is missing: {page}.": "توالى وجهان مرقّمان، فالظهر الذي بينهما ناقص: {page}.",
+  "site/src/screens/explanation.Say.widowed: Leaf {leaf} stands alone, because the other half of its sheet was lost.": "الورقة {leaf} مفردة، لأن النصف الآخر من فرخها فُقد.",
+  "site/src/screens/guide.Say.about_directions: A Coptic book opens from the other side, so its rectos are on the right. Switch the direction, and watch: the picture turns around, but leaf 2 still joins leaf 7.": "الكتاب القبطي يُفتح من الجهة الأخرى، فوجوه أوراقه على اليمين. بدّل الاتجاه وانظر: ينقلب الرسم، وتظل الورقة 2 متصلة بالورقة 7.",
+  "site/src/screens/guide.Say.about_openings: Turn leaf 3, and its back comes to lie beside the front of leaf 4. So 3v <b>faces</b> 4r. In an Arabic book like this one, the recto is always on the left.": "اقلب الورقة 3، فيصير ظهرها بجوار وجه الورقة 4. إذن 3ظ <b>تقابل</b> 4و. وفي كتاب عربي كهذا يكون الوجه دائمًا على اليسار.",
+  "site/src/screens/guide.Say.about_quires: Fold a few sheets, tuck one inside another, and you have a <b>quire</b>. Once you know how they nest, you can tell which leaves are joined, which pages face each other, and when a scan is missing.": "اطوِ بضعة أفرخ وضع بعضها داخل بعض، تحصل على <b>كراسة</b>. ومتى عرفت كيف تتداخل، عرفت أي الأوراق متصلة، وأي الصفحات متقابلة، ومتى تنقص صورة.",
+  "site/src/screens/guide.Say.about_sheets: Each half of a <b>sheet</b> is a <b>leaf</b>. The first leaf joins the last, the second joins the second to last, and so on to the middle. So if leaf 2 comes loose, leaf 7 goes with it.": "كل نصف من <b>الفرخ</b> هو <b>ورقة</b>. تتصل الورقة الأولى بالأخيرة، والثانية بما قبل الأخيرة، وهكذا حتى الوسط. فإذا انفصلت الورقة 2 انفصلت معها الورقة 7.",
+  "site/src/screens/guide.Say.about_sides: The side that's read first is the <b>recto</b>, and its back is the <b>verso</b>. Leaf 3 has pages 3r and 3v. Each <b>page</b> gets a scan, so those are scans 5 and 6.": "الجانب الذي يُقرأ أولًا هو <b>الوجه</b> (و)، وخلفه <b>الظهر</b> (ظ). فللورقة 3 صفحتان: 3و، ثم 3ظ. ولكل <b>صفحة</b> صورة، فهما الصورتان 5 و6.",
+  "site/src/screens/guide.Say.back: Back": "السابق",
+  "site/src/screens/guide.Say.count: {sheets} sheets make {leaves} leaves and {pages} pages.": "{sheets} أفرخ فيها {leaves} أوراق و{pages} صفحة.",
+  "site/src/screens/guide.Say.directions: Direction changes only the view": "الاتجاه يغيّر المنظر فقط",
+  "site/src/screens/guide.Say.next: Next": "التالي",
+  "site/src/screens/guide.Say.openings: Facing pages are on different leaves": "الصفحتان المتقابلتان من ورقتين مختلفتين",
+  "site/src/screens/guide.Say.quires: A book is made of folded sheets": "الكتاب أفرخ مطوية",
+  "site/src/screens/guide.Say.sheets: One sheet makes two leaves": "الفرخ الواحد ورقتان",
+  "site/src/screens/guide.Say.sides: One leaf makes two pages": "الورقة الواحدة صفحتان",
+  "site/src/screens/guide.Say.skip: Skip to the drill": "انتقل إلى التدريب",
+  "site/src/screens/guide.Say.start: Start the drill": "ابدأ التدريب",
+  "site/src/screens/guide.Say.step: Step {number} of {count}": "الخطوة {number} من {count}",
+  "site/src/screens/progress.Say.confirm: Start over?": "هل تبدأ من جديد؟",
+  "site/src/screens/progress.Say.consequence: This erases the progress that's saved in this browser.": "سيُمحى التقدم المحفوظ في هذا المتصفح.",
+  "site/src/screens/progress.Say.erase: Erase it": "امحُه",
+  "site/src/screens/progress.Say.facing: Facing pages": "الصفحات المتقابلة",
+  "site/src/screens/progress.Say.gaps: Missing scans": "الصور الناقصة",
+  "site/src/screens/progress.Say.joins: Joined leaves": "الأوراق المتصلة",
+  "site/src/screens/progress.Say.keep: Keep it": "احتفظ به",
+  "site/src/screens/progress.Say.mastered: Regular and irregular quires are both secure. Well done.": "أتقنت الكراسات المنتظمة وغير المنتظمة. أحسنت.",
+  "site/src/screens/progress.Say.run: {count} of {goal} in a row": "{count} من {goal} على التوالي",
+  "site/src/screens/progress.Say.start_over: Start over": "ابدأ من جديد",
+  "site/src/screens/progress.Say.totals: {right} of {count} correct so far": "الصحيح حتى الآن: {right} من {count}",
+  "site/src/screens/progress.Say.toward_irregular: Regular quires are secure. Now get three in a row of each kind on irregular ones.": "أتقنت الكراسات المنتظمة. أصِب الآن ثلاث مرات متتالية في كل نوع في غير المنتظمة.",
+  "site/src/screens/progress.Say.toward_regular: Get three in a row of each kind to unlock lost and added leaves.": "أصِب ثلاث مرات متتالية في كل نوع لتصل إلى الأوراق المفقودة والمضافة.",
+  "site/src/screens/progress.Say.unlocked: Regular quires are secure. Your next manuscript will have an irregular one.": "أتقنت الكراسات المنتظمة. في مخطوطك التالي كراسة غير منتظمة.",
+  "site/src/screens/prompts.Say.about_camera: The book lay open between leaves {before} and {after}, with a camera over each page.": "كان الكتاب مفتوحًا بين الورقتين {before} و{after}، وفوق كل صفحة كاميرا.",
+  "site/src/screens/prompts.Say.about_join: Count in from both ends of the quire.": "عُدّ من طرفي الكراسة نحو الوسط.",
+  "site/src/screens/prompts.Say.about_loose_sheet: The whole sheet that carries it had come loose, and was left in the box.": "انفصل الفرخ الذي يحملها كله، وبقي في الصندوق.",
+  "site/src/screens/prompts.Say.about_offset: Its ink left a mark on the page that it first lay against.": "ترك حبرها أثرًا على الصفحة التي كانت تلاصقها في الأصل.",
+  "site/src/screens/prompts.Say.about_opening: Pick the way that the book lies open in front of you.": "اختر شكل الكتاب وهو مفتوح أمامك.",
+  "site/src/screens/prompts.Say.about_scans: Each page gets one scan, and scan 1 is page 1r.": "لكل صفحة صورة واحدة، والصورة 1 هي الصفحة 1و.",
+  "site/src/screens/prompts.Say.about_strip: The text jumps somewhere. These are in the order they were shot, and only rectos carry a number.": "ينقطع النص في موضع ما. الصور بترتيب التقاطها، ولا يحمل رقمًا إلا وجه الورقة.",
+  "site/src/screens/prompts.Say.both_sides: Both {recto} and {verso}": "{recto} مع {verso}",
+  "site/src/screens/prompts.Say.camera: The {hand, select, left {left} other {right}} camera didn't fire. Which scan is missing?": "لم تعمل الكاميرا {hand, select, left {اليسرى} other {اليمنى}}. أي صورة تنقص؟",
+  "site/src/screens/prompts.Say.faced_when_new: When the book was new, what faced page {page}?": "حين كان الكتاب جديدًا، ماذا كان يقابل الصفحة {page}؟",
+  "site/src/screens/prompts.Say.facing_scan: Which scan faces scan {scan}?": "أي صورة تقابل الصورة {scan}؟",
+  "site/src/screens/prompts.Say.join: Which leaf shares a sheet with leaf {leaf}?": "أي ورقة تشترك في فرخ واحد مع الورقة {leaf}؟",
+  "site/src/screens/prompts.Say.join_by_scan: Which leaf shares a sheet with the leaf in scan {scan}?": "أي ورقة تشترك في فرخ واحد مع الورقة التي في الصورة {scan}؟",
+  "site/src/screens/prompts.Say.loose_sheet: Leaf {leaf} wasn't scanned. Which other scans are missing?": "لم تُصوَّر الورقة {leaf}. أي صور أخرى تنقص؟",
+  "site/src/screens/prompts.Say.lost_leaf: A leaf that's now lost": "ورقة مفقودة الآن",
+  "site/src/screens/prompts.Say.missing_number: Scan {scan} is missing. What has to be shot again?": "الصورة {scan} ناقصة. ما الذي يجب إعادة تصويره؟",
+  "site/src/screens/prompts.Say.no_leaf: No leaf": "ولا ورقة",
+  "site/src/screens/prompts.Say.nothing_missing: None": "لا شيء",
+  "site/src/screens/prompts.Say.opening: What faces page {page}, and on which side?": "ماذا يقابل الصفحة {page}، وفي أي جهة؟",
+  "site/src/screens/prompts.Say.page: Page {page}": "الصفحة {page}",
+  "site/src/screens/prompts.Say.pair: {left} on the left, {right} on the right": "{left} على اليسار، {right} على اليمين",
+  "site/src/screens/prompts.Say.scan: Scan {scan}": "الصورة {scan}",
+  "site/src/screens/prompts.Say.strip: Which scan is missing from this run?": "أي صورة تنقص من هذه السلسلة؟",
+  "site/src/screens/question_stage.Say.again: Unfold again": "افتحها مرة أخرى",
+  "site/src/screens/question_stage.Say.mirrored: As if read the other way. The same leaves are joined.": "كأنها تُقرأ بالاتجاه الآخر. الأوراق المتصلة هي نفسها.",
+  "site/src/screens/question_stage.Say.stays_shut: The quire stays shut until you answer.": "تبقى الكراسة مغلقة حتى تجيب.",
+  "site/src/screens/repair_tools.Say.add: Add a leaf after {leaf}": "أضف ورقة بعد {leaf}",
+  "site/src/screens/repair_tools.Say.cut: Cut out leaf {leaf}": "اقطع الورقة {leaf}",
+  "site/src/screens/repair_tools.Say.locked: These tools unlock once you're secure on regular quires in the drill.": "تُتاح هذه الأدوات بعد أن تتقن الكراسات المنتظمة في التدريب.",
+  "site/src/screens/repair_tools.Say.mend: Make it regular": "اجعلها منتظمة",
+  "site/src/screens/repair_tools.Say.title: Lost and added leaves": "الأوراق المفقودة والمضافة",
+  "site/src/screens/repair_tools.Say.unlocked: A lost leaf is dashed, and an added one is blue. Each leaves a stub at the fold.": "الورقة المفقودة بخط متقطع، والمضافة زرقاء. ولكل منهما عقب عند الطية.",
+  "site/src/screens/scan_strip.Say.missing: Missing": "ناقصة",
+  "site/src/screens/scan_strip.Say.numbered: A page with the number {leaf}": "صفحة عليها الرقم {leaf}",
+  "site/src/screens/scan_strip.Say.unnumbered: A page with no number": "صفحة بلا رقم",
+  "site/src/screens/summary.Say.coming: Your next manuscript": "مخطوطك التالي",
+  "site/src/screens/summary.Say.correction: Answer: {answer}": "الإجابة: {answer}",
+  "site/src/screens/summary.Say.finished: Manuscript {number} is finished": "انتهى المخطوط {number}",
+  "site/src/screens/summary.Say.one_change: You're secure on regular quires, so one of its quires has a leaf lost or added.": "أتقنت الكراسات المنتظمة، ففي إحدى كراساته ورقة مفقودة أو مضافة.",
+  "site/src/screens/summary.Say.open_next: Open the next manuscript": "افتح المخطوط التالي",
+  "site/src/screens/summary.Say.other_side: It opens from the other side, and is read from {direction, select, right_to_left {right to left} other {left to right}}.": "يُفتح من الجهة الأخرى، ويُقرأ {direction, select, right_to_left {من اليمين إلى اليسار} other {من اليسار إلى اليمين}}.",
+  "site/src/screens/summary.Say.same_side: You opened this one from the wrong side, so the next is read the same way, with two extra questions on left and right.": "فتحت هذا المخطوط من الجهة الخطأ، فالتالي يُقرأ بالاتجاه نفسه، وفيه سؤالان إضافيان عن اليمين واليسار.",
+  "site/src/screens/summary.Say.score: {right} of {count} correct": "الصحيح: {right} من {count}",
+  "site/src/screens/summary.Say.thin: You mixed up pages and leaves, so the next has thin quires, and two extra questions on scan numbers.": "خلطت بين الصفحات والأوراق، فكراسات التالي رقيقة، وفيه سؤالان إضافيان عن أرقام الصور.",
+  "site/src/screens/summary.Say.two_changes: You're secure on irregular quires too, so one of its quires has both a lost leaf and an added one.": "أتقنت غير المنتظمة أيضًا، ففي إحدى كراساته ورقة مفقودة وأخرى مضافة.",
+  "site/src/screens/summary.Say.was_missed: Missed": "خطأ",
+  "site/src/screens/summary.Say.was_right: Correct": "صحيح",
+  "site/src/screens/workbench.Say.apart: Pulled apart": "مفككة",
+  "site/src/screens/workbench.Say.faces: Faces {page}": "تقابل {page}",
+  "site/src/screens/workbench.Say.fanned: Fanned": "مروحة",
+  "site/src/screens/workbench.Say.intro: Pick any leaf in the row under the quire. Nothing here is scored.": "اختر أي ورقة من الصف تحت الكراسة. لا درجات هنا.",
+  "site/src/screens/workbench.Say.joined: Leaf {leaf} joins leaf {other}": "الورقة {leaf} تتصل بالورقة {other}",
+  "site/src/screens/workbench.Say.looks: How to show the quire": "طريقة عرض الكراسة",
+  "site/src/screens/workbench.Say.open: Open": "مفتوحة",
+  "site/src/screens/workbench.Say.outside: On the outside": "في الخارج",
+  "site/src/screens/workbench.Say.page_facts: Scan {scan}, on the {hand, select, left {left} other {right}}": "الصورة {scan}، على {hand, select, left {اليسار} other {اليمين}}",
+  "site/src/screens/workbench.Say.sheets: Sheets": "الأفرخ",
+  "site/src/screens/workbench.Say.single: Leaf {leaf} joins no other": "الورقة {leaf} لا تتصل بغيرها",
+  "site/src/screens/workbench.Say.title: Workbench": "طاولة العمل",
+  "site/src/screens/workbench.Say.totals: Sheets: {sheets} · Leaves: {leaves} · Pages: {pages}": "الأفرخ: {sheets} · الأوراق: {leaves} · الصفحات: {pages}",
+  "site/src/words.Say.left_to_right: Left to right": "من اليسار",
+  "site/src/words.Say.recto: {leaf}r": "{leaf}و",
+  "site/src/words.Say.right_to_left: Right to left": "من اليمين",
+  "site/src/words.Say.verso: {leaf}v": "{leaf}ظ",
+  "text: (what you haven't saved will be lost)": "(سيضيع ما لم تحفظه)",
+  "text: Cancel": "إلغاء",
+  "text: Dismiss": "إغلاق",
+  "text: OK": "حسنًا",
+  "text: Reload": "إعادة التحميل",
+  "text: Something went wrong.": "حدث خطأ ما.",
+  "text: That could be two numbers. Write {whole} or {decimal}.": "يحتمل هذا عددين. اكتب {whole} أو {decimal}.",
+  "text: This browser is too old for this page, so parts of it may not work.": "هذا المتصفح قديم، وقد لا تعمل بعض أجزاء الصفحة.",
+  "text: This isn't valid.": "هذا غير صالح.",
+  "text: This page changed before you could answer “{text}”": "تغيّرت الصفحة قبل أن تجيب عن «{text}»",
+  "text: This page did not load fully.": "لم يكتمل تحميل الصفحة.",
+  "text: This page has changed, and your text may not have been saved. You had typed: “{text}”": "تغيّرت الصفحة، وربما لم يُحفظ نصك. كنت قد كتبت: «{text}»",
+  "text: Your changes couldn't be saved on this device.": "تعذّر حفظ تغييراتك على هذا الجهاز."
+}
