@@ -15,8 +15,6 @@ h1 { display: flex; gap: 0.7rem; align-items: center; margin: 0; font: 600 1.4re
 .language { display: flex; gap: 0.4rem; align-items: center; margin-inline-start: auto; text-decoration: none }
 
 .emblem { width: 2.2rem; flex: none }
-.emblem rect { fill: #1b3048 }
-.emblem path { fill: none; stroke: var(--sheet); stroke-width: 2; stroke-linecap: round }
 
 @media (width < 56rem) {
   .masthead { gap: 0 1rem; padding: 0.6rem 0.75rem }

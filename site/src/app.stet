@@ -66,7 +66,7 @@ view Page() {
     <title>{say(:name)}</title>
     <page_art.Paints/>
     <header class="masthead">
-      <h1><Emblem/>{say(:name)}</h1>
+      <h1><img class="emblem" src="icon.svg" alt=""/>{say(:name)}</h1>
       <tabs.Tabs
         id="sections"
         aria-label={say(:sections)}
@@ -110,14 +110,4 @@ view LanguageLink() {
       <Icon name={icons.languages}/>"العربية"
     </a>
   }
-}
-
-// Three nested sheets, seen end on.
-view Emblem() {
-  <svg class="emblem" viewBox="0 0 32 32" aria-hidden="true">
-    <rect width="32" height="32" rx="8"/>
-    <path class="sheet-0" d="M6 8v5q0 13 10 13t10-13v-5"/>
-    <path class="sheet-1" d="M10 8v4q0 10 6 10t6-10v-4"/>
-    <path class="sheet-2" d="M14 8v4q0 6 2 6t2-6v-4"/>
-  </svg>
 }

@@ -66,17 +66,12 @@ pub view Bundle(quire: Quire, direction: Direction, stance: Pose, marks: Marks =
   </svg>
 }
 
-// The words under one page of an open quire. There's no page if it's open at one of its ends.
+// The words above one page of an open quire. There's no page if it's open at one of its ends.
 view Caption(page: Page?, direction: Direction, marks: Marks) {
   shown = page else return
   offset = if pages.hand(shown.side, direction) == :left { -120.0 } else { 120.0 }
 
-  <text
-    class="caption"
-    class.lit={marks.lit_pages.has(shown)}
-    x={pose.width / 2.0 + offset}
-    y="400"
-  >
+  <text class="caption" class.lit={marks.lit_pages.has(shown)} x={pose.width / 2.0 + offset} y="30">
     {say(:caption(shown.side, shown.scan()))}
   </text>
 }
@@ -128,7 +123,7 @@ view Place(quire: Quire, frame: Frame, place: Int, is_dim: Bool) {
 }
 
 view Tag(leaf: Int, frame: Frame, place: Int, marks: Marks) {
-  live point = frame.along(place, page_art.width + 20.0)
+  live point = frame.tag_point(place)
 
   <g
     class="tag"

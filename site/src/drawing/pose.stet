@@ -55,8 +55,8 @@ fn stance(quire: Quire, pose: Pose, place: Int) -> Stance {
   match pose {
     :shut => Stance { degrees: 66.0 + 36.0 * F64(place) / F64(quire.place_count()), top: 62.0 }
     :fanned => Stance {
-      degrees: sign * (84.0 - 70.0 * (F64(depth) + 0.35) / sheets),
-      top: 22.0 + 36.0 * F64(depth) / sheets,
+      degrees: sign * fan_angle((F64(depth) + 0.35) / sheets),
+      top: 20.0 + 42.0 * F64(depth) / sheets,
     }
     :apart(chosen) => Stance {
       degrees: sign * 77.0,
@@ -64,9 +64,13 @@ fn stance(quire: Quire, pose: Pose, place: Int) -> Stance {
         + F64(depth) * min(44.0, 230.0 / sheets)
         + (if depth > chosen { 110.0 } else { 0.0 }),
     }
-    :open(turned, unturned) => Stance { degrees: open_angle(turned, unturned, place), top: 62.0 }
+    :open(turned, unturned) => Stance { degrees: open_angle(turned, unturned, place), top: 72.0 }
   }
 }
+
+// `inward` goes from 0 at the outside of the quire to 1 at its middle. The outer sheets are spread
+// wider, since their tips are foreshortened and their tags would touch.
+fn fan_angle(inward: F64) -> F64 { 89.0 - 76.0 * inward * (1.5 - 0.5 * inward) }
 
 fn open_angle(turned: Int, unturned: Int, place: Int) -> F64 {
   if place <= turned { return -75.0 - 2.2 * F64(turned - place) }
@@ -110,6 +114,9 @@ pub fn Frame.along(self, place: Int, distance: F64) -> Point {
     y: @stances[place].top + distance * radians.cos() * tilt,
   }
 }
+
+// Where a leaf's number floats, just beyond its tip.
+pub fn Frame.tag_point(self, place: Int) -> Point { @along(place, page_art.width + 20.0) }
 
 // The SVG transform that stands a flat page in this place. It never mirrors the writing.
 pub fn Frame.placement(self, place: Int) -> Text {

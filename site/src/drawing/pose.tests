@@ -27,3 +27,12 @@ test "the two pages of an opening are drawn in front of the others" {
   expect frame(quire.regular(1, 3), :right_to_left, :open(1, 2)).back_to_front()
     == [0, 1, 5, 4, 3, 2]
 }
+
+test "the tags of a fan are far enough apart to be read" {
+  sheets = each(1..=quire.max_sheets)
+  drawn = frame(quire.regular(1, sheets), :right_to_left, :fanned)
+  for place in 1..2 * sheets {
+    (a, b) = (drawn.tag_point(place - 1), drawn.tag_point(place))
+    expect (a.x - b.x).hypot(a.y - b.y) > 23.0
+  }
+}
