@@ -36,3 +36,11 @@ test "the tags of a fan are far enough apart to be read" {
     expect (a.x - b.x).hypot(a.y - b.y) > 23.0
   }
 }
+
+test "a page is drawn from its left edge, so that its writing is never mirrored" {
+  drawn = frame(quire.regular(1, 1), :right_to_left, :open(0, 1))
+
+  // Both leaves stand at 75 degrees, whose sine is 0.966. The fold is at 280, 72.
+  expect drawn.placement(0) == "matrix(0.966 0.109 0 1 280.0 72.0)"
+  expect drawn.placement(1) == "matrix(0.966 -0.109 0 1 77.2 94.8)"
+}

@@ -75,3 +75,12 @@ test "an added leaf parts two pages that once faced each other" {
   expect explain(open_question(:faced_when_new, verso(10), about: patched), "Page 12r")
     == ("Correct", "Page 10v lay against 12r, until a leaf was put in between them.")
 }
+
+test "an irregular quire isn't explained by the sum, which fails there" {
+  expect explain(open_question(:loose_sheet, recto(11), about: cut), "Both 13r and 13v")
+    == (
+      "That overlooks what happened to this quire",
+      "Leaves 11 and 12 are the two halves of one sheet. So both sides of leaf 12 stayed in the box too. "
+        + "Count in from both ends, and let a lost leaf or a stub keep its place.",
+    )
+}

@@ -1,5 +1,6 @@
 import test_tabs { css }
 import ../helpers { answer, answer_the_rest, open_drill, saved_drill }
+import ../rules/pages
 
 with test_tabs
 
@@ -55,4 +56,11 @@ test "two clean books bring an irregular quire, and three more bring two changes
 
   expect changes == [0, 0, 1, 1, 1, 2]
   expect warnings == [false, true, true, true, false, false]
+}
+
+test "the summary charts every quire from its own side, with the lost half of a fold dashed" {
+  tab = helpers.open_question(:join, pages.recto(9), about: helpers.cut)
+  answer_the_rest(tab)
+  expect tab.texts(css(".column")).join(" ") == "8 7 6 5 4 3 2 1 15 14 13 12 11  10 9"
+  expect tab.attribute(css(".fold .lost_leaf"), "d") == "M220 0Q220 28 160 28"
 }
