@@ -73,6 +73,8 @@ pub fn Drill.answer(edit self, seen: Question, answer: Answer) {
 
 // A question can't be skipped.
 pub fn Drill.move_on(edit self) {
+  claim identical(self, Drill { ..old self, position: @position })
+
   if @position < @answers.size { @position += 1 }
 }
 

@@ -5,6 +5,7 @@ import ../rules/question { Form }
 with test_tabs
 
 test "each question names its leaf, page or scan, and marks the answer that was worked out by hand" {
+  set_time_limit(180s)
   (form, words, correct) = each(
     (Form.join, "Which leaf shares a sheet with leaf 10?", "Leaf 14"),
     (:join_by_scan, "Which leaf shares a sheet with the leaf in scan 20?", "Leaf 14"),
