@@ -21,6 +21,9 @@ const config = site.Config { base: "./" }
 // Progress is never erased unless the learner has agreed to that.
 claim before study.start_over() { dialog.confirm returned true }
 
+// Chance has a part only in the manuscripts that come after the first.
+claim never uses Random except [study.open_next_book]
+
 table Say   | text: Literal? {
   name      | `Which Leaf Joins Which`
   sections  | `Sections`

@@ -1,5 +1,5 @@
-import test_tabs { BrowserTab, css, open_tab }
-import ./helpers { answer_the_rest, open_drill }
+import test_tabs { BrowserTab, css, open_tab, wait }
+import ./helpers { answer_the_rest, open_drill, saved_drill }
 
 with test_tabs
 
@@ -56,4 +56,48 @@ test "a secure learner who starts over gets a new browser's six questions, and l
   expect tab.has_text(css(".goal"), "to unlock lost and added leaves")
   tab.click("Workbench")
   expect tab.is_visible("These tools unlock once you're secure on regular quires in the drill.")
+}
+
+type Step = choose(Key) | move_on | finish_book | turn_around | unfold_again | watch
+type Key = Int where 1 <= it <= 4
+type Visit = List<Step> where it.size <= 5
+
+fn click_if_offered(tab: BrowserTab, label: Str) {
+  if tab.is_visible(label) { tab.click(label) }
+}
+
+fn take_step(tab: BrowserTab, step: Step) {
+  match step {
+    :choose(key) => tab.press("{key}")
+    :move_on => for label in ["Open the next manuscript", "Continue"] {
+      click_if_offered(tab, label)
+    }
+    :finish_book => answer_the_rest(tab)
+    :turn_around => click_if_offered(tab, "Left to right")
+    :unfold_again => click_if_offered(tab, "Unfold again")
+    :watch => wait(3s)
+  }
+}
+
+// The words on the screen, and where each leaf of the standing quire is.
+fn appearance(tab: BrowserTab) -> (Text, List<Text?>) {
+  places = List.filled_by(tab.count(css(".place")), i => css(".place:nth-child({i + 1})"))
+  (tab.screen(), places.map(place => tab.attribute(place, "transform")))
+}
+
+test "whatever the last person did, starting over leaves no trace of it in any tab" (visit: Visit) {
+  set_time_limit(180s)
+  (tab, other_tab, trainer) = (open_drill(), open_drill(), open_new_browser())
+  for it in [tab, other_tab, trainer] { it.set_frame_rate(4) }
+  tab.press("1")
+  for step in visit { take_step(tab, step) }
+  press_start_over(tab)
+  wait(2s)
+  expect saved_drill(tab) == saved_drill(trainer)
+  expect appearance(tab) == appearance(trainer) and appearance(other_tab) == appearance(trainer)
+
+  // What's left over may only show when the quire next unfolds.
+  for learner in [tab, trainer] { helpers.answer(learner) }
+  wait(1.5s)
+  expect appearance(tab) == appearance(trainer) and appearance(other_tab) == appearance(trainer)
 }
