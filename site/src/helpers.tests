@@ -47,7 +47,7 @@ pub fn open_question(
 
 // Until the first answer, nothing is saved and the page shows the first drill.
 pub fn saved_drill(tab: BrowserTab) -> Drill {
-  json.try_decode<Drill>(tab.stored(:local, "drill") else "") else Drill(1)
+  json.try_decode<Drill>(tab.stored(:local, "drill") else "") else Drill()
 }
 
 // Presses the key of the right answer, or of one that shows just this slip if there is one.

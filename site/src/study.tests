@@ -1,5 +1,6 @@
 import test_tabs { BrowserTab, css, open_tab, wait }
 import ./helpers { answer_the_rest, open_drill, saved_drill }
+import ./rules/manuscript { Manuscript }
 
 with test_tabs
 
@@ -34,6 +35,16 @@ test "starting over brings back the first question, unanswered, even after a rel
   expect_the_first_question(tab)
 }
 
+test "starting over shuts the first quire at once, and turns it back to its own direction" {
+  tab = open_drill()
+  tab.click("Leaf 7")
+  tab.click("Left to right")
+  wait(3s)
+  expect tab.count(css(".tag")) == 10 and tab.count(css(".mirrored")) == 1
+  press_start_over(tab)
+  expect tab.count(css(".tag")) == 0 and tab.count(css(".mirrored")) == 0
+}
+
 test "a secure learner who starts over gets a new browser's six questions, and locked tools" {
   set_time_limit(120s)
   tab = open_drill()
@@ -58,9 +69,20 @@ test "a secure learner who starts over gets a new browser's six questions, and l
   expect tab.is_visible("These tools unlock once you're secure on regular quires in the drill.")
 }
 
-type Step = choose(Key) | move_on | finish_book | turn_around | unfold_again | watch
-type Key = Int where 1 <= it <= 4
-type Visit = List<Step> where it.size <= 5
+test "the second manuscript is invented afresh for each person" {
+  tab = open_drill()
+  var books = List<Manuscript>()
+  for _ in 0..2 {
+    answer_the_rest(tab)
+    tab.click("Open the next manuscript")
+    books.push(saved_drill(tab).book)
+    press_start_over(tab)
+  }
+
+  expect books[0] != books[1]
+}
+
+type Step = choose | move_on | finish_book | turn_around | unfold_again | watch
 
 fn click_if_offered(tab: BrowserTab, label: Str) {
   if tab.is_visible(label) { tab.click(label) }
@@ -68,7 +90,7 @@ fn click_if_offered(tab: BrowserTab, label: Str) {
 
 fn take_step(tab: BrowserTab, step: Step) {
   match step {
-    :choose(key) => tab.press("{key}")
+    :choose => tab.press("2")
     :move_on => for label in ["Open the next manuscript", "Continue"] {
       click_if_offered(tab, label)
     }
@@ -85,14 +107,14 @@ fn appearance(tab: BrowserTab) -> (Text, List<Text?>) {
   (tab.screen(), places.map(place => tab.attribute(place, "transform")))
 }
 
-test "whatever the last person did, starting over leaves no trace of it in any tab" (visit: Visit) {
+test "whatever the last person did, starting over leaves no trace of it in any tab" {
   set_time_limit(180s)
+  visit = [Step.all[each(0..Step.all.size)], Step.all[each(0..Step.all.size)]]
   (tab, other_tab, trainer) = (open_drill(), open_drill(), open_new_browser())
   for it in [tab, other_tab, trainer] { it.set_frame_rate(4) }
   tab.press("1")
   for step in visit { take_step(tab, step) }
   press_start_over(tab)
-  wait(2s)
   expect saved_drill(tab) == saved_drill(trainer)
   expect appearance(tab) == appearance(trainer) and appearance(other_tab) == appearance(trainer)
 

@@ -34,8 +34,11 @@ pub type Drill {
 
 pub Drill is Json
 
+// Everyone begins with the same manuscript, so a trainer can take a group through it together.
+pub fn Drill.new() -> Drill { begin(1) }
+
 // The first manuscript is a single Arabic quire.
-pub fn Drill.new(seed: Int) -> Drill {
+fn begin(seed: Int) -> Drill {
   claim result.regular == Runs {} and result.right_count == 0
 
   var rng = random.new(seed)

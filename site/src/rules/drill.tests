@@ -13,7 +13,7 @@ fn finish_book(edit drill: Drill, slip: Slip? = none) {
 }
 
 test "a learner who makes no mistake meets an irregular quire in the third book" (seed: u16) {
-  var drill = Drill(seed)
+  var drill = begin(seed)
   finish_book(edit drill)
   expect drill.regular == Runs { joins: 2, facing: 2, gaps: 2 }
   drill.open_next_book(seed + 1)
@@ -27,7 +27,7 @@ test "a learner who makes no mistake meets an irregular quire in the third book"
 }
 
 test "a learner who slips in every book never meets an irregular quire" {
-  var drill = Drill(5)
+  var drill = begin(5)
   for seed in 0..10 {
     finish_book(edit drill, slip: :wrong_side)
     drill.open_next_book(seed)
@@ -36,7 +36,7 @@ test "a learner who slips in every book never meets an irregular quire" {
 }
 
 test "opening from the wrong side brings another book from that side, once" {
-  var drill = Drill(1)
+  var drill = Drill()
   finish_book(edit drill, slip: :wrong_side)
   drill.open_next_book(2)
   expect drill.book.work.direction == :right_to_left
@@ -48,7 +48,7 @@ test "opening from the wrong side brings another book from that side, once" {
 }
 
 test "taking pages for leaves brings a thin book, and questions about scans" {
-  var drill = Drill(1)
+  var drill = Drill()
   finish_book(edit drill, slip: :pages_for_leaves)
   drill.open_next_book(2)
   expect drill.book.quires.all(quire => quire.sheets.size <= 3)
@@ -56,11 +56,11 @@ test "taking pages for leaves brings a thin book, and questions about scans" {
 }
 
 test "a question can't be skipped, answered twice, or answered from an old screen" {
-  var drill = Drill(1)
+  var drill = Drill()
   first = copy drill.questions[0]
   drill.move_on()
   drill.open_next_book(2)
-  expect drill == Drill(1)
+  expect drill == Drill()
   drill.answer(first, :no_leaf)
   drill.answer(first, first.right_answer())
   drill.move_on()
@@ -69,7 +69,7 @@ test "a question can't be skipped, answered twice, or answered from an old scree
 }
 
 test "a saved drill reads back, unless it's been edited to skip the regular quires" {
-  var drill = Drill(1)
+  var drill = Drill()
   finish_book(edit drill)
   saved = json.encode(drill)
   expect json.try_decode<Drill>(saved) == drill
