@@ -31,10 +31,11 @@ pub fn open_question(
   page: Page,
   about: Quire = plain,
   direction: Direction = :right_to_left,
+  seed: u16 = 0,
 ) -> BrowserTab {
   work = if direction == :right_to_left { Work.herbal } else { :psalter }
   book = Manuscript { work, shelf_number: 204, quires: [quire.regular(1, 4), about] }
-  question = Question { form, quire: about, direction, page }
+  question = Question { form, quire: about, direction, page, seed }
   open_saved(
     `{"regular":{"joins":3,"facing":3,"gaps":3},"right_count":9,"books_finished":2,`
       + `"book":`

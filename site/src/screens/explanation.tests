@@ -34,6 +34,41 @@ test "the other side of a leaf doesn't face it" {
     )
 }
 
+// The seed decides which of two mistaken openings is offered.
+test "a mistaken opening is explained by the leaf whose wrong side was picked" {
+  (seed, choice, sentence) = each(
+    (u16(1), "11r on the left, 10r on the right", "Leaf 10 has two pages, 10r and 10v"),
+    (0, "11r on the left, 11v on the right", "Leaf 11 has two pages, 11r and 11v"),
+  )
+  (verdict, reason) = explain(open_question(:opening, recto(11), seed: seed), choice)
+  expect verdict == "That mixes up pages and leaves"
+  expect reason.starts_with("{sentence}, which are back to back. The back of one leaf faces")
+}
+
+test "so is one that's also from the wrong side" {
+  tab = open_question(:opening, verso(11), direction: :left_to_right, seed: 1)
+  (verdict, reason) = explain(tab, "12v on the left, 11v on the right")
+  expect verdict == "That mixes up pages and leaves, and opens from the wrong side"
+  expect reason.starts_with("Leaf 12 has two pages, 12r and 12v")
+}
+
+test "forgetting one side of a loose sheet's other leaf is explained by that leaf" {
+  expect explain(open_question(:loose_sheet, recto(10)), "Page 15r")
+    == (
+      "That mixes up pages and leaves",
+      "Leaf 15 has two pages, 15r and 15v, which are back to back. "
+        + "Leaves 10 and 15 are the two halves of one sheet. So both sides of leaf 15 stayed in the box too. "
+        + "In a regular quire, every pair has the same sum: 10 + 15 = 9 + 16.",
+    )
+}
+
+test "the leaf that was confused is named in Arabic too" {
+  tab = open_question(:loose_sheet, recto(10))
+  tab.click("العربية")
+  (_, reason) = explain(tab, "الصفحة 15و")
+  expect reason.starts_with("للورقة 15 صفحتان، إحداهما خلف الأخرى: 15و، ثم 15ظ.")
+}
+
 test "the wrong side is explained for an Arabic book" {
   expect explain(open_question(:opening, verso(11)), "11v on the left, 12r on the right")
     == (
