@@ -1,7 +1,7 @@
 // The answers that a question offers. The wrong ones are what a learner would reach by a common
 // slip, so the one that's picked says what went wrong.
 import random
-import ./pages { Opening, Page, recto, verso }
+import ./pages { Opening, Page, Side, recto, verso }
 import ./question { Answer, Question }
 
 const choice_count = 4
@@ -31,6 +31,37 @@ pub fn slips_in(question: Question, answer: Answer) -> List<Slip> {
 
   if answer == question.right_answer() { return [] }
   lures(question).first_where(lure => lure.answer == answer)?.slips else []
+}
+
+// The leaf whose two sides this answer mixes up. In a question that gives a scan's number and asks
+// for a leaf or a page, the mix-up is over that number instead.
+pub fn confused_leaf(question: Question, answer: Answer) -> Int? {
+  claim (result is not none)
+    == (slips_in(question, answer).has(:pages_for_leaves)
+      and question.form is not :join_by_scan | :missing_number)
+
+  // Nobody is taught about a leaf that they didn't pick, or one that they got right.
+  claim if result is some(leaf) {
+    (any side: Side { names(answer, Page { leaf, side }) })
+      and any side: Side {
+        names(answer, Page { leaf, side }) != names(question.right_answer(), Page { leaf, side })
+      }
+  }
+
+  if question.form is :join_by_scan | :missing_number { return none }
+  if not slips_in(question, answer).has(:pages_for_leaves) { return none }
+  question.page.leaf
+}
+
+// Whether this page is part of what the answer says.
+spec fn names(answer: Answer, page: Page) -> Bool {
+  match answer {
+    :page(named) => page == named
+    :scan(scan) => page.scan() == scan
+    :opening(pair) => page == pair.left or page == pair.right
+    :leaf(leaf) | :both_sides(leaf) => page.leaf == leaf
+    :no_leaf | :lost_leaf | :nothing_missing => false
+  }
 }
 
 // A slip sometimes lands on the right answer by luck, and then the question can't show it up.

@@ -44,7 +44,7 @@ pub view Explanation(question: Question, given: Answer) {
       <Icon name={if @is_right { icons.circle_check } else { icons.lightbulb }}/>
       {say(if @is_right { :right } else { verdict(@slips) })}
     </h3>
-    <p>{reasons(question, @slips).map(it => say(it)).join(" ")}</p>
+    <p>{reasons(question, given).map(it => say(it)).join(" ")}</p>
   </div>
 }
 
@@ -58,18 +58,17 @@ fn verdict(slips: [Slip]) -> Say {
   }
 }
 
-fn reasons(question: Question, slips: [Slip]) -> List<Say> {
+fn reasons(question: Question, given: Answer) -> List<Say> {
   page = question.page
   name = page_name(page)
-  (front, back) = (recto(page.leaf), verso(page.leaf))
   scan_is = Say.scan_is(page.scan(), name)
   hands = Say.hands(pages.hand(:recto, question.direction))
 
   var found = List<Say>()
   if question.form is :join_by_scan | :missing_number {
-    found.push(:two_scans(page.leaf, front.scan(), back.scan()))
-  } else if slips.has(:pages_for_leaves) {
-    found.push(:two_pages(page.leaf, page_name(front), page_name(back)))
+    found.push(:two_scans(page.leaf, recto(page.leaf).scan(), verso(page.leaf).scan()))
+  } else if choices.confused_leaf(question, given) is some(leaf) {
+    found.push(:two_pages(leaf, page_name(recto(leaf)), page_name(verso(leaf))))
   }
 
   found + match question.form {

@@ -1,5 +1,7 @@
 import test_tabs { BrowserTab, css }
 import ../helpers { cut, open_question, patched }
+import ../rules/question { Form, can_ask }
+import ../rules/quire { Quire }
 
 with test_tabs
 
@@ -67,6 +69,41 @@ test "the leaf that was confused is named in Arabic too" {
   tab.click("العربية")
   (_, reason) = explain(tab, "الصفحة 15و")
   expect reason.starts_with("للورقة 15 صفحتان، إحداهما خلف الأخرى: 15و، ثم 15ظ.")
+}
+
+fn all_questions(quire: Quire, direction: pages.Direction, seed: u16) -> List<Question> {
+  var found = List<Question>()
+  for page in quire.leaves().flat_map(leaf => [recto(leaf), verso(leaf)]) {
+    for form in Form.all {
+      if can_ask(form, quire, page) { found.push(Question { form, quire, direction, page, seed }) }
+    }
+  }
+
+  found
+}
+
+test "any miss that's explained by a leaf's two pages is about the leaf that was got wrong" (
+  quire: Quire,
+  direction: pages.Direction,
+  seed: u16,
+) with Intl = messages.English {} {
+  for question in all_questions(quire, direction, seed) {
+    for given in choices.choices(question) {
+      [:two_pages(leaf, front, back), ..] = reasons(question, given) else continue
+      expect (front, back) == ("{leaf}r", "{leaf}v")
+      expect leaf == match (question.right_answer(), given) {
+        (:both_sides(partner), _) => partner
+        (:opening(actual), :opening(picked)) => {
+          if [actual.left, actual.right].has(picked.left) {
+            picked.right.leaf
+          } else {
+            picked.left.leaf
+          }
+        }
+        else => question.page.leaf
+      }
+    }
+  }
 }
 
 test "the wrong side is explained for an Arabic book" {
