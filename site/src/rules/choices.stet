@@ -1,7 +1,7 @@
 // The answers that a question offers. The wrong ones are what a learner would reach by a common
 // slip, so the one that's picked says what went wrong.
 import random
-import ./pages { Opening, Page, Side, recto, verso }
+import ./pages { Opening, Page, Side, page_in_scan, recto, verso }
 import ./question { Answer, Question }
 
 const choice_count = 4
@@ -42,15 +42,20 @@ pub fn confused_leaf(question: Question, answer: Answer) -> Int? {
 
   // Nobody is taught about a leaf that they didn't pick, or one that they got right.
   claim if result is some(leaf) {
-    (any side: Side { names(answer, Page { leaf, side }) })
-      and any side: Side {
-        names(answer, Page { leaf, side }) != names(question.right_answer(), Page { leaf, side })
-      }
+    (any side: Side { names(answer, Page { leaf, side }) }) and any side: Side {
+      names(answer, Page { leaf, side }) != names(question.right_answer(), Page { leaf, side })
+    }
   }
 
   if question.form is :join_by_scan | :missing_number { return none }
   if not slips_in(question, answer).has(:pages_for_leaves) { return none }
-  question.page.leaf
+  match answer {
+    :opening(pair) => if pair.left == question.page { pair.right.leaf } else { pair.left.leaf }
+    :page(page) => page.leaf
+    :scan(scan) => page_in_scan(scan).leaf
+    :leaf(leaf) | :both_sides(leaf) => leaf
+    :no_leaf | :lost_leaf | :nothing_missing => none
+  }
 }
 
 // Whether this page is part of what the answer says.
