@@ -19,6 +19,23 @@ test "a miscount is shown the sum, and isn't called a slip" {
     )
 }
 
+test "the outer sheet of a regular quire is explained without a sum" {
+  expect explain(open_question(:join, recto(16)), "Leaf 9")
+    == (
+      "Correct",
+      "Leaves 16 and 9 are the two halves of one sheet. "
+        + "The first and last leaves of a regular quire make its outer sheet.",
+    )
+}
+
+test "the outer sheet is explained in Arabic too" {
+  tab = open_question(:join, recto(9))
+  tab.click("العربية")
+  expect explain(tab, "الورقة 16").1
+    == "الورقتان 9 و16 هما نصفا فرخ واحد. "
+      + "الورقتان الأولى والأخيرة في الكراسة المنتظمة تكوّنان فرخها الخارجي."
+}
+
 test "a scan's number that's taken for a leaf's is named as that" {
   expect explain(open_question(:missing_number, verso(11)), "Page 22v")
     == (
