@@ -1,7 +1,7 @@
 import test_tabs { BrowserTab, css }
 import ../helpers { cut, open_question, patched }
 import ../rules/question { Form, can_ask }
-import ../rules/quire { Quire }
+import ../rules/quire { Quire, Sheet }
 
 with test_tabs
 
@@ -118,6 +118,29 @@ test "any miss that's explained by a leaf's two pages is about the leaf that was
           }
         }
         else => question.page.leaf
+      }
+    }
+  }
+}
+
+test "any join is explained by a rule that fits it, and a sum compares two different pairs" (
+  quire: Quire,
+) with Intl = messages.English {} {
+  for asked in [quire, Quire { ..quire, sheets: quire.sheets.map(_ => Sheet.intact) }] {
+    (first, last) = (asked.first_leaf, asked.last_leaf())
+    for question in all_questions(asked, :right_to_left, 0).filter(it => it.is_about_sheet()) {
+      partner = question.partner() else continue
+      leaf = question.page.leaf
+      expected = if not asked.is_regular() {
+        "let a lost leaf or a stub keep its place."
+      } else if first < leaf < last {
+        "the same sum: {leaf} + {partner} = {first} + {last}."
+      } else {
+        "The first and last leaves of a regular quire make its outer sheet."
+      }
+
+      for given in choices.choices(question) {
+        expect reasons(question, given).map(it => say(it)).join(" ").ends_with(expected)
       }
     }
   }
