@@ -43,6 +43,7 @@
   "site/src/screens/explanation.Say.inserted: Leaf {leaf} was added by itself, and only a stub holds it across the fold.": "أُضيفت الورقة {leaf} وحدها، ولا يمسكها وراء الطية إلا عقب.",
   "site/src/screens/explanation.Say.joined: Leaves {leaf} and {other} are the two halves of one sheet.": "الورقتان {leaf} و{other} هما نصفا فرخ واحد.",
   "site/src/screens/explanation.Say.miss: Not quite": "ليست هذه الإجابة",
+  "site/src/screens/explanation.Say.outer_sheet: The first and last leaves of a regular quire make its outer sheet.": "الورقتان الأولى والأخيرة في الكراسة المنتظمة تكوّنان فرخها الخارجي.",
   "site/src/screens/explanation.Say.pages_slip: That mixes up pages and leaves": "هذا خلط بين الصفحات والأوراق",
   "site/src/screens/explanation.Say.recto_gap: Two unnumbered versos come in a row, so the recto between them is missing: {page}.": "توالى ظهران بلا رقم، فالوجه الذي بينهما ناقص: {page}.",
   "site/src/screens/explanation.Say.right: Correct": "إجابة صحيحة",

@@ -18,6 +18,7 @@ table Say                               | text: Literal? {
   two_scans(leaf: Int, first: Int, second: Int) | `Each leaf takes two scans, so leaf {leaf} has scans {first} and {second}.`
   joined(leaf: Int, other: Int)         | `Leaves {leaf} and {other} are the two halves of one sheet.`
   sum(leaf: Int, other: Int, first: Int, last: Int) | `In a regular quire, every pair has the same sum: {leaf} + {other} = {first} + {last}.`
+  outer_sheet                           | `The first and last leaves of a regular quire make its outer sheet.`
   count_places                          | `Count in from both ends, and let a lost leaf or a stub keep its place.`
   widowed(leaf: Int)                    | `Leaf {leaf} stands alone, because the other half of its sheet was lost.`
   inserted(leaf: Int)                   | `Leaf {leaf} was added by itself, and only a stub holds it across the fold.`
@@ -98,10 +99,12 @@ fn about_partner(question: Question) -> List<Say> {
   var found: List<Say> = [:joined(leaf, other)]
   if question.form == :loose_sheet { found.push(:both_missing(other)) }
   found.push(
-    if quire.is_regular() {
-      :sum(leaf, other, quire.first_leaf, quire.last_leaf())
-    } else {
+    if not quire.is_regular() {
       :count_places
+    } else if quire.sheet_of(leaf) == 0 {
+      :outer_sheet
+    } else {
+      :sum(leaf, other, quire.first_leaf, quire.last_leaf())
     }
   )
   found
