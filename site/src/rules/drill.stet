@@ -35,12 +35,14 @@ pub type Drill {
 pub Drill is Json
 
 // Everyone begins with the same manuscript, so a trainer can take a group through it together.
-pub fn Drill.new() -> Drill { begin(1) }
+pub fn Drill.new() -> Drill {
+  claim result.regular == Runs {} and result.right_count == 0
+
+  begin(1)
+}
 
 // The first manuscript is a single Arabic quire.
 fn begin(seed: Int) -> Drill {
-  claim result.regular == Runs {} and result.right_count == 0
-
   var rng = random.new(seed)
   order = Order { direction: :right_to_left, quire_count: 1, is_thin: false, changes: [] }
   book = manuscript.invent(edit rng, order)
