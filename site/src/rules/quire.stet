@@ -6,6 +6,8 @@
 // pencil them. Nothing here knows which way the book is read.
 import json { Json }
 
+part proofs/quire
+
 // These limits are what the drawings have room for.
 pub const max_sheets = 8
 pub type FirstLeaf = Int where 1 <= it <= 99
@@ -56,6 +58,12 @@ pub fn Quire.holds_leaf(self, place: Int) -> Bool {
   @content(place) is :original_leaf | :added_leaf
 }
 
+// How many of the places before this one hold a leaf.
+spec fn Quire.leaves_before(self, place: Int) -> Int {
+  if place <= 0 or place > @place_count() { return 0 }
+  @leaves_before(place - 1) + (if @holds_leaf(place - 1) { 1 } else { 0 })
+}
+
 // The place of each leaf, in reading order.
 fn Quire.leaf_places(self) -> List<Int> {
   claim every place in result { 0 <= place < @place_count() and @holds_leaf(place) }
@@ -64,7 +72,8 @@ fn Quire.leaf_places(self) -> List<Int> {
     every earlier in 0..later { result[earlier] < result[later] }
   }
 
-  claim result.size <= @place_count()
+  claim result.size <= @place_count() and result.size == @leaves_before(@place_count())
+  claim every i, place in result { @leaves_before(place) == i }
   claim if @is_regular() {
     result.size == @place_count() and every i, place in result { place == i }
   }
@@ -116,21 +125,76 @@ pub fn Quire.with_partner(self, leaf: Int) -> List<Int> {
   if @partner(leaf) is some(other) { [leaf, other] } else { [leaf] }
 }
 
+pub spec fn Quire.lost_count(self) -> Int { @sheets.count(sheet => sheet is :lost(_)) }
+
+pub spec fn Quire.added_count(self) -> Int { @sheets.count(sheet => sheet is :added(_)) }
+
 // Only a leaf with a partner can be cut, so that something is always left of its sheet.
 pub fn Quire.cut(edit self, leaf: Int) {
   require @has_leaf(leaf) and @partner(leaf) is not none
+  spec was = old self
+  claim @first_leaf == was.first_leaf and @leaf_count() == was.leaf_count() - 1
+  claim @sheets.size == was.sheets.size and @content(was.place_of(leaf)) == :lost_leaf
+  claim @lost_count() == was.lost_count() + 1 and @added_count() == was.added_count()
+  claim parts_only(was, self, leaf)
 
   place = @place_of(leaf)
   @sheets[@depth(place)] = :lost(@half(place))
+  proof pairs_after_cut(was, self, leaf)
+}
+
+// The cut leaf's partner is left alone, and every other leaf has the partner that it had.
+spec fn parts_only(was: Quire, now: Quire, cut: Int) -> Bool {
+  every leaf in was.first_leaf..=was.last_leaf() {
+    leaf == cut
+      or now.partner(after_cut(cut, leaf)) == match was.partner(leaf) {
+        some(partner) if partner != cut => some(after_cut(cut, partner))
+        else => none
+      }
+  }
+}
+
+// A leaf's new number, once another has been cut.
+spec fn after_cut(cut: Int, leaf: Int) -> Int {
+  if leaf > cut { leaf - 1 } else { leaf }
 }
 
 pub fn Quire.add_after(edit self, leaf: Int) {
   require @has_leaf(leaf) and @sheets.size < max_sheets
+  spec was = old self
+  claim @first_leaf == was.first_leaf and @leaf_count() == was.leaf_count() + 1
+  claim @content(@place_of(leaf + 1)) == :added_leaf and @partner(leaf + 1) is none
+  claim @lost_count() == was.lost_count() and @added_count() == was.added_count() + 1
+  claim parts_none(was, self, leaf)
 
   place = @place_of(leaf)
   match @half(place) {
     :first => @sheets.insert(@depth(place) + 1, :added(:first))
     :second => @sheets.insert(@depth(place), :added(:second))
+  }
+
+  proof pairs_after_addition(was, self, leaf, was.depth(place) + Int(was.half(place) == :first))
+}
+
+// Every leaf that was there has the partner that it had, or still has none.
+spec fn parts_none(was: Quire, now: Quire, before: Int) -> Bool {
+  every leaf in was.first_leaf..=was.last_leaf() {
+    now.partner(after_addition(before, leaf))
+      == was.partner(leaf).map(partner => after_addition(before, partner))
+  }
+}
+
+// A leaf's new number, once another has been put in after the leaf `before`.
+spec fn after_addition(before: Int, leaf: Int) -> Int {
+  if leaf > before { leaf + 1 } else { leaf }
+}
+
+// Each leaf takes the next number, and a lost leaf or a stub takes none.
+pub proof fn numbered_without_gaps(quire: Quire, place: Int) {
+  require 0 <= place < quire.place_count()
+  claim (quire.leaf_at(place) is none) == (quire.content(place) is :lost_leaf | :stub)
+  claim if quire.leaf_at(place) is some(leaf) {
+    leaf == quire.first_leaf + quire.leaves_before(place) and quire.place_of(leaf) == place
   }
 }
 
