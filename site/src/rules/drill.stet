@@ -37,6 +37,7 @@ pub Drill is Json
 // Everyone begins with the same manuscript, so a trainer can take a group through it together.
 pub fn Drill.new() -> Drill {
   claim result.regular == Runs {} and result.right_count == 0
+  claim result.book.is_numbered_through()
 
   begin(1)
 }
@@ -123,6 +124,18 @@ pub fn Drill.open_next_book(edit self, seed: Int) {
       and @focus.on_pages == was.has_slipped(:pages_for_leaves)
       and @focus.on_side == was.has_slipped(:wrong_side)
       and (@book.work.direction == was.book.work.direction) == was.has_slipped(:wrong_side)
+  }
+
+  claim if (old self).is_finished() {
+    @book.is_numbered_through()
+      and (every quire in @book.quires { manuscript.is_bound_to_order(quire, @focus.on_pages) })
+      and if not @regular.is_secure() {
+        @book.is_regular()
+      } else if not @irregular.is_secure() {
+        @book.has_only([:lose_leaf]) or @book.has_only([:add_leaf])
+      } else {
+        @book.has_only([:lose_leaf, :add_leaf])
+      }
   }
 
   if not @is_finished() { return }

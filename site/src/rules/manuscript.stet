@@ -33,6 +33,33 @@ pub data Order {
 
 pub fn Manuscript.is_regular(self) -> Bool { @quires.all(quire => quire.is_regular()) }
 
+// The first leaf is 1, and each quire goes on from the one before it.
+pub spec fn Manuscript.is_numbered_through(self) -> Bool {
+  every i, quire in @quires {
+    quire.first_leaf == if i == 0 { 1 } else { @quires[i - 1].last_leaf() + 1 }
+  }
+}
+
+// One quire shows each of these changes, and the others are regular.
+pub spec fn Manuscript.has_only(self, changes: [Change]) -> Bool {
+  any changed in 0..@quires.size {
+    shows(@quires[changed], changes)
+      and every i, quire in @quires { i == changed or quire.is_regular() }
+  }
+}
+
+pub spec fn shows(quire: Quire, changes: [Change]) -> Bool {
+  quire.lost_count() == changes.count(change => change == :lose_leaf)
+    and quire.added_count() == changes.count(change => change == :add_leaf)
+}
+
+// It was bound with two or three sheets if it's thin, and otherwise with four or five. The outer
+// one is still whole.
+pub spec fn is_bound_to_order(quire: Quire, is_thin: Bool) -> Bool {
+  sheet_count = quire.sheets.size - quire.added_count()
+  quire.sheets[0] == :intact and if is_thin { 2 <= sheet_count <= 3 } else { 4 <= sheet_count <= 5 }
+}
+
 pub fn invent(edit rng: Rng, order: Order) -> Manuscript {
   claim result.work.direction == order.direction and result.quires.size == order.quire_count
   claim if order.changes.is_empty() { result.is_regular() }
@@ -40,14 +67,35 @@ pub fn invent(edit rng: Rng, order: Order) -> Manuscript {
     every quire in result.quires { quire.sheets.size <= 3 }
   }
 
+  claim result.is_numbered_through() and result.has_only(order.changes)
+  claim every quire in result.quires { is_bound_to_order(quire, order.is_thin) }
+
   // All the changes go in one quire, so the others are always regular.
   changed = rng.below(order.quire_count)
   var quires = List<Quire>()
   for index in 0..order.quire_count {
+    invariant quires.size == index
+    invariant every i, it in quires {
+      it.first_leaf == if i == 0 { 1 } else { quires[i - 1].last_leaf() + 1 }
+    }
+
+    invariant every i, it in quires {
+      if i == changed { shows(it, order.changes) } else { it.is_regular() }
+    }
+
+    invariant every it in quires { is_bound_to_order(it, order.is_thin) }
+
     changes = if index == changed { order.changes } else { [] }
     first_leaf = (quires.last()?.last_leaf() else 0) + 1
     var next = quire.regular(first_leaf, pick_sheet_count(edit rng, order.is_thin, changes))
-    for change in changes { apply(edit rng, edit next, change) }
+    for at, change in changes {
+      invariant next.first_leaf == first_leaf
+        and shows(next, changes[..at])
+        and is_bound_to_order(next, order.is_thin)
+
+      apply(edit rng, edit next, change)
+    }
+
     quires.push(next)
   }
 
@@ -63,6 +111,12 @@ fn pick_sheet_count(edit rng: Rng, is_thin: Bool, changes: [Change]) -> Int {
 
 // The outer sheet is left whole, so that a change always has a leaf on each side of it.
 fn apply(edit rng: Rng, edit changed: Quire, change: Change) {
+  spec was = old changed
+  claim changed.first_leaf == was.first_leaf and changed.sheets[0] == was.sheets[0]
+  claim changed.lost_count() == was.lost_count() + Int(change == :lose_leaf)
+  claim changed.added_count() == was.added_count() + Int(change == :add_leaf)
+  claim changed.sheets.size == was.sheets.size + Int(change == :add_leaf)
+
   inner_leaves = changed.leaves()
     .filter(leaf => changed.sheet_of(leaf) > 0 and changed.partner(leaf) is not none)
   leaf = rng.choice(inner_leaves) else panic("a quire that's changed has inner sheets")
