@@ -7,7 +7,7 @@ import ./lesson { Focus }
 import ./manuscript { Change, Manuscript, Order }
 import ./pages { Direction }
 import ./question { Answer, Question }
-import ./runs { Runs }
+import ./runs { Mark, Runs }
 
 pub type Count = Int where 0 <= it
 
@@ -31,12 +31,18 @@ pub type Drill {
   // Nobody gets that far on fewer than nine right answers.
   claim @regular.joins + @regular.facing + @regular.gaps <= @right_count
   claim @position <= @answers.size <= min(@position + 1, @questions.size)
+  // Only an answer changes the runs, and being secure is kept once it's earned.
+  claim every method except [answer] { @regular == old @regular and @irregular == old @irregular }
+  claim every method {
+    (not (old @regular).is_secure() or @regular.is_secure())
+      and (not (old @irregular).is_secure() or @irregular.is_secure())
+  }
 
 pub Drill is Json
 
 // Everyone begins with the same manuscript, so a trainer can take a group through it together.
 pub fn Drill.new() -> Drill {
-  claim result.regular == Runs {} and result.right_count == 0
+  claim result.regular == Runs {} and result.irregular == Runs {} and result.right_count == 0
   claim result.book.is_numbered_through()
 
   begin(1)
@@ -67,6 +73,16 @@ pub fn Drill.answer(edit self, seen: Question, answer: Answer) {
     @right_count == old @right_count + 1 and @miss_count == old @miss_count
   } else {
     @right_count == old @right_count and @regular.is_secure() == (old @regular).is_secure()
+  }
+
+  // It counts toward its own skill, on its own kind of quire.
+  spec mark = Mark { skill: seen.form.skill, is_right: answer == seen.right_answer() }
+  claim if is_open and seen.quire.is_regular() {
+    @regular.comes_after(old @regular, mark) and @irregular == old @irregular
+  }
+
+  claim if is_open and not seen.quire.is_regular() {
+    @irregular.comes_after(old @irregular, mark) and @regular == old @regular
   }
 
   if @question() != seen or @given_answer() is not none { return }

@@ -50,3 +50,10 @@ test "a run of pictures lacks just the page that's asked for" {
   shown = question.full_run().filter(page => question.is_scanned(page))
   expect shown == [recto(3), verso(3), recto(4), recto(5), verso(5)]
 }
+
+test "each form counts toward the skill that it asks about" {
+  forms = Skill.all.map(skill => Form.all.filter(form => form.skill == skill))
+  expect forms[Int(Skill.joins)] == [:join, :join_by_scan]
+  expect forms[Int(Skill.facing)] == [:opening, :facing_scan, :faced_when_new]
+  expect forms[Int(Skill.gaps)] == [:strip, :text_break, :missing_number, :camera, :loose_sheet]
+}

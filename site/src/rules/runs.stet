@@ -23,15 +23,19 @@ pub fn Runs.is_secure(self) -> Bool {
   @joins == secure_run and @facing == secure_run and @gaps == secure_run
 }
 
-// Once all three runs are complete they're kept, so a later miss takes nothing away.
-pub fn Runs.record(edit self, skill: Skill, is_right: Bool) {
-  claim if (old self).is_secure() {
-    self == old self
-  } else {
-    @of(skill) == if is_right { min((old self).of(skill) + 1, 3) } else { 0 }
-  }
+// How one answer was marked.
+pub data Mark { skill: Skill, is_right: Bool }
 
-  claim every other: Skill { other == skill or @of(other) == (old self).of(other) }
+// A right answer lengthens its own run, and a miss ends it. But once all three runs are complete
+// they're kept, so a later miss takes nothing away.
+pub spec fn Runs.comes_after(self, was: Runs, mark: Mark) -> Bool {
+  if was.is_secure() { return self == was }
+  @of(mark.skill) == (if mark.is_right { min(was.of(mark.skill) + 1, 3) } else { 0 })
+    and every other: Skill { other == mark.skill or @of(other) == was.of(other) }
+}
+
+pub fn Runs.record(edit self, skill: Skill, is_right: Bool) {
+  claim @comes_after(old self, Mark { skill, is_right })
 
   if @is_secure() { return }
   run = if is_right { min(@of(skill) + 1, secure_run) } else { 0 }
