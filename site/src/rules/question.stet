@@ -2,6 +2,7 @@
 import json { Json }
 import ./pages { Direction, Opening, Page, page_in_scan }
 import ./quire { Quire }
+import ./truth
 
 pub type Skill = joins | facing | gaps
 
@@ -81,6 +82,11 @@ pub fn Question.earlier_of_opening(self) -> Page {
 }
 
 pub fn Question.right_answer(self) -> Answer {
+  claim truth.is_true(self, result)
+
+  // Nobody is marked wrong for saying what's true.
+  claim every other: Answer { other == result or not truth.is_true(self, other) }
+
   match @form {
     :join | :join_by_scan => if @partner() is some(leaf) { :leaf(leaf) } else { :no_leaf }
     :opening => :opening(@page.opening(@direction))
@@ -94,6 +100,12 @@ pub fn Question.right_answer(self) -> Answer {
 
 // The pages that a run of pictures ought to have: this leaf's, and those of the leaves beside it.
 pub fn Question.full_run(self) -> List<Page> {
+  claim every page: Page {
+    result.has(page) == (@quire.has_leaf(page.leaf) and (page.leaf - @page.leaf).abs() <= 1)
+  }
+
+  claim every i in 1..result.size { result[i].scan() == result[i - 1].scan() + 1 }
+
   List
     .filled_by(6, i => page_in_scan(2 * @page.leaf - 3 + i))
     .filter(page => @quire.has_leaf(page.leaf))
