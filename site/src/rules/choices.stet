@@ -3,6 +3,8 @@
 import random
 import ./pages { Opening, Page, Side, page_in_scan, recto, verso }
 import ./question { Answer, Question }
+import ./quire
+import ./slips
 
 const choice_count = 4
 
@@ -14,6 +16,9 @@ data Lure { answer: Answer, slips: List<Slip> = [] }
 pub fn choices(question: Question) -> List<Answer> {
   claim result.has(question.right_answer()) and result.size <= choice_count
   claim every answer in result { result.count(other => other == answer) == 1 }
+  claim every answer in result {
+    answer == question.right_answer() or is_lure(question, answer)
+  }
 
   var offered: List<Answer> = [question.right_answer()]
   for lure in lures(question) {
@@ -31,6 +36,37 @@ pub fn slips_in(question: Question, answer: Answer) -> List<Slip> {
 
   if answer == question.right_answer() { return [] }
   lures(question).first_where(lure => lure.answer == answer)?.slips else []
+}
+
+spec fn is_lure(question: Question, answer: Answer) -> Bool {
+  any lure in lures(question) { lure.answer == answer }
+}
+
+// A wrong choice is put down to a slip just if that slip leads to it.
+pub proof fn finds_the_slips(question: Question, answer: Answer, slip: Slip) {
+  require choices(question).has(answer) and answer != question.right_answer()
+  claim slips_in(question, answer).has(slip) == slips.explains(slip, question, answer)
+
+  if question.quire.is_regular() {
+    quire.regular_partners_have_one_sum(question.quire, question.page.leaf)
+  }
+
+  if question.form is :join | :join_by_scan {
+    prove answer == lures(question)[0].answer or answer is :leaf(_) | :no_leaf
+    prove slips.explains(:pages_for_leaves, question, answer)
+      == (answer == lures(question)[0].answer)
+    prove if slips.explains(:overlooked_change, question, answer) { is_misled_by_mirror(question) }
+    prove if slips.explains(:overlooked_change, question, answer) {
+      lures(question)[1] == change_lure(answer)
+    }
+  }
+}
+
+// Nobody is told of a change to a quire that has had none, or that they took the wrong side when
+// they weren't asked about left and right.
+pub proof fn blames_only_what_was_asked(question: Question, answer: Answer) {
+  claim if question.quire.is_regular() { not slips_in(question, answer).has(:overlooked_change) }
+  claim question.form is :opening | :camera or not slips_in(question, answer).has(:wrong_side)
 }
 
 // The leaf whose two sides this answer mixes up. In a question that gives a scan's number and asks
@@ -144,6 +180,15 @@ fn is_misled_by_mirror(question: Question) -> Bool {
 }
 
 fn partner_lures(question: Question) -> List<Lure> {
+  claim every lure in result { lure.answer is :leaf(_) | :no_leaf }
+  claim if is_misled_by_mirror(question) {
+    result.size > 0 and result[0] == change_lure(:leaf(mirror_leaf(question)))
+  }
+
+  claim every i, lure in result {
+    lure.slips.is_empty() or (i == 0 and is_misled_by_mirror(question))
+  }
+
   var found = List<Lure>()
   if is_misled_by_mirror(question) { found.push(change_lure(:leaf(mirror_leaf(question)))) }
   nearby = near_misses(question).map(leaf => Lure { answer: :leaf(leaf) })

@@ -113,6 +113,9 @@ pub fn Drill.right_in_book(self) -> Int {
 pub fn Drill.practiced_slip(self) -> Slip? { @focus.practice().get(@position) }
 
 pub fn Drill.has_slipped(self, slip: Slip) -> Bool {
+  claim result
+    == any i in 0..@answers.size { choices.slips_in(@questions[i], @answers[i]).has(slip) }
+
   for i, answer in @answers {
     if choices.slips_in(@questions[i], answer).has(slip) { return true }
   }
