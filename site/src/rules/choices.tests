@@ -60,3 +60,28 @@ test "scan 1 is on leaf 1, so it can't tell pages from leaves" {
   expect not can_catch(about(:join_by_scan, recto(1)), :pages_for_leaves)
   expect can_catch(about(:join_by_scan, verso(1)), :pages_for_leaves)
 }
+
+// Each wrong choice that's offered, with the slips that it shows.
+fn verdicts(form: Form, quire: Quire, page: Page) -> Set<(Answer, List<Slip>)> {
+  question = Question { form, quire, direction: :right_to_left, page }
+  wrong = choices(question).filter(answer => answer != question.right_answer())
+  Set.of(wrong.map(answer => (answer, slips_in(question, answer))))
+}
+
+test "the slips in a quire with both a loss and an addition" {
+  // Its places hold 1, 2, a loss, 3, a stub, 4 (added), 5, 6, 7 and 8. So leaf 3 joins 5, not 6.
+  mended = Quire {
+    first_leaf: 1,
+    sheets: [:intact, :intact, :lost(:first), :intact, :added(:second)],
+  }
+
+  (pages, change): (List<Slip>, List<Slip>) = ([:pages_for_leaves], [:overlooked_change])
+  expect verdicts(:join, mended, recto(3))
+    == Set.of([(Answer.page(verso(3)), pages), (:leaf(6), change), (:no_leaf, [])])
+  expect verdicts(:join_by_scan, mended, recto(3))
+    == Set.of([(Answer.leaf(3), pages), (:leaf(6), change), (:no_leaf, [])])
+  expect verdicts(:loose_sheet, mended, recto(3))
+    == Set.of([(Answer.page(recto(5)), pages), (:both_sides(6), change), (:nothing_missing, [])])
+  expect verdicts(:faced_when_new, mended, verso(3))
+    == Set.of([(Answer.page(recto(3)), pages), (:page(recto(4)), change), (:lost_leaf, [])])
+}

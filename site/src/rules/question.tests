@@ -57,3 +57,92 @@ test "each form counts toward the skill that it asks about" {
   expect forms[Int(Skill.facing)] == [:opening, :facing_scan, :faced_when_new]
   expect forms[Int(Skill.gaps)] == [:strip, :text_break, :missing_number, :camera, :loose_sheet]
 }
+
+// Its places hold 1, 2, a loss, 3, a stub, 4 (added), 5, 6, 7 and 8.
+const mended = Quire {
+  first_leaf: 1,
+  sheets: [:intact, :intact, :lost(:first), :intact, :added(:second)],
+}
+
+// Its places hold 1, 2, 3 (added), a loss, 4, 5, 6, a stub, 7 and 8.
+const replaced = Quire {
+  first_leaf: 1,
+  sheets: [:intact, :intact, :added(:first), :lost(:first), :intact],
+}
+
+test "the answers when a loss and an addition are in different halves" {
+  joins = mended.leaves().map(leaf => answer(:join, mended, recto(leaf)))
+  expect joins == [:leaf(8), :leaf(7), :leaf(5), :no_leaf, :leaf(3), :no_leaf, :leaf(2), :leaf(1)]
+  expect answer(:join_by_scan, mended, page_in_scan(10)) == :leaf(3)
+  expect answer(:loose_sheet, mended, recto(3)) == :both_sides(5)
+  expect answer(:loose_sheet, mended, recto(6)) == :nothing_missing
+  expect answer(:faced_when_new, mended, recto(3)) == :lost_leaf
+  expect answer(:faced_when_new, mended, verso(3)) == :page(recto(5))
+  expect answer(:text_break, mended, verso(2)) == :nothing_missing
+}
+
+test "the answers when a leaf was added just where another was lost" {
+  joins = replaced.leaves().map(leaf => answer(:join, replaced, recto(leaf)))
+  expect joins == [:leaf(8), :leaf(7), :no_leaf, :leaf(5), :leaf(4), :no_leaf, :leaf(2), :leaf(1)]
+  expect answer(:faced_when_new, replaced, verso(2)) == :lost_leaf
+  expect answer(:faced_when_new, replaced, recto(4)) == :lost_leaf
+  expect not can_ask(:faced_when_new, replaced, verso(3))
+  expect not can_ask(:faced_when_new, replaced, verso(6))
+}
+
+// The claims start from which place holds which leaf. This model has no places: it's a pile of
+// leaves, which are taken out and put in. A leaf is known by its number when the book was new, and
+// an added one is none.
+type Pile = List<Int?>
+type SheetCount = Int where 1 <= it <= 5
+type Damage = cut(pick: u8) | add(pick: u8)
+type Damages = List<Damage> where it.size <= 3
+
+fn number_in(pile: Pile, original: Int) -> Int? { pile.find(original).map(index => index + 1) }
+
+test "a damaged quire's answers match a pile of leaves" (sheets: SheetCount, damages: Damages) {
+  var bound = quire.regular(1, sheets)
+  var pile: Pile = List.filled_by(2 * sheets, i => some(i + 1))
+  for damage in damages {
+    match damage {
+      :cut(pick) => {
+        index = Int(pick) % pile.size
+        original = pile[index] else continue
+        if not pile.has(2 * sheets + 1 - original) { continue }
+        _ = pile.remove(index)
+        bound.cut(index + 1)
+      }
+      :add(pick) => {
+        index = Int(pick) % pile.size
+        pile.insert(index + 1, none)
+        bound.add_after(index + 1)
+      }
+    }
+  }
+
+  expect bound.leaf_count() == pile.size
+  for index, entry in pile {
+    leaf = index + 1
+    partner = if entry is some(original) {
+      number_in(pile, 2 * sheets + 1 - original)
+    } else {
+      none
+    }
+
+    expect answer(:join, bound, recto(leaf)) == (partner.map(it => Answer.leaf(it)) else :no_leaf)
+    for (page, step) in [(recto(leaf), -1), (verso(leaf), 1)] {
+      faced = entry.map(it => it + step)
+      is_asked = faced is some(original)
+        and 1 <= original <= 2 * sheets
+        and 1 <= leaf + step <= pile.size
+        and pile[index + step] != original
+      expect can_ask(:faced_when_new, bound, page) == is_asked
+      if is_asked and faced is some(original) {
+        expect answer(:faced_when_new, bound, page) == match number_in(pile, original) {
+          some(other) => :page(if step == 1 { recto(other) } else { verso(other) })
+          none => :lost_leaf
+        }
+      }
+    }
+  }
+}
