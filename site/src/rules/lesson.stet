@@ -112,6 +112,12 @@ fn is_telling(question: Question) -> Bool {
   }
 
   quire = question.quire
-  if quire.is_regular() or question.form is :faced_when_new | :text_break { return true }
+
+  // If a leaf was added just before the loss, the run of scans would end short of it.
+  if question.form == :text_break {
+    return quire.content(quire.place_of(question.page.leaf + 1)) != :added_leaf
+  }
+
+  if quire.is_regular() or question.form == :faced_when_new { return true }
   question.partner() != quire.first_leaf + quire.last_leaf() - question.page.leaf
 }

@@ -2,6 +2,7 @@ import random
 import ./choices { choices }
 import ./manuscript { Change, Order, QuireCount }
 import ./question { Skill }
+import ./quire { Quire }
 
 fn lesson_for(
   seed: Int,
@@ -47,4 +48,70 @@ test "each slip is practiced first, in questions that could catch it again" (see
 
 test "no question is repeated when a thin book has fewer leaves than there are questions" {
   expect_variety(lesson_for(2829824248, 2, Focus { on_pages: true, on_side: true }, []))
+}
+
+fn book_of(quire: Quire) -> Manuscript {
+  Manuscript { work: :herbal, shelf_number: 204, quires: [quire] }
+}
+
+fn inner_pairs(quire: Quire) -> List<Int> {
+  quire.leaves().filter(leaf => quire.sheet_of(leaf) > 0 and quire.partner(leaf) is not none)
+}
+
+// Every way to give a quire a loss, an addition or both, inside its outer sheet.
+fn every_change(whole: Quire) -> List<Quire> {
+  var found: List<Quire> = [whole]
+  for leaf in inner_pairs(whole) {
+    var changed = whole
+    changed.cut(leaf)
+    found.push(changed)
+  }
+
+  for before in copy found {
+    for leaf in inner_pairs(before) {
+      var changed = before
+      changed.add_after(leaf)
+      found.push(changed)
+    }
+  }
+
+  found.filter(quire => not quire.is_regular())
+}
+
+fn expect_enough_to_ask(quire: Quire, slots: [Slot]) {
+  for slot in slots.filter(it => it.is_irregular != quire.is_regular()) {
+    questions = slot.forms.flat_map(form => candidates(book_of(quire), form, slot.is_irregular))
+    expect not questions.is_empty() and questions.all(question => choices(question).size == 4)
+  }
+}
+
+// Two quires of five sheets, one with a leaf added, put the third's first leaf at 22.
+test "every regular quire that can be invented has enough to ask about" {
+  whole = quire.regular(each(1..=22), each(2..=5))
+  expect_enough_to_ask(whole, page_practice + side_practice + regular_lesson + irregular_lesson)
+}
+
+// The quires before it are regular, so it starts at an odd leaf.
+test "so does every irregular one" {
+  whole = quire.regular(2 * each(0..=10) + 1, each(3..=5))
+  for changed in every_change(whole) { expect_enough_to_ask(changed, irregular_lesson) }
+}
+
+// Its explanation says that the text jumps after this page, and the book is opened there.
+test "a break in the text is asked about only just before the lost leaf" {
+  for changed in every_change(quire.regular(9, each(3..=5))) {
+    for question in candidates(book_of(changed), :text_break, true) {
+      start = changed.place_of(question.page.leaf)
+      skipped = List.filled_by(changed.place_of(question.page.leaf + 1) - start, i => start + i)
+      expect skipped.any(place => changed.content(place) == :lost_leaf)
+    }
+  }
+}
+
+test "so it's asked of a plain loss, and not when an added leaf hides the loss" {
+  cut = Quire { first_leaf: 9, sheets: [:intact, :intact, :lost(:first), :intact] }
+  expect candidates(book_of(cut), :text_break, true).map(it => it.page) == [verso(10)]
+  var replaced = cut
+  replaced.add_after(10)
+  expect candidates(book_of(replaced), :text_break, true).is_empty()
 }
