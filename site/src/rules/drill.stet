@@ -157,6 +157,10 @@ pub fn Drill.open_next_book(edit self, seed: Int) {
       }
   }
 
+  claim if (old self).is_finished() {
+    lesson.has_practice(@questions, @focus) and lesson.covers_skills(@questions, @book)
+  }
+
   if not @is_finished() { return }
   var rng = random.new(seed)
   focus = @next_focus()

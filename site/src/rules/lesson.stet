@@ -4,7 +4,7 @@ import random { Rng }
 import ./choices { Slip }
 import ./manuscript { Manuscript }
 import ./pages { page_in_scan, recto, verso }
-import ./question { Form, Question, can_ask }
+import ./question { Form, Question, Skill, can_ask }
 
 // The slips that the last manuscript showed up. Each adds two questions to the next one.
 pub data Focus { on_pages: Bool = false, on_side: Bool = false }
@@ -55,18 +55,50 @@ pub fn plan(edit rng: Rng, book: Manuscript, focus: Focus) -> List<Question> {
   claim result.size
     == 6 + (if focus.on_pages { 2 } else { 0 }) + (if focus.on_side { 2 } else { 0 })
 
+  claim has_practice(result, focus) and covers_skills(result, book)
+
   var slots = List<Slot>()
   if focus.on_pages { slots.extend(page_practice) }
   if focus.on_side { slots.extend(side_practice) }
   slots.extend(if book.is_regular() { regular_lesson } else { irregular_lesson })
 
   var asked = List<Question>()
-  for slot in slots { asked.push(fill(edit rng, slot, book, asked)) }
+  for at, slot in slots {
+    invariant asked.size == at and every i, question in asked { fits(question, slots[i]) }
+
+    asked.push(fill(edit rng, slot, book, asked))
+  }
+
   asked
+}
+
+// Two questions on scan numbers come first, and then two on left and right, if they're called for.
+pub spec fn has_practice(questions: [Question], focus: Focus) -> Bool {
+  page_count = if focus.on_pages { 2 } else { 0 }
+  side_count = if focus.on_side { 2 } else { 0 }
+  questions.size == page_count + side_count + 6
+    and (every i in 0..page_count {
+      questions[i].form is :missing_number | :join_by_scan | :facing_scan
+    })
+    and every i in page_count..page_count + side_count { questions[i].form is :opening | :camera }
+}
+
+// Every skill is asked about, in the irregular quire if there is one. So each run can be finished.
+pub spec fn covers_skills(questions: [Question], book: Manuscript) -> Bool {
+  every skill: Skill {
+    any question in questions {
+      question.form.skill == skill and question.quire.is_regular() == book.is_regular()
+    }
+  }
+}
+
+spec fn fits(question: Question, slot: Slot) -> Bool {
+  slot.forms.has(question.form) and question.quire.is_regular() != slot.is_irregular
 }
 
 fn fill(edit rng: Rng, slot: Slot, book: Manuscript, asked: [Question]) -> Question {
   claim book.quires.has(result.quire) and result.direction == book.work.direction
+  claim fits(result, slot)
 
   // The form is drawn first, or one that fits only a single page would hardly ever come up.
   forms = slot.forms.filter(form => not candidates(book, form, slot.is_irregular).is_empty())
@@ -90,6 +122,8 @@ fn candidates(book: Manuscript, form: Form, is_irregular: Bool) -> List<Question
   claim every it in result {
     book.quires.has(it.quire) and it.direction == book.work.direction
   }
+
+  claim every it in result { it.form == form and it.quire.is_regular() != is_irregular }
 
   var found = List<Question>()
   for quire in book.quires {

@@ -1,7 +1,6 @@
 import random
 import ./choices { choices }
 import ./manuscript { Change, Order, QuireCount }
-import ./question { Skill }
 import ./quire { Quire }
 
 fn lesson_for(
