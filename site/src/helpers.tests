@@ -17,6 +17,12 @@ pub const cut = Quire { first_leaf: 9, sheets: [:intact, :intact, :lost(:first),
 // Leaves 9 to 15, of which 11 was added.
 pub const patched = Quire { first_leaf: 9, sheets: [:intact, :intact, :added(:first), :intact] }
 
+// Leaves 9 to 16, with a loss between 10 and 11, and 12 added. So 11 joins 13, and 14 is alone.
+pub const mended = Quire {
+  first_leaf: 9,
+  sheets: [:intact, :intact, :lost(:first), :intact, :added(:second)],
+}
+
 pub fn open_saved(saved: Str) -> BrowserTab {
   tab = open_tab("/")
   tab.store(:local, "drill", saved)
@@ -71,4 +77,15 @@ pub fn open_drill() -> BrowserTab {
   tab = open_tab("/")
   tab.click("Drill")
   tab
+}
+
+pub fn in_arabic(tab: BrowserTab) -> BrowserTab {
+  tab.click("العربية")
+  tab
+}
+
+// A sentence that's missing from the catalog would show in English.
+pub fn expect_all_arabic(tab: BrowserTab) {
+  shown = tab.texts(css("main")).join(" ")
+  expect shown.size > 100 and not shown.bytes.any(c => c is 'a'..='z' | 'A'..='Z')
 }

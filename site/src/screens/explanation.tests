@@ -1,5 +1,5 @@
 import test_tabs { BrowserTab, css }
-import ../helpers { cut, open_question, patched }
+import ../helpers { cut, in_arabic, mended, open_question, patched }
 import ../rules/question { Form, can_ask }
 import ../rules/quire { Quire, Sheet }
 
@@ -195,4 +195,43 @@ test "an irregular quire isn't explained by the sum, which fails there" {
       "Leaves 11 and 12 are the two halves of one sheet. So both sides of leaf 12 stayed in the box too. "
         + "Count in from both ends, and let a lost leaf or a stub keep its place.",
     )
+}
+
+test "each kind of miss is named in Arabic" {
+  (form, about, choice, verdict) = each(
+    (Form.join, mended, "ولا ورقة", "ليست هذه الإجابة"),
+    (Form.join, mended, "الصفحة 11ظ", "هذا خلط بين الصفحات والأوراق"),
+    (Form.join, mended, "الورقة 14", "هذا يُغفل ما حدث لهذه الكراسة"),
+    (
+      Form.opening,
+      helpers.plain,
+      "11ظ على اليسار، 12و على اليمين",
+      "هذا فتح للكتاب من الجهة الخطأ",
+    ),
+    (
+      Form.opening,
+      helpers.plain,
+      "11ظ على اليسار، 11و على اليمين",
+      "هذا خلط بين الصفحات والأوراق، وفتح من الجهة الخطأ",
+    ),
+  )
+  expect explain(in_arabic(open_question(form, verso(11), about: about)), choice).0 == verdict
+}
+
+test "the sum is given in Arabic" {
+  expect explain(in_arabic(open_question(:join, recto(11))), "الورقة 13").1
+    == "الورقتان 11 و14 هما نصفا فرخ واحد. "
+      + "في الكراسة المنتظمة يتساوى مجموع كل ورقتين متصلتين: 11 + 14 = 9 + 16."
+}
+
+test "in Arabic, a Coptic book still has its verso under the left camera" {
+  tab = in_arabic(open_question(:camera, verso(11), direction: :left_to_right))
+  expect tab.texts(css("h2, h2 + p")) == [
+    "لم تعمل الكاميرا اليسرى. أي صورة تنقص؟",
+    "كان الكتاب مفتوحًا بين الورقتين 11 و12، وفوق كل صفحة كاميرا.",
+  ]
+  expect explain(tab, "الصفحة 12و").1
+    == "ظهر الورقة يقابل وجه الورقة التالية، فالصفحة 11ظ تقابل 12و. "
+      + "هذا الكتاب يُقرأ من اليسار إلى اليمين، فالظهر على اليسار والوجه على اليمين. "
+      + "كانت تلك الكاميرا فوق 11ظ."
 }
