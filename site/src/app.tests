@@ -1,4 +1,4 @@
-import test_tabs { BrowserTab, css, open_tab }
+import test_tabs { BrowserTab, css, open_tab, wait }
 import ./helpers { answer, saved_drill }
 import ./rules/pages
 
@@ -53,4 +53,31 @@ test "in Arabic, the drill carries on, and the book's left and right stay where 
   expect left_edge(tab, css(".column", text: "16")) < left_edge(tab, css(".column", text: "9"))
   tab.click("English")
   expect tab.texts(css(".explanation h3")) == ["Correct"]
+}
+
+// The page is mirrored in Arabic, and a Coptic book mustn't be mirrored with it.
+test "in Arabic, a Coptic book still starts on the left, in its choices, picture and chart" {
+  set_time_limit(120s)
+  tab = helpers.in_arabic(
+    helpers.open_question(:opening, pages.verso(11), direction: :left_to_right)
+  )
+  tab.click("11ظ على اليسار، 12و على اليمين")
+  wait(1s)
+  for (left, right) in [
+    (css(".right bdi", text: "11ظ"), css(".right bdi", text: "12و")),
+    (css(".folio", text: "11ظ"), css(".folio", text: "12و")),
+    (css(".caption", text: "ظهر · الصورة 22"), css(".caption", text: "وجه · الصورة 23")),
+    (css(".column", text: "9"), css(".column", text: "16")),
+  ] {
+    expect left_edge(tab, left) < left_edge(tab, right)
+  }
+}
+
+test "a run of scans is laid out in the order that the page's language is read" {
+  set_time_limit(120s)
+  tab = helpers.open_question(:strip, pages.recto(11))
+  tab.click("Page 11r")
+  expect left_edge(tab, css(".name", text: "10r")) < left_edge(tab, css(".name", text: "12v"))
+  tab.click("العربية")
+  expect left_edge(tab, css(".name", text: "10و")) > left_edge(tab, css(".name", text: "12ظ"))
 }

@@ -1,4 +1,5 @@
 import test_tabs { css, open_tab, wait }
+import ../helpers
 
 with test_tabs
 
@@ -33,4 +34,23 @@ test "each step's picture shows what its words say" {
   tab.click("Next")
   tab.click("Start the drill")
   expect tab.is_visible("Question 1 of 6")
+}
+
+test "the guide is all in Arabic, and shows an Arabic book's recto on the left" {
+  tab = helpers.in_arabic(open_tab("/"))
+  expect tab.is_visible("4 أفرخ فيها 8 أوراق و16 صفحة.")
+  var terms = List<Text>()
+  for step in 1..=4 {
+    wait(2s)
+    expect tab.is_visible("الخطوة {step} من 5")
+    helpers.expect_all_arabic(tab)
+    terms.extend(tab.texts(css("dfn")))
+    if step < 4 { tab.click("التالي") }
+  }
+
+  expect terms == ["كراسة", "الفرخ", "ورقة", "الوجه", "الظهر", "صفحة", "تقابل"]
+  expect tab.attribute(css(".caption", text: "وجه · الصورة 7"), "x") == "160"
+  expect tab.attribute(css(".caption", text: "ظهر · الصورة 6"), "x") == "400"
+  tab.click("التالي")
+  helpers.expect_all_arabic(tab)
 }

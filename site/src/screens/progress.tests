@@ -54,3 +54,16 @@ test "a damaged save gives a fresh drill" {
   answer(tab)
   expect tab.is_visible("1 of 1 correct so far")
 }
+
+test "in Arabic, each run has its own name, and only the button that says so erases them" {
+  tab = helpers.in_arabic(open_question(:join, recto(9), about: cut))
+  tab.click("الورقة 14")
+  expect tab.texts(css("dt")) == ["الأوراق المتصلة", "الصفحات المتقابلة", "الصور الناقصة"]
+  expect tab.attribute(css("dl > div:first-child .run"), "aria-label") == "0 من 3 على التوالي"
+  tab.click("ابدأ من جديد")
+  tab.click("احتفظ به")
+  expect tab.is_visible("الصحيح حتى الآن: 9 من 10")
+  tab.click("ابدأ من جديد")
+  tab.click("امحُه")
+  expect helpers.saved_drill(tab).answered() == 0
+}

@@ -64,3 +64,21 @@ test "the summary charts every quire from its own side, with the lost half of a 
   expect tab.texts(css(".column")).join(" ") == "8 7 6 5 4 3 2 1 15 14 13 12 11  10 9"
   expect tab.attribute(css(".fold .lost_leaf"), "d") == "M220 0Q220 28 160 28"
 }
+
+test "the summary gives the score, the correction and the next direction in Arabic" {
+  tab = helpers.in_arabic(helpers.open_question(:join, pages.recto(11)))
+  tab.click("الصفحة 11ظ")
+  tab.click("متابعة")
+  expect tab.texts(css("hgroup > *")) == ["انتهى المخطوط 3", "الصحيح: 0 من 1"]
+  expect tab.texts(css(".missed small")) == ["الإجابة: الورقة 14"]
+  expect tab.attribute(css(".missed .mark"), "aria-label") == "خطأ"
+  expect tab.texts(css(".coming p")) == [
+    "يُفتح من الجهة الأخرى، ويُقرأ من اليسار إلى اليمين.",
+    "خلطت بين الصفحات والأوراق، فكراسات التالي رقيقة، وفيه سؤالان إضافيان عن أرقام الصور.",
+    "أتقنت الكراسات المنتظمة، ففي إحدى كراساته ورقة مفقودة أو مضافة.",
+  ]
+  helpers.expect_all_arabic(tab)
+  tab.click("افتح المخطوط التالي")
+  expect tab.has_text(css(".title"), "قبطي، يُقرأ من اليسار إلى اليمين")
+  expect tab.texts(css(".eyebrow span")) == ["السؤال 1 من 8", "تدريب إضافي: الصفحات والأوراق"]
+}

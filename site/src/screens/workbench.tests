@@ -97,3 +97,21 @@ test "starting over clears an irregular quire from the workbench" {
   expect tab.count(css(".column.lost_leaf")) == 0
     and tab.texts(css("h2")) == ["Leaf 8 joins leaf 1"]
 }
+
+test "the workbench names the same leaves, scans and sides in Arabic" {
+  tab = helpers.in_arabic(helpers.open_question(:join, recto(11)))
+  tab.click("طاولة العمل")
+  tab.click("الورقة 3")
+  expect tab.texts(css("h2")) == ["الورقة 3 تتصل بالورقة 6"]
+  expect tab.texts(css(".side > *"))
+    == ["3و", "الصورة 5، على اليسار", "تقابل 2ظ", "3ظ", "الصورة 6، على اليمين", "تقابل 4و"]
+  tab.click("من اليسار")
+  expect tab.is_visible("الصورة 5، على اليمين") and tab.is_visible("الصورة 6، على اليسار")
+  tab.click("اقطع الورقة 3")
+  expect tab.texts(css("h2")) == ["الورقة 5 لا تتصل بغيرها"]
+  expect tab.is_visible("الأفرخ: 4 · الأوراق: 7 · الصفحات: 14")
+  expect tab.attribute(css(".column.lost_leaf span"), "aria-label") == "ورقة مفقودة"
+  tab.click("أضف ورقة بعد 5")
+  expect tab.attribute(css(".column.stub span"), "aria-label") == "عقب ورقة"
+  helpers.expect_all_arabic(tab)
+}
