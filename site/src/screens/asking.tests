@@ -77,3 +77,33 @@ test "two tabs share one drill, and a question is answered only once" {
   expect first.is_visible("Question 2 of 6") and second.is_focused(css("h2"))
   expect saved_drill(first).right_count + saved_drill(first).miss_count == 1
 }
+
+test "before an answer, no mark or color gives it away, and each choice shows its key" {
+  tab = open_question(:join, recto(11))
+  hints = css(".choice:is(.right, .wrong), .column:is(.colored, .lit, .wrong), .dim")
+  expect tab.count(hints) == 0 and tab.texts(css(".key")) == ["1", "2", "3", "4"]
+  tab.click("Leaf 14")
+  expect tab.count(css(".column.colored")) == 8 and tab.count(css(".choice.right")) == 1
+}
+
+test "a Coptic book has a Coptic title" {
+  expect open_question(:join, recto(11), direction: :left_to_right).texts(css(".title > *"))
+    == ["A Psalter from the Fayyum", "MS 204 · Coptic, read from left to right"]
+}
+
+test "a break in the text shows a whole run, before and after it's answered" {
+  tab = open_question(:text_break, verso(10), about: cut)
+  expect tab.texts(css(".strip li")) == ["9", "", "10", "", "11", ""]
+  tab.click("None")
+  expect tab.texts(css(".strip .name")) == ["9r", "9v", "10r", "10v", "11r", "11v"]
+  expect tab.count(css(".gap")) == 0
+}
+
+test "in a run, only a recto has a number, in the corner that's away from the fold" {
+  (direction, x) = each((pages.Direction.right_to_left, "48"), (:left_to_right, "162"))
+  tab = open_question(:strip, recto(11), direction: direction)
+  labels =
+    ["1", "2"].map(n => tab.attribute(css(".strip li:nth-child({n}) svg"), "aria-label") else "")
+  expect labels == ["A page with the number 10", "A page with no number"]
+  expect tab.attribute(css(".strip svg > text", text: "10"), "x") == x
+}

@@ -24,6 +24,30 @@ test "each question names its leaf, page or scan, and marks the answer that was 
   expect tab.texts(css(".explanation h3")) == ["Correct"]
 }
 
+test "each question sets its own scene" with Intl = messages.English {} {
+  scans = "Each page gets one scan, and scan 1 is page 1r."
+  run = "The text jumps somewhere. These are in the order they were shot, and only rectos carry a number."
+  scenes = Form.all.map(form => context(Question {
+    form,
+    quire: cut,
+    direction: :right_to_left,
+    page: verso(10),
+  }))
+
+  expect scenes == [
+    "Count in from both ends of the quire.",
+    scans,
+    "Pick the way that the book lies open in front of you.",
+    scans,
+    "Its ink left a mark on the page that it first lay against.",
+    run,
+    run,
+    scans,
+    "The book lay open between leaves 10 and 11, with a camera over each page.",
+    "The whole sheet that carries it had come loose, and was left in the box.",
+  ]
+}
+
 test "each question is asked and explained in Arabic, about a quire with a loss and an addition" {
   set_time_limit(180s)
   count_places = "عُدّ من الطرفين نحو الوسط، واحسب مكان الورقة المفقودة أو العقب."
