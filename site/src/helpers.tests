@@ -89,3 +89,13 @@ pub fn expect_all_arabic(tab: BrowserTab) {
   shown = tab.texts(css("main")).join(" ")
   expect shown.size > 100 and not shown.bytes.any(c => c is 'a'..='z' | 'A'..='Z')
 }
+
+// The pages that are left bright when the sheets are pulled apart.
+pub fn undimmed(tab: BrowserTab) -> List<Text> { tab.texts(css(".place:not(:has(.dim)) .folio")) }
+
+// How far across the picture a leaf's tag is. Its transform is "translate(X Y)".
+pub fn tag_x(tab: BrowserTab, leaf: Int) -> F64 {
+  transform = tab.attribute(css(".tag", text: "{leaf}"), "transform") else panic("no transform")
+  (x, _) = transform.replace("translate(", "").cut(' ')
+  x.to_float() else panic("the transform has another form")
+}

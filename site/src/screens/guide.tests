@@ -18,7 +18,7 @@ test "each step's picture shows what its words say" {
   wait(2s)
   expect tab.count(css(".tag")) == 8 and tab.is_visible("4 sheets make 8 leaves and 16 pages.")
   tab.click("Next")
-  expect tab.texts(css(".tag.lit")) == ["2", "7"]
+  expect tab.texts(css(".tag.lit")) == ["2", "7"] and helpers.undimmed(tab) == ["2v", "7r"]
   tab.click("Next")
   wait(1s)
   expect tab.texts(css(".caption.lit")) == ["Recto · scan 5"]

@@ -1,11 +1,9 @@
 import test_tabs { BrowserTab, css, wait }
-import ../helpers { open_question, patched, saved_drill }
+import ../drawing/pose
+import ../helpers { cut, mended, open_question, patched, saved_drill, tag_x, undimmed }
 import ../rules/pages { recto, verso }
 
 with test_tabs
-
-// The pages that are left bright when the sheets are pulled apart.
-fn undimmed(tab: BrowserTab) -> List<Text> { tab.texts(css(".place:not(:has(.dim)) .folio")) }
 
 test "a miss fans the quire, and then pulls out the sheet" {
   tab = open_question(:join, recto(11))
@@ -55,4 +53,44 @@ test "moving on in the middle of an unfolding leaves the next quire shut" {
   wait(4s)
   expect tab.count(css(".tag")) == 0 and tab.count(css(".caption")) == 0
   expect tab.count(css(".mirrored")) == 0
+}
+
+test "a quire with a loss and an addition is drawn with each in its place" {
+  tab = open_question(:loose_sheet, recto(11), about: mended)
+  tab.click("Both 14r and 14v")
+  wait(3s)
+  expect tab.texts(css(".column")) == ["16", "15", "14", "13", "12", "", "11", "", "10", "9"]
+  expect tab.texts(css(".column.wrong")) == ["14"] and tab.texts(css(".tag.wrong")) == ["14"]
+  expect undimmed(tab) == ["11v", "13r"] and tab.texts(css(".page.added .folio")) == ["12r"]
+  expect tab.count(css(".ghost-leaf")) == 1 and tab.count(css(".sheet-2 > .ghost-leaf")) == 1
+  expect tab.count(css(".stub.added")) == 1 and tab.count(css(".sheet-4 > .stub.added")) == 1
+}
+
+test "in the fan of an irregular quire, partners' tags stand opposite each other" {
+  (direction, sign) = each((pages.Direction.right_to_left, 1.0), (:left_to_right, -1.0))
+  tab = open_question(:join, recto(11), about: mended, direction: direction)
+  tab.click("No leaf")
+  wait(1.5s)
+  middle = pose.width / 2.0
+  for (earlier, later) in [(9, 16), (10, 15), (11, 13)] {
+    expect sign * (tag_x(tab, earlier) - middle) > 0.0
+    expect (tag_x(tab, earlier) + tag_x(tab, later) - 2.0 * middle).abs() < 0.2
+  }
+}
+
+test "an opening lights both of its pages, and each has its name in the outer corner" {
+  tab = open_question(:facing_scan, recto(12))
+  tab.click("Scan 22")
+  wait(1s)
+  expect tab.texts(css(".caption.lit")) == ["Verso · scan 22", "Recto · scan 23"]
+  expect tab.attribute(css(".folio", text: "12r"), "x") == "42"
+  expect tab.attribute(css(".folio", text: "11v"), "x") == "168"
+}
+
+test "a break in the text opens the book at the loss, and lights no page as missing" {
+  tab = open_question(:text_break, verso(10), about: cut)
+  tab.click("None")
+  wait(1s)
+  expect tab.texts(css(".caption")) == ["Verso · scan 20", "Recto · scan 21"]
+  expect tab.count(css(".lit")) == 0
 }

@@ -56,6 +56,9 @@ test "two clean books bring an irregular quire, and three more bring two changes
 
   expect changes == [0, 0, 1, 1, 1, 2]
   expect warnings == [false, true, true, true, false, false]
+  answer_the_rest(tab)
+  expect tab.has_text(css(".coming"), "has both a lost leaf and an added one")
+  expect tab.texts(css(".goal")) == ["Regular and irregular quires are both secure. Well done."]
 }
 
 test "the summary charts every quire from its own side, with the lost half of a fold dashed" {
@@ -63,6 +66,7 @@ test "the summary charts every quire from its own side, with the lost half of a 
   answer_the_rest(tab)
   expect tab.texts(css(".column")).join(" ") == "8 7 6 5 4 3 2 1 15 14 13 12 11  10 9"
   expect tab.attribute(css(".fold .lost_leaf"), "d") == "M220 0Q220 28 160 28"
+  expect helpers.tag_x(tab, 9) > helpers.tag_x(tab, 15)
 }
 
 test "the summary gives the score, the correction and the next direction in Arabic" {

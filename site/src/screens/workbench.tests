@@ -1,5 +1,5 @@
 import test_tabs { BrowserTab, css, open_tab, wait }
-import ../helpers
+import ../helpers { tag_x, undimmed }
 
 with test_tabs
 
@@ -7,13 +7,6 @@ fn open_workbench() -> BrowserTab {
   tab = open_tab("/")
   tab.click("Workbench")
   tab
-}
-
-// How far across the picture a leaf's tag is. Its transform is "translate(X Y)".
-fn tag_x(tab: BrowserTab, leaf: Int) -> F64 {
-  transform = tab.attribute(css(".tag", text: "{leaf}"), "transform") else panic("no transform")
-  (x, _) = transform.replace("translate(", "").cut(' ')
-  x.to_float() else panic("the transform has another form")
 }
 
 test "picking a leaf shows its partner, its scans and what its pages face" {
@@ -114,4 +107,38 @@ test "the workbench names the same leaves, scans and sides in Arabic" {
   tab.click("أضف ورقة بعد 5")
   expect tab.attribute(css(".column.stub span"), "aria-label") == "عقب ورقة"
   helpers.expect_all_arabic(tab)
+}
+
+test "the two leaves of a sheet have one color, in the picture and in the chart" {
+  tab = open_workbench()
+  for depth in 0..4 {
+    (earlier, later) = (depth + 1, 8 - depth)
+    expect tab.texts(css(".column.sheet-{depth}")) == ["{later}", "{earlier}"]
+    expect tab.texts(css(".place.sheet-{depth} .folio")) == ["{earlier}v", "{later}r"]
+  }
+}
+
+test "the picked leaf's sheet is pulled out, and the book opens at the page that's pressed" {
+  tab = open_workbench()
+  tab.click("Leaf 6")
+  tab.click("Pulled apart")
+  wait(1s)
+  expect undimmed(tab) == ["3v", "6r"]
+  tab.click(css(".side:first-child"))
+  wait(1s)
+  expect tab.texts(css(".caption")) == ["Verso · scan 10", "Recto · scan 11"]
+  expect tab.texts(css(".caption.lit")) == ["Recto · scan 11"]
+}
+
+test "the switch shows which direction is chosen, with an arrow that points that way" {
+  tab = open_workbench()
+  chosen = css(`.panel .segmented [aria-pressed="true"]`)
+  arrow = css(`.panel .segmented [aria-pressed="true"] path`)
+
+  // The first arrow's shaft runs from 19 to 5, and the second's from 5 to 19.
+  expect tab.texts(chosen) == ["Right to left"]
+  expect tab.attribute(arrow, "d") == "M12 19l-7-7 7-7M19 12H5"
+  tab.click("Left to right")
+  expect tab.texts(chosen) == ["Left to right"]
+  expect tab.attribute(arrow, "d") == "M5 12h14M12 5l7 7-7 7"
 }
