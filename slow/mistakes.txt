@@ -1,0 +1,291 @@
+# Mistakes for plant.py. Each has a title, its file in site/src and what should catch it (a file of
+# tests, or `prove`), and then the text to replace and its replacement.
+
+# The five that got past the build's tests. They weren't written down, so these are worked out from
+# the tests that were added for them.
+
+Build: a page's writing is mirrored
+drawing/pose.stet -> drawing/pose
+- if fold.x <= tip.x { (fold, tip) } else { (tip, fold) }
++ (fold, tip)
+
+Build: an irregular quire is explained by the sum
+screens/explanation.stet -> screens/explanation
+- if not quire.is_regular() {
++ if quire.sheets.size > 7 {
+
+Build: a prompt gives a leaf's number as a scan's
+screens/prompts.stet -> screens/prompts
+- :facing_scan(page.scan())
++ :facing_scan(page.leaf)
+
+Build: the summary charts a book from the wrong side
+screens/summary.stet -> screens/summary
+- <Chart quire={quire} direction={drill.book.work.direction}/>
++ <Chart quire={quire} direction={:left_to_right}/>
+
+Build: the wrong half of a fold is dashed
+drawing/chart_view.stet -> screens/summary
+- @drawn.columns[end].content.name
++ @drawn.columns[arc.left + arc.right - end].content.name
+
+# The rules, where a proof has to notice without help from the tests.
+
+Rule: a miss doesn't end a run
+rules/drill.stet -> prove
+- runs.record(seen.form.skill, is_right)
++ if is_right { runs.record(seen.form.skill, is_right) }
+
+Rule: a regular quire counts toward the irregular runs once it's secure
+rules/drill.stet -> prove
+- edit runs = if seen.quire.is_regular() {
++ edit runs = if not @regular.is_secure() {
+
+Rule: a secure learner never gets both changes
+rules/drill.stet -> prove
+- return [:lose_leaf, :add_leaf]
++ return [:lose_leaf]
+
+Rule: an ordered addition isn't made
+rules/manuscript.stet -> prove
+- :add_leaf => changed.add_after(leaf)
++ :add_leaf => {}
+
+Rule: a number is skipped between quires
+rules/manuscript.stet -> prove
+- (quires.last()?.last_leaf() else 0) + 1
++ (quires.last()?.last_leaf() else -1) + 2
+
+Rule: a leaf is added one sheet too far in
+rules/quire.stet -> prove
+- @sheets.insert(@depth(place), :added(:second))
++ @sheets.insert(@depth(place) + 1, :added(:second))
+
+Rule: the key stops at a stub
+rules/question.stet -> prove
+- :added_leaf | :stub => {}
++ :added_leaf => {}; :stub => return Answer.lost_leaf
+
+Rule: the key gives the other side of a leaf as the facing scan
+rules/question.stet -> prove
+- :scan(@page.facing().scan())
++ :scan(@page.overleaf().scan())
+
+Rule: the wrong camera's page is called a mix-up of pages and leaves
+rules/choices.stet -> prove
+- side_lure(:page(page.facing())),
++ pages_lure(:page(page.facing())),
+
+# The screens.
+
+Screen: the sum is given for the wrong pair
+screens/explanation.stet -> screens/explanation
+- :sum(leaf, other, quire.first_leaf, quire.last_leaf())
++ :sum(leaf, other, quire.last_leaf(), quire.first_leaf)
+
+Screen: a missing recto is explained as a verso
+screens/explanation.stet -> screens/prompts
+- { :recto_gap(name) }
++ { :verso_gap(name) }
+
+Screen: a question on scans doesn't say how they're numbered
+screens/prompts.stet -> screens/prompts
+- :missing_number => :about_scans
++ :missing_number => :about_join
+
+Screen: a break in the text is set in the wrong scene
+screens/prompts.stet -> screens/prompts
+- :faced_when_new => :about_offset
++ :faced_when_new => :about_opening
+
+Screen: a break in the text has no run of scans
+screens/asking.stet -> screens/asking
+- if question.form is :strip | :text_break {
++ if question.form is :strip {
+
+Screen: the right choice is marked before an answer
+screens/choice_grid.stet -> screens/asking
+- is_right = given is not none and choice
++ is_right = choice
+
+Screen: the choices show the wrong keys
+screens/choice_grid.stet -> screens/asking
+-             "{i + 1}"
++             "{4 - i}"
+
+Screen: a scan's number is in the inner corner
+screens/scan_strip.stet -> screens/asking
+- { 48 } else { 162 }
++ { 162 } else { 48 }
+
+Screen: a verso's thumbnail is read out with a number
+screens/scan_strip.stet -> screens/asking
+- say(if page.side == :recto {
++ say(if page.side == :verso {
+
+Screen: the shut quire's chart colors each pair
+drawing/chart_view.stet -> screens/asking
+- class.colored={not is_hidden}
++ class.colored={true}
+
+Screen: the chart doesn't mark the leaf that was picked by mistake
+drawing/chart_view.stet -> screens/question_stage
+- column.leaf is not none and column.leaf == marks.wrong
++ false
+
+Screen: two leaves of a sheet have different colors in the chart
+drawing/chart_view.stet -> screens/workbench
+- sheet-{quire.depth(column.place)}
++ sheet-{column.place}
+
+Screen: two leaves of a sheet have different colors in the picture
+drawing/bundle.stet -> screens/workbench
+- sheet-{quire.depth(place)}
++ sheet-{place}
+
+Screen: a tag floats over another leaf
+drawing/bundle.stet -> screens/question_stage
+- place={quire.place_of(leaf)}
++ place={leaf - quire.first_leaf}
+
+Screen: a stub is drawn as a lost leaf
+drawing/bundle.stet -> screens/question_stage
+- if @content == :lost_leaf {
++ if @content is :lost_leaf | :stub {
+
+Screen: an added leaf isn't blue
+drawing/bundle.stet -> screens/question_stage
+- is_added={@content == :added_leaf}
++ is_added={false}
+
+Screen: a page's name is beside the fold
+drawing/page_art.stet -> screens/question_stage
+- { width - 42.0 } else { 42.0 }
++ { 42.0 } else { width - 42.0 }
+
+Screen: a book is opened one leaf late at a recto
+drawing/pose.stet -> screens/guide
+- { page.leaf } else { page.leaf - 1 }
++ { page.leaf } else { page.leaf }
+
+Screen: the picture of a question is always of an Arabic book
+screens/question_stage.stet -> screens/question_stage
+- quire={question.quire} direction={@direction} stance
++ quire={question.quire} direction={:right_to_left} stance
+
+Screen: an opening lights only one of its pages
+drawing/unfolding.stet -> screens/question_stage
+- => [page, page.facing()]
++ => [page]
+
+Screen: a break in the text lights a page as missing
+drawing/unfolding.stet -> screens/question_stage
+- => List<pages.Page>()
++ => List.filled(1, page)
+
+Screen: a loose sheet's wrong leaf isn't marked
+drawing/unfolding.stet -> screens/question_stage
+- :leaf(leaf) | :both_sides(leaf) if
++ :leaf(leaf) if
+
+Screen: the summary stands a book up from the wrong side
+screens/summary.stet -> screens/summary
+- direction={drill.book.work.direction} stance
++ direction={:left_to_right} stance
+
+Screen: the summary ticks a miss
+screens/summary.stet -> screens/summary
+- { :was_right } else { :was_missed }
++ { :was_missed } else { :was_right }
+
+Screen: the summary never foretells both changes
+screens/summary.stet -> screens/summary
+- { :two_changes } else { :one_change }
++ { :thin } else { :one_change }
+
+Screen: mastering irregular quires goes unsaid
+screens/progress.stet -> screens/summary
+- {say(:mastered)}
++ {say(:toward_irregular)}
+
+Screen: the direction switch shows the other direction as chosen
+screens/controls.stet -> screens/workbench
+- aria-pressed={choice == direction}
++ aria-pressed={choice != direction}
+
+Screen: the direction switch's arrows point backward
+screens/controls.stet -> screens/workbench
+- { icons.arrow_left } else { icons.arrow_right }
++ { icons.arrow_right } else { icons.arrow_left }
+
+Screen: the workbench pulls out the wrong sheet
+screens/workbench.stet -> screens/workbench
+- :apart(@bench.quire.sheet_of(@leaf))
++ :apart(0)
+
+Screen: the workbench opens at the other side of the leaf
+screens/workbench.stet -> screens/workbench
+- pose.open_at(@bench.quire, @bench.picked)
++ pose.open_at(@bench.quire, @bench.picked.overleaf())
+
+Screen: the workbench's tools are never locked
+screens/workbench.stet -> screens/workbench
+- is_unlocked={study.current.regular.is_secure()}
++ is_unlocked={true}
+
+Screen: the guide pulls out a sheet that it doesn't speak of
+screens/guide.stet -> screens/guide
+- sample.sheet_of(2)
++ sample.sheet_of(1)
+
+Screen: a Coptic work is given an Arabic title
+screens/catalog.stet -> screens/asking
+- :psalter   => :psalter
++ :psalter   => :astrolabe
+
+# The Arabic.
+
+Arabic: left and right are swapped in a choice
+../catalogs/ar.json -> words
+- {left} على اليسار، {right} على اليمين
++ {left} على اليمين، {right} على اليسار
+
+Arabic: the cameras are swapped
+../catalogs/ar.json -> words
+- left {اليسرى} other {اليمنى}
++ left {اليمنى} other {اليسرى}
+
+Arabic: two numbers are swapped in the score
+../catalogs/ar.json -> words
+- "الصحيح: {right} من {count}"
++ "الصحيح: {count} من {right}"
+
+Arabic: the guide gives a wrong number
+../catalogs/ar.json -> words
+- انفصلت معها الورقة 7
++ انفصلت معها الورقة 6
+
+Arabic: a recto is written as a verso
+../catalogs/ar.json -> words
+- "{leaf}و"
++ "{leaf}ظ"
+
+Arabic: a lost leaf is called an added one
+../catalogs/ar.json -> screens/prompts
+- فُقدت ورقة بين
++ أُضيفت ورقة بين
+
+Arabic: a reworded sentence is left in English
+screens/prompts.stet -> screens/prompts
+- `Count in from both ends of the quire.`
++ `Count inward from both ends of the quire.`
+
+Arabic: the chart is mirrored with the page
+drawing/chart_view.stet -> app
+- class="chart" dir="ltr"
++ class="chart"
+
+Arabic: an opening is mirrored with the page
+screens/choice_grid.stet -> app
+- class="opening" dir="ltr"
++ class="opening"
