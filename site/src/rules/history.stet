@@ -28,6 +28,7 @@ pub fn secure_means_three_in_a_row(steps: [Step]) -> ProofOnly<Bool> {
             proof one_more_mark(was.regular, drill.regular, regular, mark)
             spec regular = regular + [mark]
           } else {
+            // The same holds of the other kind of quire.
             proof one_more_mark(was.irregular, drill.irregular, irregular, mark)
             spec irregular = irregular + [mark]
           }
@@ -79,9 +80,6 @@ proof fn one_more_in_run(run: Int, marks: [Mark], mark: Mark, skill: Skill) {
 proof fn one_more_to_earn(marks: [Mark], mark: Mark) {
   claim has_earned(marks + [mark])
     == (has_earned(marks) or every skill: Skill { ends_right(marks + [mark], skill, 3) })
-
-  prove every count in 0..=marks.size { identical((marks + [mark])[..count], marks[..count]) }
-  prove identical((marks + [mark])[..marks.size + 1], marks + [mark])
 }
 
 proof fn one_more_mark(was: Runs, now: Runs, marks: [Mark], mark: Mark) {
@@ -89,6 +87,8 @@ proof fn one_more_mark(was: Runs, now: Runs, marks: [Mark], mark: Mark) {
   claim sums_up(now, marks + [mark])
 
   one_more_to_earn(marks, mark)
+
+  // Before the learner is secure, each of the three runs still matches its own skill's answers.
   if not was.is_secure() {
     one_more_in_run(was.joins, marks, mark, :joins)
     one_more_in_run(was.facing, marks, mark, :facing)

@@ -19,8 +19,6 @@ proof fn count_after_cut(was: Quire, now: Quire, cut: Int, place: Int) {
   if place > 0 {
     count_after_cut(was, now, cut, place - 1)
     prove now.holds_leaf(place - 1) == (was.holds_leaf(place - 1) and place - 1 != cut)
-    count_one_more(was, place)
-    count_one_more(now, place)
   }
 }
 
@@ -38,8 +36,6 @@ proof fn leaf_after_cut(was: Quire, now: Quire, leaf: Int, place: Int) {
     else => none
   }
 
-  numbered_without_gaps(was, place)
-  numbered_without_gaps(now, place)
   count_after_cut(was, now, was.place_of(leaf), place)
 }
 
@@ -56,6 +52,8 @@ proof fn pairs_after_cut(was: Quire, now: Quire, leaf: Int) {
       }
   } by {
     leaf_after_cut(was, now, leaf, was.place_of(other))
+
+    // Its partner's place is across the fold, before and after.
     leaf_after_cut(was, now, leaf, was.across(was.place_of(other)))
   }
 }
@@ -86,7 +84,6 @@ proof fn count_after_addition(was: Quire, now: Quire, depth: Int, added: Int, pl
 
   if place > 0 {
     count_after_addition(was, now, depth, added, place - 1)
-    prove now.holds_leaf(moved(was, depth, place - 1)) == was.holds_leaf(place - 1)
     count_one_more(was, place)
   }
 
@@ -106,8 +103,6 @@ proof fn leaf_after_addition(was: Quire, now: Quire, leaf: Int, depth: Int, plac
   claim now.leaf_at(moved(was, depth, place))
     == was.leaf_at(place).map(other => after_addition(leaf, other))
 
-  numbered_without_gaps(was, place)
-  numbered_without_gaps(now, moved(was, depth, place))
   count_after_addition(was, now, depth, added, place)
 }
 
@@ -122,10 +117,7 @@ proof fn pairs_after_addition(was: Quire, now: Quire, leaf: Int, depth: Int) {
   claim parts_none(was, now, leaf)
 
   count_after_addition(was, now, depth, added, was.place_count())
-  count_after_addition(was, now, depth, added, was.place_of(leaf))
-  count_one_more(now, added)
   numbered_without_gaps(now, added)
-  prove now.leaf_at(added) == leaf + 1
   prove every other in was.first_leaf..=was.last_leaf() {
     now.partner(after_addition(leaf, other))
       == was.partner(other).map(partner => after_addition(leaf, partner))
