@@ -96,6 +96,7 @@ pub fn Drill.answer(edit self, seen: Question, answer: Answer) {
 // A question can't be skipped.
 pub fn Drill.move_on(edit self) {
   claim identical(self, Drill { ..old self, position: @position })
+  claim @position == old @position + Int((old self).given_answer() is not none)
 
   if @position < @answers.size { @position += 1 }
 }
