@@ -37,6 +37,16 @@ fn number_size(text: [u8]) -> Int {
   if text[end..].starts_with("}") { end + 1 } else { 0 }
 }
 
+fn leading_phrase(text: [u8]) -> (Text, Meaning)? {
+  for meaning in meanings {
+    for phrase in meaning.phrases {
+      if text.starts_with(phrase) { return (phrase, meaning) }
+    }
+  }
+
+  none
+}
+
 // The numbers, placeholders, pages and sides that a sentence names, in order.
 fn facts(sentence: Str) -> List<Text> {
   text = sentence.bytes.lower_ascii()
@@ -44,11 +54,9 @@ fn facts(sentence: Str) -> List<Text> {
   while at < text.size {
     rest = text[at..]
     size = number_size(rest)
-    if meanings.first_where(it => it.phrases.any(phrase => rest.starts_with(phrase)))
-        is some(meaning) {
+    if leading_phrase(rest) is some((phrase, meaning)) {
       if meaning.fact is some(fact) { found.push(fact) }
-      at += (meaning.phrases.first_where(phrase => rest.starts_with(phrase))
-        else panic("one fits")).size
+      at += phrase.size
     } else if size > 0 {
       found.push(rest[..size].utf8_lossy() + side_after(rest[size..]))
       at += size
