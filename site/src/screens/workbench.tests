@@ -142,3 +142,12 @@ test "the switch shows which direction is chosen, with an arrow that points that
   expect tab.texts(chosen) == ["Left to right"]
   expect tab.attribute(arrow, "d") == "M5 12h14M12 5l7 7-7 7"
 }
+
+test "a quire that's open at one of its ends shows a single page" {
+  (number, side, caption) = each(("1", "first", "Recto · scan 1"), ("8", "last", "Verso · scan 16"))
+  tab = open_workbench()
+  tab.click("Leaf {number}")
+  tab.click(css(".side:{side}-child"))
+  wait(1s)
+  expect tab.texts(css(".caption")) == [caption]
+}
