@@ -21,6 +21,7 @@ test "a learner who makes no mistake meets an irregular quire in the third book"
   finish_book(edit drill)
   drill.open_next_book(seed + 2)
   expect drill.book.quires.count(quire => not quire.is_regular()) == 1
+  expect drill.book.quires.size == 3
   expect drill.book.work.direction == :right_to_left and drill.questions.size == 6
   finish_book(edit drill)
   expect drill.irregular == Runs { joins: 1, facing: 1, gaps: 1 }
