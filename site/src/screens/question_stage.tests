@@ -34,6 +34,17 @@ test "the pages that once faced each other are shown on each side of the added l
   expect tab.texts(css(".caption.lit")) == ["Verso · scan 20", "Recto · scan 23"]
 }
 
+test "a page that faced a lost leaf isn't shown facing the leaf that was added beside it" {
+  var replaced = cut
+  replaced.add_after(10)
+  tab = open_question(:faced_when_new, verso(10), about: replaced)
+  tab.click("Page 11r")
+  wait(3s)
+
+  // The book lies open at 10v and 12r. Between them stand leaf 11, which was added, and the loss.
+  expect tab.texts(css(".caption")) == ["Verso · scan 20", "Recto · scan 23"]
+}
+
 test "looking at it from the other direction changes neither the joins nor the manuscript" {
   tab = open_question(:join, recto(11))
   tab.click("Leaf 14")
