@@ -1,11 +1,14 @@
 // How a quire is shown to explain an answer.
 import ../rules/pages
 import ../rules/question { Answer, Question }
+import ../rules/truth
 import ./bundle { Marks }
 import ./pose { Pose }
 
 // A question about a sheet ends with that sheet pulled out. Any other ends with the book open.
 pub fn last_pose(question: Question) -> Pose {
+  claim shows_answer(question, result)
+
   (quire, page) = (question.quire, question.page)
   if question.is_about_sheet() { return :apart(quire.sheet_of(page.leaf)) }
   if question.form == :faced_when_new and question.right_answer() is :page(faced) {
@@ -14,6 +17,31 @@ pub fn last_pose(question: Question) -> Pose {
   }
 
   pose.open_at(quire, page)
+}
+
+// The picture never hides the answer, or shows some other leaf in its place.
+spec fn shows_answer(question: Question, shown: Pose) -> Bool {
+  (quire, page) = (question.quire, question.page)
+  own = quire.place_of(page.leaf)
+  match (question.form, shown) {
+    (:join | :join_by_scan | :loose_sheet, _) => shown == :apart(quire.depth(own))
+
+    // What the page first lay against is open beside it, or stands in the middle.
+    (:faced_when_new | :text_break, :open(turned, unturned)) => own
+        == (if page.side == :verso { turned } else { unturned })
+      and (every place in 0..quire.place_count() {
+        not truth.lay_against(quire, page, place) or turned <= place <= unturned
+      })
+      and every place in turned + 1..unturned { quire.content(place) != :original_leaf }
+
+    // The page is open, and so is the one that it touches today.
+    (_, :open(turned, unturned)) => quire.leaf_at(
+      if page.side == :verso { turned } else { unturned }
+    ) == page.leaf
+      and quire.leaf_at(turned) is some(leaf)
+      and quire.leaf_at(unturned) == leaf + 1
+    else => false
+  }
 }
 
 pub fn marks(question: Question, given: Answer) -> Marks {
