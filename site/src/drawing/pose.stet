@@ -34,6 +34,19 @@ pub fn open_at(quire: Quire, page: Page) -> Pose {
   )
 }
 
+// The quire lying open at this page, and at the nearest leaf that it was bound with and still has.
+// A leaf that was lost or added between the two stands up in the middle.
+pub fn open_as_bound(quire: Quire, page: Page) -> Pose {
+  own = quire.place_of(page.leaf)
+  originals = List
+    .filled_by(quire.place_count(), place => place)
+    .filter(place => quire.content(place) == :original_leaf)
+  match page.side {
+    :verso => :open(own, originals.first_where(place => place > own) else quire.place_count())
+    :recto => :open(originals.last_where(place => place < own) else -1, own)
+  }
+}
+
 pub fn frame(quire: Quire, direction: Direction, pose: Pose) -> Frame {
   Frame {
     stances: List.filled_by(quire.place_count(), place => stance(quire, pose, place)),

@@ -11,11 +11,7 @@ pub fn last_pose(question: Question) -> Pose {
 
   (quire, page) = (question.quire, question.page)
   if question.is_about_sheet() { return :apart(quire.sheet_of(page.leaf)) }
-  if question.form == :faced_when_new and question.right_answer() is :page(faced) {
-    (here, there) = (quire.place_of(page.leaf), quire.place_of(faced.leaf))
-    return :open(min(here, there), max(here, there))
-  }
-
+  if question.form is :faced_when_new | :text_break { return pose.open_as_bound(quire, page) }
   pose.open_at(quire, page)
 }
 
