@@ -81,3 +81,17 @@ test "a run of scans is laid out in the order that the page's language is read" 
   tab.click("العربية")
   expect left_edge(tab, css(".name", text: "10و")) > left_edge(tab, css(".name", text: "12ظ"))
 }
+
+fn is_in_sight(tab: BrowserTab, target: Str, window_height: Int) -> Bool {
+  box = tab.bounding_box(target)
+  box.y > -1.0 and box.y + box.height < F64(window_height) + 1.0
+}
+
+test "on a short phone, a miss unfolds the quire where it can be seen" {
+  set_time_limit(120s)
+  tab = helpers.open_drill()
+  tab.resize(390, 664)
+  tab.click("Leaf 7")
+  wait(1s)
+  expect is_in_sight(tab, css(".bundle"), 664) and tab.is_focused("Continue")
+}
