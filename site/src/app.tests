@@ -95,3 +95,33 @@ test "on a short phone, a miss unfolds the quire where it can be seen" {
   wait(1s)
   expect is_in_sight(tab, css(".bundle"), 664) and tab.is_focused("Continue")
 }
+
+// Phones upright and on their side, a tablet and two laptops. The Bool says whether there's room
+// for the quire and its explanation at once.
+const windows: List<(Int, Int, Bool)> = [
+  (340, 550, false),
+  (390, 703, false),
+  (844, 340, false),
+  (390, 704, true),
+  (768, 1024, true),
+  (1280, 480, true),
+  (1366, 650, true),
+]
+
+test "in any window, a miss shows the unfolding, and a correct answer shows the way on" {
+  set_time_limit(180s)
+  (width, height, has_room) = windows[each(0..windows.size)]
+  for (choice, is_miss) in [("Page 13r", true), ("Both 13r and 13v", false)] {
+    tab = helpers.open_question(:loose_sheet, pages.verso(11), about: helpers.mended)
+    tab.resize(width, height)
+    tab.set_frame_rate(4)
+    tab.click(choice)
+    wait(1s)
+    if is_miss or has_room { expect is_in_sight(tab, css(".bundle"), height) }
+    if not is_miss or has_room {
+      expect is_in_sight(tab, css(".explanation"), height) and is_in_sight(tab, "Continue", height)
+    }
+
+    tab.close()
+  }
+}
