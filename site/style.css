@@ -81,6 +81,8 @@
 
 /* On a tall phone, the quire stays in sight while the explanation scrolls under it. */
 @media (width < 56rem) and (height >= 44rem) {
-  :root:has(.unfolds) { scroll-padding-top: calc(50svh + 3rem) }
-  .stage.unfolds { position: sticky; top: 0; z-index: 1 }
+  :root:has(.unfolds) { --covered: calc(50svh + 3rem); scroll-padding-top: var(--covered) }
+
+  /* The padding keeps other things from under the stage, which mustn't count as hidden itself. */
+  .stage.unfolds { position: sticky; top: 0; z-index: 1; scroll-margin-top: calc(-1 * var(--covered)) }
 }

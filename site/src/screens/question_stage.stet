@@ -29,13 +29,17 @@ pub view QuestionStage(book: Manuscript, question: Question, given: Answer?) {
     run while given is not none
     restart on @replays
 
+    // Continue has just taken the focus, which in a short window scrolls the quire out of sight.
+    is_explaining = given != question.right_answer() or @replays > 0
+    if is_explaining { Window.scroll_into_view("unfolding") }
+
     if @stance != :shut {
       @stance = :shut
       await sleep(1s)
     }
 
     // After a miss, it stops at the fan to show how all of the sheets nest.
-    if given != question.right_answer() or @replays > 0 {
+    if is_explaining {
       @stance = :fanned
       await sleep(1.8s)
     }
@@ -43,7 +47,7 @@ pub view QuestionStage(book: Manuscript, question: Question, given: Answer?) {
     @stance = unfolding.last_pose(question)
   }
 
-  <section class="stage unfolds">
+  <section id="unfolding" class="stage unfolds">
     <header>
       <catalog.Title book={book}/>
       <catalog.Extent book={book} quire={question.quire}/>
