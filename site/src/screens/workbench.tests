@@ -91,6 +91,22 @@ test "starting over clears an irregular quire from the workbench" {
     and tab.texts(css("h2")) == ["Leaf 8 joins leaf 1"]
 }
 
+test "it doesn't come back when the next learner becomes secure" {
+  set_time_limit(120s)
+  tab = open_unlocked_workbench()
+  tab.click("Cut out leaf 2")
+  tab.click("Drill")
+  tab.click("Start over")
+  tab.click("Erase it")
+  for _ in 0..2 {
+    helpers.answer_the_rest(tab)
+    tab.click("Open the next manuscript")
+  }
+
+  tab.click("Workbench")
+  expect tab.count(css(".column.lost_leaf")) == 0 and tab.is_enabled("Cut out leaf 2")
+}
+
 test "the workbench names the same leaves, scans and sides in Arabic" {
   tab = helpers.in_arabic(helpers.open_question(:join, recto(11)))
   tab.click("طاولة العمل")
