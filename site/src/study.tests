@@ -1,6 +1,7 @@
 import test_tabs { BrowserTab, css, open_tab, wait }
 import ./helpers { answer_the_rest, open_drill, saved_drill }
 import ./rules/manuscript { Manuscript }
+import ./rules/pages
 
 with test_tabs
 
@@ -121,5 +122,44 @@ test "whatever the last person did, starting over leaves no trace of it in any t
   // What's left over may only show when the quire next unfolds.
   for learner in [tab, trainer] { helpers.answer(learner) }
   wait(1.5s)
+  expect appearance(tab) == appearance(trainer) and appearance(other_tab) == appearance(trainer)
+}
+
+type Handling = pick_leaf | open_page | pull_apart | turn_around | rebind | cut | add
+
+fn handle(tab: BrowserTab, handling: Handling) {
+  match handling {
+    :pick_leaf => tab.click("Leaf 5")
+    :open_page => tab.click(css(".side:first-child"))
+    :pull_apart => tab.click("Pulled apart")
+    :turn_around => tab.click("Left to right")
+    :rebind => tab.type("Sheets", "6")
+    :cut => tab.click("Cut out leaf 2")
+    :add => tab.click("Add a leaf after 2")
+  }
+}
+
+test "whatever was done at the workbench, in any tab, the next person finds it as new" {
+  set_time_limit(180s)
+  handling = Handling.all[each(0..Handling.all.size)]
+  tab = helpers.open_question(:join, pages.recto(11))
+  secure_drill = tab.stored(:local, "drill") else panic("open_question saves a drill")
+  (other_tab, trainer) = (open_tab("/"), open_new_browser())
+  for it in [tab, other_tab, trainer] {
+    it.set_frame_rate(4)
+    it.click("Workbench")
+  }
+
+  for it in [tab, other_tab] { handle(it, handling) }
+  tab.click("Drill")
+  press_start_over(tab)
+  tab.click("Workbench")
+  wait(2s)
+  expect appearance(tab) == appearance(trainer) and appearance(other_tab) == appearance(trainer)
+
+  // What's left over may only show once the tools are unlocked again.
+  for it in [tab, trainer] { it.store(:local, "drill", secure_drill) }
+  wait(2s)
+  expect tab.is_enabled("Cut out leaf 2")
   expect appearance(tab) == appearance(trainer) and appearance(other_tab) == appearance(trainer)
 }
