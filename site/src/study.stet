@@ -7,6 +7,18 @@ live store = storage.slot("drill", Drill())
 
 pub live current = @store.value
 
+// How often someone has started over since the page was loaded, in this tab or another. A screen
+// that keeps anything of its own clears it when this changes.
+pub var fresh_starts = 0
+
+task count_fresh_starts {
+  loop {
+    answered = @current.answered()
+    await until @current.answered() != answered
+    if @current.answered() < answered { @fresh_starts += 1 }
+  }
+}
+
 pub fn answer(seen: Question, given: Answer) { @store.change(saved => saved.answer(seen, given)) }
 
 pub fn move_on() { @store.change(saved => saved.move_on()) }

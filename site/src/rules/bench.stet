@@ -7,7 +7,7 @@ pub type Bench { pub readonly quire: Quire, pub readonly picked: Page }
 
 pub fn Bench.new() -> Bench { Bench { quire: quire.regular(1, 4), picked: verso(2) } }
 
-// What this learner may be shown. Starting over takes away an irregular quire that was left here.
+// What this learner may be shown. An irregular quire is hidden from one who isn't secure.
 pub fn Bench.for_learner(self, regular: Runs) -> Bench {
   claim regular.is_secure() or result.quire.is_regular()
   claim if regular.is_secure() or @quire.is_regular() { result == self }

@@ -23,18 +23,9 @@ Say is translated
 
 pub view Asking(drill: Drill, question: Question) {
   live given = drill.given_answer()
-  var erasures = 0
 
-  // Starting over, in any tab, can leave the same question showing. Its stage has to start afresh.
-  task count_erasures {
-    loop {
-      await until @given is not none
-      await until @given is none
-      @erasures += 1
-    }
-  }
-
-  <QuestionStage key={@erasures} book={drill.book} question={question} given={@given}/>
+  // Starting over can leave the same question showing. Its stage has to start afresh.
+  <QuestionStage key={study.fresh_starts} book={drill.book} question={question} given={@given}/>
   <section class="panel">
     <hgroup>
       <p class="eyebrow">

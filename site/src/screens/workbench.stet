@@ -38,6 +38,14 @@ var edited = Bench()
 var direction = Direction.right_to_left
 var look = Look.fanned
 
+task clear_for_next_learner {
+  restart on study.fresh_starts
+
+  @edited = Bench()
+  @direction = :right_to_left
+  @look = :fanned
+}
+
 live bench = @edited.for_learner(study.current.regular)
 live leaf = @bench.picked.leaf
 live marks = Marks { lit: @bench.quire.with_partner(@leaf), lit_pages: [@bench.picked] }
