@@ -114,3 +114,11 @@ test "so it's asked of a plain loss, and not when an added leaf hides the loss" 
   replaced.add_after(10)
   expect candidates(book_of(replaced), :text_break, true).is_empty()
 }
+
+// Its places hold 1 to 6, a loss and 7. Leaf 6 is second from the end, as leaf 2 is from the start,
+// and it's also the partner of leaf 3.
+test "scan 3 isn't asked about where a mix-up and an overlooked loss both lead to leaf 6" {
+  cut = Quire { first_leaf: 1, sheets: [:intact, :lost(:second), :intact, :intact] }
+  asked = candidates(book_of(cut), :join_by_scan, true).map(it => it.page.scan())
+  expect asked.has(4) and not asked.has(3)
+}
