@@ -1,6 +1,7 @@
 import random
 import ./choices { choices }
 import ./manuscript { Change, Order, QuireCount }
+import ./question { Answer }
 import ./quire { Quire }
 
 fn lesson_for(
@@ -121,4 +122,29 @@ test "scan 3 isn't asked about where a mix-up and an overlooked loss both lead t
   cut = Quire { first_leaf: 1, sheets: [:intact, :lost(:second), :intact, :intact] }
   asked = candidates(book_of(cut), :join_by_scan, true).map(it => it.page.scan())
   expect asked.has(4) and not asked.has(3)
+}
+
+// What someone answers who goes by the leaves' numbers alone.
+fn at_face_value(asked: Question) -> List<Answer> {
+  (quire, page) = (asked.quire, asked.page)
+  opposite = quire.leaves().reversed()[page.leaf - quire.first_leaf]
+  match asked.form {
+    :join | :join_by_scan if opposite != page.leaf => [:leaf(opposite)]
+    :loose_sheet if opposite != page.leaf => [:both_sides(opposite)]
+    :faced_when_new => [:page(page.facing())]
+    :text_break => [:both_sides(page.leaf + 1)]
+    else => []
+  }
+}
+
+test "whoever overlooks a change is told so, and is never blamed for anything else" {
+  forms = irregular_lesson.filter(slot => slot.is_irregular).flat_map(slot => slot.forms)
+  for changed in every_change(quire.regular(2 * each(0..=10) + 1, each(3..=5))) {
+    for asked in forms.flat_map(form => candidates(book_of(changed), form, true)) {
+      for answer in at_face_value(asked) {
+        expect choices(asked).has(answer)
+        expect choices.slips_in(asked, answer) == [:overlooked_change]
+      }
+    }
+  }
 }
