@@ -153,5 +153,9 @@ fn is_telling(question: Question) -> Bool {
   }
 
   if quire.is_regular() or question.form == :faced_when_new { return true }
-  question.partner() != quire.first_leaf + quire.last_leaf() - question.page.leaf
+
+  // Overlooking the change has to give a wrong answer, and not the one that a mix-up gives.
+  mirror = quire.first_leaf + quire.last_leaf() - question.page.leaf
+  question.partner() != mirror
+    and not choices.slips_in(question, :leaf(mirror)).has(:pages_for_leaves)
 }
