@@ -39,6 +39,12 @@ test "a number key picks the choice that shows it, but not from another tab of t
   expect tab.texts(css(".choice.wrong")) == [third] and saved_drill(tab).answers.size == 1
 }
 
+test "the 3 key picks the third choice on a keyboard that types Arabic digits" {
+  tab = helpers.open_drill()
+  tab.press("٣")
+  expect saved_drill(tab).answers == [:leaf(8)]
+}
+
 test "an opening is drawn the way that its label says" {
   tab = open_question(:opening, verso(11))
   tab.click("12r on the left, 11v on the right")
