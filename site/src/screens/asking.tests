@@ -1,5 +1,6 @@
 import test_tabs { css, open_tab }
 import ../helpers { cut, open_question, patched, saved_drill }
+import ../rules/choices
 import ../rules/pages { recto, verso }
 
 with test_tabs
@@ -43,6 +44,18 @@ test "the 3 key picks the third choice on a keyboard that types Arabic digits" {
   tab = helpers.open_drill()
   tab.press("٣")
   expect saved_drill(tab).answers == [:leaf(8)]
+}
+
+test "each number picks the choice that shows it, in Western, Arabic or Persian digits" {
+  keys = each(["1", "2", "3", "4", "5"], ["١", "٢", "٣", "٤", "٥"], ["۱", "۲", "۳", "۴", "۵"])
+  index = each(0..4)
+  tab = helpers.in_arabic(open_question(:join, recto(11)))
+  tab.press(keys[4])
+  tab.press("ctrl+{keys[index]}")
+  expect saved_drill(tab).answers.is_empty()
+  tab.press(keys[index])
+  drill = saved_drill(tab)
+  expect drill.answers == [choices.choices(drill.questions[0])[index]]
 }
 
 test "an opening is drawn the way that its label says" {
