@@ -54,8 +54,18 @@ live commands: List<shortcuts.Command<Answer>> = match study.current.question() 
   else => []
 }
 
+// Some Arabic keyboards type Arabic or Persian digits.
+table western_digit(key: Str) -> Str? {
+  "١" or "۱" => "1"
+  "٢" or "۲" => "2"
+  "٣" or "۳" => "3"
+  "٤" or "۴" => "4"
+  else       => none
+}
+
 fn hear_key(event: KeyEvent) {
-  answer = @listener.press(event, @commands) else return
+  key = western_digit(event.key) else event.key
+  answer = @listener.press(KeyEvent { ..event, key }, @commands) else return
   study.answer(study.current.question() else return, answer)
 }
 
