@@ -75,6 +75,11 @@ pub fn Drill.answer(edit self, seen: Question, answer: Answer) {
     @right_count == old @right_count and @regular.is_secure() == (old @regular).is_secure()
   }
 
+  // It's counted once, and stays on the screen with the question that it was given to.
+  claim @answered() == (old self).answered() + Int(is_open)
+  claim @questions == old @questions and @position == old @position and @book == old @book
+  claim @focus == old @focus and @books_finished == old @books_finished
+
   // It counts toward its own skill, on its own kind of quire.
   spec mark = Mark { skill: seen.form.skill, is_right: answer == seen.right_answer() }
   claim if is_open and seen.quire.is_regular() {
@@ -136,6 +141,7 @@ pub fn Drill.next_direction(self) -> Direction {
 
 pub fn Drill.open_next_book(edit self, seed: Int) {
   claim @regular == old @regular and @irregular == old @irregular
+  claim @right_count == old @right_count and @miss_count == old @miss_count
   claim if not (old self).is_finished() {
     identical(self, old self)
   } else {
@@ -160,6 +166,13 @@ pub fn Drill.open_next_book(edit self, seed: Int) {
 
   claim if (old self).is_finished() {
     lesson.has_practice(@questions, @focus) and lesson.covers_skills(@questions, @book)
+  }
+
+  // The questions are about the manuscript that's named above them, as it's read.
+  claim if (old self).is_finished() {
+    every question in @questions {
+      @book.quires.has(question.quire) and question.direction == @book.work.direction
+    }
   }
 
   if not @is_finished() { return }
