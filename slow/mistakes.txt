@@ -289,3 +289,105 @@ Arabic: an opening is mirrored with the page
 screens/choice_grid.stet -> app
 - class="opening" dir="ltr"
 + class="opening"
+
+# Those that the independent review tried.
+
+Review: an answer changes the question that it's kept with
+rules/drill.stet -> prove
+-   @answers.push(answer)
++   @answers.push(answer); @questions[@position].direction = :left_to_right
+
+Review: a miss isn't counted
+rules/drill.stet -> prove
+- else { @miss_count += 1 }
++ else { @miss_count += 0 }
+
+Review: the questions are read the other way from their book
+rules/drill.stet -> prove
+- focus, questions, answers
++ focus, questions: questions.map(it => Question { ..it, direction: :left_to_right }), answers
+
+Review: the next manuscript forgets the misses
+rules/drill.stet -> prove
+- answers: [], position: 0 }
++ answers: [], position: 0, miss_count: 0 }
+
+Review: the picture opens at an added leaf, and hides the loss behind it
+drawing/pose.stet -> prove
+- quire.content(place) == :original_leaf
++ quire.holds_leaf(place)
+
+Review: the picture marks the leaf that was asked about as the wrong one
+drawing/unfolding.stet -> screens/question_stage
+-  if not lit.has(leaf) => some(leaf)
++  => some(leaf)
+
+Review: the picture lights the page that faces a missing one
+drawing/unfolding.stet -> screens/question_stage
+- (:opening | :facing_scan, _) =>
++ (:opening | :facing_scan | :camera | :strip, _) =>
+
+Review: an opening lights only one of its pages
+drawing/unfolding.stet -> screens/question_stage
+- (:opening | :facing_scan, _) =>
++ (:facing_scan, _) =>
+
+Review: turning the stage around leaves its picture as it was
+screens/question_stage.stet -> screens/question_stage
+- <Bundle quire={question.quire} direction={@direction}
++ <Bundle quire={question.quire} direction={question.direction}
+
+Review: a Coptic quire is first drawn as an Arabic one
+screens/question_stage.stet -> screens/question_stage
+- var direction: Direction = question.direction
++ var direction: Direction = :right_to_left
+
+Review: a page is written in the other language's script
+drawing/page_art.stet -> screens/question_stage
+- script.lines(direction, @baselines
++ script.lines(direction.opposite(), @baselines
+
+Review: a run of a Coptic book's scans is drawn as Arabic pages
+screens/scan_strip.stet -> screens/question_stage
+- <PageArt page={page} direction={direction} label=""/>
++ <PageArt page={page} direction={:right_to_left} label=""/>
+
+Review: a run of scans has its pages' names written on them
+screens/scan_strip.stet -> screens/asking
+- label=""/>
++ label={page_name(page)}/>
+
+Review: the summary says that a right answer was missed
+screens/summary.stet -> screens/summary
+- if @is_right { :was_right } else { :was_missed }
++ :was_missed
+
+Review: the summary puts a check beside a miss
+screens/summary.stet -> screens/summary
+- if @is_right { icons.check } else { icons.x }
++ if @is_right { icons.x } else { icons.check }
+
+Review: the summary promises a thin manuscript after the other slip
+screens/summary.stet -> screens/summary
+- if focus.on_pages { lines
++ if focus.on_pages or focus.on_side { lines
+
+Review: a wrong choice gets the check
+screens/choice_grid.stet -> screens/asking
+- <Icon name={icons.x}/>
++ <Icon name={icons.check}/>
+
+Review: a missing recto is explained as a missing verso
+screens/explanation.stet -> screens/explanation
+- { :recto_gap(name) } else
++ { :verso_gap(name) } else
+
+Review: the workbench says that the last page faces another
+screens/workbench.stet -> screens/workbench
+- if @bench.quire.has_leaf(shown.facing().leaf) {
++ if shown.facing().leaf > 0 {
+
+Review: starting over leaves the workbench turned around
+screens/workbench.stet -> study
+-   @direction = :right_to_left
++   @direction = @direction

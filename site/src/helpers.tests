@@ -99,3 +99,12 @@ pub fn tag_x(tab: BrowserTab, leaf: Int) -> F64 {
   (x, _) = transform.replace("translate(", "").cut(' ')
   x.to_float() else panic("the transform has another form")
 }
+
+// Whether the icon in this element is a check or a cross, going by its outline.
+pub fn icon_in(tab: BrowserTab, selector: Str) -> Str {
+  match tab.attribute(css("{selector} path"), "d") else "" {
+    "M20 6 9 17l-5-5" => "check"
+    "M18 6 6 18M6 6l12 12" => "cross"
+    else => "other"
+  }
+}

@@ -23,6 +23,8 @@ test "a wrong choice is marked beside the right one, and can't be taken back" {
   tab.click("Leaf 13")
   expect tab.texts(css(".choice.wrong")) == ["Leaf 13"]
     and tab.texts(css(".choice.right")) == ["Leaf 14"]
+  expect helpers.icon_in(tab, ".choice.wrong") == "cross"
+  expect helpers.icon_in(tab, ".choice.right") == "check"
   expect tab.is_disabled("Leaf 14") and tab.is_focused("Continue")
   for key in ["1", "2", "3", "4"] { tab.press(key) }
   tab.reload()

@@ -168,6 +168,8 @@ test "the wrong side is explained for a Coptic book" {
 test "a gap in a run is explained by the pages on each side of it" {
   expect explain(open_question(:strip, verso(11)), "Page 11v")
     == ("Correct", "Two numbered rectos come in a row, so the verso between them is missing: 11v.")
+  expect explain(open_question(:strip, recto(11)), "Page 11r").1
+    == "Two unnumbered versos come in a row, so the recto between them is missing: 11r."
 }
 
 test "a lost leaf isn't a missing scan" {

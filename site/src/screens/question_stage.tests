@@ -2,6 +2,7 @@ import test_tabs { BrowserTab, css, wait }
 import ../drawing/pose
 import ../helpers { cut, mended, open_question, patched, saved_drill, tag_x, undimmed }
 import ../rules/pages { recto, verso }
+import ../rules/question { Form }
 
 with test_tabs
 
@@ -104,4 +105,41 @@ test "a break in the text opens the book at the loss, and lights no page as miss
   wait(1s)
   expect tab.texts(css(".caption")) == ["Verso · scan 20", "Recto · scan 21"]
   expect tab.count(css(".lit")) == 0
+}
+
+test "a correct answer marks no leaf as wrong" {
+  (form, choice) = each((Form.join, "Leaf 14"), (:loose_sheet, "Both 14r and 14v"))
+  tab = open_question(form, recto(11))
+  tab.click(choice)
+  wait(1s)
+  expect tab.texts(css(".tag.lit")) == ["11", "14"] and tab.count(css(".stage .wrong")) == 0
+}
+
+test "a question about facing lights both pages, and one about a missing scan lights just that" {
+  form = each(Form.opening, :facing_scan, :strip, :missing_number, :camera)
+  tab = open_question(form, recto(12))
+  helpers.answer(tab)
+  wait(1s)
+  faced: List<Text> = if form.skill == :facing { ["Verso · scan 22"] } else { [] }
+  expect tab.texts(css(".caption.lit")) == faced + ["Recto · scan 23"]
+}
+
+test "the picture turns around with the chart" {
+  tab = open_question(:join, recto(11))
+  tab.click("Leaf 14")
+  wait(1s)
+  expect tag_x(tab, 11) > tag_x(tab, 14)
+  tab.click("Left to right")
+  wait(1s)
+  expect tag_x(tab, 11) < tag_x(tab, 14)
+}
+
+test "a page's writing starts on the side that its book is read from" {
+  (direction, start) = each((pages.Direction.right_to_left, "M178 "), (:left_to_right, "M32 "))
+  tab = open_question(:strip, recto(11), direction: direction)
+  for page in [".place:last-child", ".strip li:first-child"] {
+    for ink in [".ink.red", ".ink:not(.red)"] {
+      expect (tab.attribute(css("{page} {ink}"), "d") else "").starts_with(start)
+    }
+  }
 }

@@ -43,6 +43,22 @@ test "both slips are reported, and shape the next book as the summary says" {
   expect badges == [pages_badge, pages_badge, side_badge, side_badge, ""]
 }
 
+test "a slip of left and right is marked as the only miss, and brings only its own practice" {
+  tab = open_drill()
+  answer(tab)
+  tab.click("Continue")
+  answer(tab, slip: :wrong_side)
+  tab.click("Continue")
+  answer_the_rest(tab)
+  for number in 1..=6 {
+    mark = ".review li:nth-child({number}) .mark"
+    expect (tab.attribute(css(mark), "aria-label") else "", helpers.icon_in(tab, mark))
+      == if number == 2 { ("Missed", "cross") } else { ("Correct", "check") }
+  }
+
+  expect tab.count(css(".coming p")) == 1 and tab.has_text(css(".coming"), "read the same way")
+}
+
 test "two clean books bring an irregular quire, and three more bring two changes in one" {
   set_time_limit(120s)
   tab = open_drill()

@@ -17,7 +17,9 @@ test "picking a leaf shows its partner, its scans and what its pages face" {
   expect tab.texts(css(".side > *"))
     == ["3r", "Scan 5, on the left", "Faces 2v", "3v", "Scan 6, on the right", "Faces 4r"]
   tab.click("Leaf 1")
-  expect tab.is_visible("On the outside")
+  expect tab.texts(css(".side > :last-child")) == ["On the outside", "Faces 2r"]
+  tab.click("Leaf 8")
+  expect tab.texts(css(".side > :last-child")) == ["Faces 7v", "On the outside"]
 }
 
 test "switching direction mirrors the drawings, and keeps the joins" {
