@@ -7,8 +7,8 @@ live store = storage.slot("drill", Drill())
 
 pub live current = @store.value
 
-// How often someone has started over since the page was loaded, in this tab or another. A screen
-// that keeps anything of its own clears it when this changes.
+// How often someone has started over since the page was loaded, in this tab or another. The drill's
+// stage and the workbench start afresh when it changes.
 pub var fresh_starts = 0
 
 task count_fresh_starts {

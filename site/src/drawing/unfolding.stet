@@ -19,25 +19,23 @@ pub fn last_pose(question: Question) -> Pose {
 spec fn shows_answer(question: Question, shown: Pose) -> Bool {
   (quire, page) = (question.quire, question.page)
   own = quire.place_of(page.leaf)
-  match (question.form, shown) {
-    (:join | :join_by_scan | :loose_sheet, _) => shown == :apart(quire.depth(own))
-
-    // What the page first lay against is open beside it, or stands in the middle.
-    (:faced_when_new | :text_break, :open(turned, unturned)) => own
-        == (if page.side == :verso { turned } else { unturned })
-      and (every place in 0..quire.place_count() {
-        not truth.lay_against(quire, page, place) or turned <= place <= unturned
-      })
-      and every place in turned + 1..unturned { quire.content(place) != :original_leaf }
-
-    // The page is open, and so is the one that it touches today.
-    (_, :open(turned, unturned)) => quire.leaf_at(
-      if page.side == :verso { turned } else { unturned }
-    ) == page.leaf
-      and quire.leaf_at(turned) is some(leaf)
-      and quire.leaf_at(unturned) == leaf + 1
-    else => false
+  if question.form is :join | :join_by_scan | :loose_sheet {
+    return shown == :apart(quire.depth(own))
   }
+
+  :open(turned, unturned) = shown else return false
+  if own != (if page.side == :verso { turned } else { unturned }) { return false }
+
+  // What the page first lay against is open beside it, or stands in the middle.
+  if question.form is :faced_when_new | :text_break {
+    return every place in 0..quire.place_count() {
+      (not truth.lay_against(quire, page, place) or turned <= place <= unturned)
+        and not (turned < place < unturned and quire.content(place) == :original_leaf)
+    }
+  }
+
+  // Otherwise it's open beside the page that it touches today.
+  quire.leaf_at(turned) is some(leaf) and quire.leaf_at(unturned) == leaf + 1
 }
 
 pub fn marks(question: Question, given: Answer) -> Marks {
