@@ -116,6 +116,25 @@ test "so it's asked of a plain loss, and not when an added leaf hides the loss" 
   expect candidates(book_of(replaced), :text_break, true).is_empty()
 }
 
+// Every question that a lesson can ask about this irregular quire.
+fn askable(changed: Quire) -> List<Question> {
+  forms = irregular_lesson.filter(slot => slot.is_irregular).flat_map(slot => slot.forms)
+  forms.flat_map(form => candidates(book_of(changed), form, true))
+}
+
+fn pictures(asked: Question) -> List<pages.Page> {
+  asked.full_run().filter(page => asked.is_scanned(page))
+}
+
+fn is_run(asked: Question) -> Bool { asked.form is :strip | :text_break }
+
+test "the run of scans around a lost leaf may be whole, or may really lack one" {
+  cut = Quire { first_leaf: 1, sheets: [:intact, :intact, :lost(:first), :intact] }
+  runs = askable(cut).filter(is_run).map(it => (pictures(it), it.right_answer()))
+  expect runs.has(([recto(1), verso(1), recto(2), verso(2), recto(3), verso(3)], :nothing_missing))
+  expect runs.has(([recto(1), verso(1), recto(2), recto(3), verso(3)], :page(verso(2))))
+}
+
 // Its places hold 1 to 6, a loss and 7. Leaf 6 is second from the end, as leaf 2 is from the start,
 // and it's also the partner of leaf 3.
 test "scan 3 isn't asked about where a mix-up and an overlooked loss both lead to leaf 6" {
@@ -138,9 +157,8 @@ fn at_face_value(asked: Question) -> List<Answer> {
 }
 
 test "whoever overlooks a change is told so, and is never blamed for anything else" {
-  forms = irregular_lesson.filter(slot => slot.is_irregular).flat_map(slot => slot.forms)
   for changed in every_change(quire.regular(2 * each(0..=10) + 1, each(3..=5))) {
-    for asked in forms.flat_map(form => candidates(book_of(changed), form, true)) {
+    for asked in askable(changed) {
       for answer in at_face_value(asked) {
         expect choices(asked).has(answer)
         expect choices.slips_in(asked, answer) == [:overlooked_change]
