@@ -166,3 +166,26 @@ test "whoever overlooks a change is told so, and is never blamed for anything el
     }
   }
 }
+
+// Otherwise the kind of change, or where the run is, would give its answer.
+test "a changed quire gives both whole runs and short ones, all across the loss, or gives none" {
+  for changed in every_change(quire.regular(9, each(3..=5))) {
+    runs = askable(changed).filter(is_run)
+    whole_count = runs.count(it => it.right_answer() == :nothing_missing)
+    expect runs.is_empty() or 0 < whole_count < runs.size
+    for asked in runs {
+      places = asked.full_run().map(page => changed.place_of(page.leaf))
+      lost = List.filled_by(changed.place_count(), i => changed.content(i)).find(:lost_leaf)
+      expect lost is some(place) and places.any(it => it < place) and places.any(it => it > place)
+    }
+  }
+}
+
+test "about half of the runs that are asked about irregular quires really lack a scan" {
+  changes: List<Change> = each([:lose_leaf], [:lose_leaf, :add_leaf])
+  runs = List
+    .filled_by(500, seed => lesson_for(seed, 3, Focus { on_pages: seed % 2 == 0 }, changes))
+    .flat_map(lesson => lesson.filter(it => is_run(it) and not it.quire.is_regular()))
+  short_count = runs.count(it => it.right_answer() is :page(_))
+  expect runs.size >= 200 and 40 <= 100 * short_count / runs.size <= 60
+}
