@@ -5,6 +5,7 @@ import ./choices { Slip }
 import ./manuscript { Manuscript }
 import ./pages { page_in_scan, recto, verso }
 import ./question { Form, Question, Skill, can_ask }
+import ./quire { Quire }
 
 // The slips that the last manuscript showed up. Each adds two questions to the next one.
 pub data Focus { on_pages: Bool = false, on_side: Bool = false }
@@ -44,7 +45,7 @@ const irregular_lesson: List<Slot> = [
   Slot { forms: [:strip, :loose_sheet, :camera, :missing_number] },
   Slot { forms: [:join, :join_by_scan], is_irregular: true },
   Slot { forms: [:faced_when_new], is_irregular: true },
-  Slot { forms: [:text_break, :loose_sheet], is_irregular: true },
+  Slot { forms: [:text_break, :strip, :loose_sheet], is_irregular: true },
 ]
 
 pub fn plan(edit rng: Rng, book: Manuscript, focus: Focus) -> List<Question> {
@@ -145,17 +146,23 @@ fn is_telling(question: Question) -> Bool {
     return false
   }
 
-  quire = question.quire
+  (quire, leaf) = (question.quire, question.page.leaf)
+  if quire.is_regular() or question.form == :faced_when_new { return true }
+  if question.form == :text_break { return is_lost_after(quire, leaf) }
 
-  // If a leaf was added just before the loss, the run of scans would end short of it.
-  if question.form == :text_break {
-    return quire.content(quire.place_of(question.page.leaf + 1)) != :added_leaf
+  // A run that lacks a scan crosses the loss too, so that it can be taken for a break in the text.
+  if question.form == :strip {
+    return is_lost_after(quire, leaf) or is_lost_after(quire, leaf - 1)
   }
 
-  if quire.is_regular() or question.form == :faced_when_new { return true }
-
   // Overlooking the change has to give a wrong answer, and not the one that a mix-up gives.
-  mirror = quire.first_leaf + quire.last_leaf() - question.page.leaf
+  mirror = quire.first_leaf + quire.last_leaf() - leaf
   question.partner() != mirror
     and not choices.slips_in(question, :leaf(mirror)).has(:pages_for_leaves)
+}
+
+// If a leaf was added just before the loss, a run of scans about this leaf would end short of it.
+fn is_lost_after(quire: Quire, leaf: Int) -> Bool {
+  can_ask(:text_break, quire, verso(leaf))
+    and quire.content(quire.place_of(leaf + 1)) != :added_leaf
 }

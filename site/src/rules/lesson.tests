@@ -2,7 +2,6 @@ import random
 import ./choices { choices }
 import ./manuscript { Change, Order, QuireCount }
 import ./question { Answer }
-import ./quire { Quire }
 
 fn lesson_for(
   seed: Int,

@@ -178,6 +178,20 @@ test "a lost leaf isn't a missing scan" {
   expect reason.starts_with("Every page is here. The text jumps after 10v")
 }
 
+test "a scan can be missing beside a lost leaf, and saying that none is overlooks no change" {
+  lost_third = Quire { ..cut, first_leaf: 1 }
+  whole = open_question(:text_break, verso(2), about: lost_third)
+  words = whole.texts(css("h2, h2 + p, .change"))
+  expect explain(whole, "None").0 == "Correct"
+
+  short = open_question(:strip, verso(2), about: lost_third)
+  expect short.texts(css("h2, h2 + p, .change")) == words
+  expect short.texts(css(".strip li")) == ["1", "", "2", "3", ""]
+  expect explain(short, "None")
+    == ("Not quite", "Two numbered rectos come in a row, so the verso between them is missing: 2v.")
+  expect short.texts(css(".choice.right")) == ["Page 2v"]
+}
+
 test "a leaf is single because of a loss, or because it was added" {
   expect explain(open_question(:join, recto(13), about: cut), "No leaf")
     == ("Correct", "Leaf 13 stands alone, because the other half of its sheet was lost.")
