@@ -83,6 +83,52 @@ test "the second manuscript is invented afresh for each person" {
   expect books[0] != books[1]
 }
 
+// What the page saved before its wrong choices were redesigned, after two right answers and a miss.
+fn earlier_save(miss: Str = `{"page":{"leaf":3,"side":"verso"}}`) -> Text {
+  quire = `{"first_leaf":1,"sheets":["intact","intact","intact","intact","intact"]}`
+  questions = [
+    ("join", 3, "recto", 26505),
+    ("opening", 5, "recto", 41648),
+    ("strip", 4, "recto", 40637),
+    ("join_by_scan", 2, "verso", 35341),
+    ("facing_scan", 10, "recto", 45953),
+    ("missing_number", 7, "recto", 51131),
+  ].map(((form, leaf, side, seed)) => {
+    """
+      \{"form":"{form}","quire":{quire},"direction":"right_to_left",
+      "page":\{"leaf":{leaf},"side":"{side}"},"seed":{seed}}
+      """
+  })
+
+  """
+    \{"books_finished":0,"book":\{"work":"nilometer","shelf_number":448,"quires":[{quire}]},
+    "focus":\{"on_pages":false,"on_side":false},"questions":[{questions.join(",")}],
+    "answers":[\{"leaf":8},
+    \{"opening":\{"left":\{"leaf":5,"side":"recto"},"right":\{"leaf":4,"side":"verso"}}},{miss}],
+    "position":2,"regular":\{"joins":1,"facing":1,"gaps":0},
+    "irregular":\{"joins":0,"facing":0,"gaps":0},"right_count":2,"miss_count":1}
+    """
+}
+
+test "an earlier version's save opens at its miss, though that choice may no longer be offered" {
+  (saved, choice) = each(
+    (earlier_save(), "Page 3v"),
+    (earlier_save(miss: `{"page":{"leaf":9,"side":"verso"}}`), "Page 9v"),
+  )
+  tab = helpers.open_saved(saved)
+  expect tab.is_visible("Question 3 of 6") and tab.is_visible("2 of 3 correct so far")
+  expect tab.texts(css(".choice.wrong")) == [choice] and tab.count(css(".choice")) == 4
+  expect tab.texts(css(".choice.right")) == ["Page 4r"]
+  expect tab.texts(css(".explanation > *")) == [
+    "Not quite",
+    "Two unnumbered versos come in a row, so the recto between them is missing: 4r.",
+  ]
+  tab.click("Continue")
+  expect tab.texts(css("h2")) == ["Which leaf shares a sheet with the leaf in scan 4?"]
+  answer_the_rest(tab)
+  expect tab.texts(css("h2")) == ["5 of 6 correct"]
+}
+
 type Step = choose | move_on | finish_book | turn_around | unfold_again | watch
 
 fn click_if_offered(tab: BrowserTab, label: Str) {

@@ -30,6 +30,22 @@ pub fn choices(question: Question) -> List<Answer> {
   offered
 }
 
+// The choices to show once there's an answer. One that was saved by an earlier version of the page
+// may no longer be offered, and then it takes a wrong choice's place.
+pub fn choices_with(question: Question, given: Answer) -> List<Answer> {
+  claim result.has(given) and result.has(question.right_answer())
+  claim if choices(question).has(given) { result == choices(question) }
+
+  var shown = choices(question)
+  if shown.has(given) { return shown }
+  match shown.find_where(answer => answer != question.right_answer()) {
+    some(wrong) => shown[wrong] = given
+    none => shown.push(given)
+  }
+
+  shown
+}
+
 pub fn slips_in(question: Question, answer: Answer) -> List<Slip> {
   // Nobody is blamed for being right.
   claim if answer == question.right_answer() { result.is_empty() }

@@ -85,3 +85,24 @@ test "the slips in a quire with both a loss and an addition" {
   expect verdicts(:faced_when_new, mended, verso(3))
     == Set.of([(Answer.page(recto(3)), pages), (:page(recto(4)), change), (:lost_leaf, [])])
 }
+
+// The next manuscript is shaped by the saved answers, so each has to go on meaning what it did.
+test "a slip that an earlier version of the page offered is still that slip" {
+  cut = Quire { first_leaf: 1, sheets: [:intact, :intact, :lost(:first), :intact] }
+  earlier: List<(Form, Page, Answer, Slip)> = [
+    (:join, recto(3), :page(verso(3)), :pages_for_leaves),
+    (:loose_sheet, recto(3), :page(recto(4)), :pages_for_leaves),
+    (:faced_when_new, verso(2), :page(recto(2)), :pages_for_leaves),
+    (:text_break, verso(2), :both_sides(3), :overlooked_change),
+    (:text_break, verso(2), :page(recto(3)), :overlooked_change),
+    (:missing_number, verso(3), :both_sides(3), :pages_for_leaves),
+    (:missing_number, recto(2), :page(recto(3)), :pages_for_leaves),
+    (:camera, verso(3), :page(recto(3)), :wrong_side),
+  ]
+
+  seed = u16(each(0..4))
+  for (form, page, answer, slip) in earlier {
+    question = Question { form, quire: cut, direction: :right_to_left, page, seed }
+    expect slips_in(question, answer) == [slip]
+  }
+}

@@ -6,8 +6,13 @@ import ../words { page_name }
 import ./prompts
 
 pub view ChoiceGrid(question: Question, given: Answer?, on.choose: Answer) {
+  live shown = match given {
+    some(answer) => choices.choices_with(question, answer)
+    none => choices.choices(question)
+  }
+
   <div class="choices">
-    for i, choice in choices.choices(question) key i {
+    for i, choice in @shown key i {
       is_right = given is not none and choice == question.right_answer()
       is_wrong = given == choice and not is_right
       <button
