@@ -37,6 +37,19 @@ test "the right answer turns up in every position" {
   expect Set.of(questions.map(it => choices(it).find(:leaf(7)) else -1)).size == 4
 }
 
+test "taking the page of the leaf that's named twice doesn't find the missing scan" {
+  form = each(Form.strip, :missing_number, :camera)
+  var hits = 0
+  for seed in 0..100 {
+    question = Question { ..about(form, page_in_scan(3 + seed % 12)), seed: u16(seed / 12) }
+    offered = choices(question)
+    guess = offered.first_where(it => it is :page(page) and offered.has(:both_sides(page.leaf)))
+    if guess == question.right_answer() { hits += 1 }
+  }
+
+  expect hits <= 60
+}
+
 test "any question about a quire of four leaves or more has four choices" (
   quire: Quire,
   seed: u16,
