@@ -91,7 +91,7 @@ test "on a short phone, a miss unfolds the quire where it can be seen" {
   set_time_limit(120s)
   tab = helpers.open_drill()
   tab.resize(390, 664)
-  tab.click("Leaf 7")
+  tab.click("Leaf 9")
   wait(1s)
   expect is_in_sight(tab, css(".bundle"), 664) and tab.is_focused("Continue")
 }

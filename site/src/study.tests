@@ -20,14 +20,14 @@ fn expect_the_first_question(tab: BrowserTab) {
   expect tab.texts(css(".stage header span"))
     == ["MS 448 · Arabic, read from right to left", "Leaves 1 to 10"]
   expect tab.texts(css("h2")) == ["Which leaf shares a sheet with leaf 3?"]
-  expect tab.texts(css(".choice .words")) == ["Page 3v", "Leaf 7", "Leaf 8", "Leaf 9"]
+  expect tab.texts(css(".choice .words")) == ["Leaf 9", "Page 3v", "Leaf 8", "Page 2v"]
   expect tab.is_enabled("Leaf 8") and tab.count(css(".explanation")) == 0
 }
 
 test "starting over brings back the first question, unanswered, even after a reload" {
   tab = open_drill()
   expect_the_first_question(tab)
-  tab.click("Leaf 7")
+  tab.click("Leaf 9")
   expect tab.count(css(".explanation")) == 1
   press_start_over(tab)
   expect_the_first_question(tab)
@@ -38,7 +38,7 @@ test "starting over brings back the first question, unanswered, even after a rel
 
 test "starting over shuts the first quire at once, and turns it back to its own direction" {
   tab = open_drill()
-  tab.click("Leaf 7")
+  tab.click("Leaf 9")
   tab.click("Left to right")
   wait(3s)
   expect tab.count(css(".tag")) == 10 and tab.count(css(".mirrored")) == 1

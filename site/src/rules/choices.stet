@@ -1,28 +1,29 @@
-// The answers that a question offers. The wrong ones are what a learner would reach by a common
-// slip, so the one that's picked says what went wrong.
+// The answers that a question offers, and the slips that they show. Some of the wrong ones are what
+// a learner would reach by a common slip, so the one that's picked says what went wrong. The rest
+// are there so that the right one doesn't stand out.
 import random
 import ./pages { Opening, Page, Side, page_in_scan, recto, verso }
 import ./question { Answer, Question }
-import ./quire
+import ./quire { Quire }
 import ./slips
 
 const choice_count = 4
 
 pub type Slip = pages_for_leaves | wrong_side | overlooked_change
 
-// A tempting answer, and the slips that lead to it. A plain miscount has none.
-data Lure { answer: Answer, slips: List<Slip> = [] }
+// A tempting answer, and the slips that lead to it.
+data Lure { answer: Answer, slips: List<Slip> }
 
 pub fn choices(question: Question) -> List<Answer> {
   claim result.has(question.right_answer()) and result.size <= choice_count
   claim every answer in result { result.count(other => other == answer) == 1 }
   claim every answer in result {
-    answer == question.right_answer() or is_lure(question, answer)
+    answer == question.right_answer() or options(question).has(answer)
   }
 
   var offered: List<Answer> = [question.right_answer()]
-  for lure in lures(question) {
-    if offered.size < choice_count and not offered.has(lure.answer) { offered.push(lure.answer) }
+  for answer in options(question) {
+    if offered.size < choice_count and not offered.has(answer) { offered.push(answer) }
   }
 
   var rng = random.new(question.seed)
@@ -54,27 +55,17 @@ pub fn slips_in(question: Question, answer: Answer) -> List<Slip> {
   lures(question).first_where(lure => lure.answer == answer)?.slips else []
 }
 
-spec fn is_lure(question: Question, answer: Answer) -> Bool {
-  any lure in lures(question) { lure.answer == answer }
-}
-
-// A wrong choice is put down to a slip just if that slip leads to it.
+// Nobody is told of a slip that doesn't lead to their answer, whichever page offered it. And a
+// choice that's offered today is put down to every slip that does.
 pub proof fn finds_the_slips(question: Question, answer: Answer, slip: Slip) {
-  require choices(question).has(answer) and answer != question.right_answer()
-  claim slips_in(question, answer).has(slip) == slips.explains(slip, question, answer)
+  require answer != question.right_answer()
+  claim if slips_in(question, answer).has(slip) { slips.explains(slip, question, answer) }
+  claim if choices(question).has(answer) and slips.explains(slip, question, answer) {
+    slips_in(question, answer).has(slip)
+  }
 
   if question.quire.is_regular() {
     quire.regular_partners_have_one_sum(question.quire, question.page.leaf)
-  }
-
-  if question.form is :join | :join_by_scan {
-    prove answer == lures(question)[0].answer or answer is :leaf(_) | :no_leaf
-    prove slips.explains(:pages_for_leaves, question, answer)
-      == (answer == lures(question)[0].answer)
-    prove if slips.explains(:overlooked_change, question, answer) { is_misled_by_mirror(question) }
-    prove if slips.explains(:overlooked_change, question, answer) {
-      lures(question)[1] == change_lure(answer)
-    }
   }
 }
 
@@ -126,41 +117,38 @@ pub fn can_catch(question: Question, slip: Slip) -> Bool {
   choices(question).any(answer => slips_in(question, answer).has(slip))
 }
 
-// The most telling come first. One may repeat another, or turn out to be the right answer.
+// What each slip leads to, whether or not it's offered, since a saved answer may have been offered
+// by an earlier version of the page. One may repeat another, or turn out to be the right answer.
 fn lures(question: Question) -> List<Lure> {
   page = question.page
   match question.form {
-    :join => [pages_lure(:page(verso(page.leaf)))] + partner_lures(question)
-    :join_by_scan => [pages_lure(:leaf(scan_taken_for_leaf(question)))] + partner_lures(question)
+    :join => [pages_lure(:page(verso(page.leaf)))] + mirror_lures(question)
+    :join_by_scan =>
+      [pages_lure(:leaf(scan_taken_for_leaf(question.quire, page)))] + mirror_lures(question)
     :opening => opening_lures(question)
-    :facing_scan => [pages_lure(:scan(page.overleaf().scan()))] + nearby_scans(page.scan())
-    :faced_when_new => [
-      change_lure(:page(page.facing())),
-      pages_lure(:page(page.overleaf())),
-      Lure { answer: :lost_leaf },
-      Lure { answer: :page(page.facing().overleaf()) },
-    ]
-    :strip => [
-      pages_lure(:both_sides(page.leaf)),
-      Lure { answer: :page(page.facing()) },
-      Lure { answer: :nothing_missing },
-    ]
+    :facing_scan => [pages_lure(:scan(page.overleaf().scan()))]
+    :faced_when_new => [change_lure(:page(page.facing())), pages_lure(:page(page.overleaf()))]
+    :strip => [pages_lure(:both_sides(page.leaf))]
     :text_break => [
-      change_lure(:both_sides(page.leaf + 1)),
-      change_lure(:page(page.facing())),
       change_lure(:page(page)),
+      change_lure(:page(page.overleaf())),
+      change_lure(:page(page.facing())),
+      change_lure(:both_sides(page.leaf)),
+      change_lure(:both_sides(page.leaf + 1)),
     ]
     :missing_number => [
-      pages_lure(:page(Page { ..page, leaf: page.scan() })),
+      pages_lure(:page(numbered_as_scan(page))),
       pages_lure(:both_sides(page.leaf)),
-      Lure { answer: :page(page.overleaf()) },
     ]
     :camera => [
       side_lure(:page(page.facing())),
       side_lure(:page(page.overleaf())),
       pages_lure(:both_sides(page.leaf)),
     ]
-    :loose_sheet => loose_sheet_lures(question)
+    :loose_sheet => match question.partner() {
+      some(partner) => [pages_lure(:page(recto(partner)))] + mirror_lures(question)
+      none => mirror_lures(question)
+    }
   }
 }
 
@@ -170,56 +158,23 @@ fn side_lure(answer: Answer) -> Lure { Lure { answer, slips: [:wrong_side] } }
 
 fn change_lure(answer: Answer) -> Lure { Lure { answer, slips: [:overlooked_change] } }
 
+fn numbered_as_scan(page: Page) -> Page { Page { ..page, leaf: page.scan() } }
+
 // Someone who reads a scan's number as a leaf's looks for that leaf's partner. If the quire has no
 // such leaf, they count in from its last scan.
-fn scan_taken_for_leaf(question: Question) -> Int {
-  (quire, scan) = (question.quire, question.page.scan())
+fn scan_taken_for_leaf(quire: Quire, page: Page) -> Int {
+  scan = page.scan()
   if quire.has_leaf(scan) and quire.partner(scan) is some(partner) { return partner }
   recto(quire.first_leaf).scan() + verso(quire.last_leaf()).scan() - scan
 }
 
 // What the partner would be if the quire were regular.
-fn mirror_leaf(question: Question) -> Int {
-  question.quire.first_leaf + question.quire.last_leaf() - question.page.leaf
-}
+fn mirror_leaf(quire: Quire, leaf: Int) -> Int { quire.first_leaf + quire.last_leaf() - leaf }
 
-// The quire's other leaves, starting with those that a miscount of one would give.
-fn near_misses(question: Question) -> List<Int> {
-  target = question.partner() else mirror_leaf(question)
-  question.quire.leaves()
-    .filter(leaf => leaf != question.page.leaf)
-    .sorted_by(leaf => (leaf - target).abs())
-}
-
-fn is_misled_by_mirror(question: Question) -> Bool {
-  not question.quire.is_regular() and mirror_leaf(question) != question.page.leaf
-}
-
-fn partner_lures(question: Question) -> List<Lure> {
-  claim every lure in result { lure.answer is :leaf(_) | :no_leaf }
-  claim if is_misled_by_mirror(question) {
-    result.size > 0 and result[0] == change_lure(:leaf(mirror_leaf(question)))
-  }
-
-  claim every i, lure in result {
-    lure.slips.is_empty() or (i == 0 and is_misled_by_mirror(question))
-  }
-
-  var found = List<Lure>()
-  if is_misled_by_mirror(question) { found.push(change_lure(:leaf(mirror_leaf(question)))) }
-  nearby = near_misses(question).map(leaf => Lure { answer: :leaf(leaf) })
-
-  // In a regular quire, "no leaf" only makes up the number when there are few leaves to offer.
-  alone: List<Lure> = [Lure { answer: :no_leaf }]
-  found + (if question.quire.is_regular() { nearby + alone } else { alone + nearby })
-}
-
-fn loose_sheet_lures(question: Question) -> List<Lure> {
-  var found = List<Lure>()
-  if is_misled_by_mirror(question) { found.push(change_lure(:both_sides(mirror_leaf(question)))) }
-  if question.partner() is some(partner) { found.push(pages_lure(:page(recto(partner)))) }
-  found.push(Lure { answer: :nothing_missing })
-  found + near_misses(question).map(leaf => Lure { answer: :both_sides(leaf) })
+fn mirror_lures(question: Question) -> List<Lure> {
+  mirror = mirror_leaf(question.quire, question.page.leaf)
+  if question.quire.is_regular() or mirror == question.page.leaf { return [] }
+  [change_lure(if question.form == :loose_sheet { :both_sides(mirror) } else { :leaf(mirror) })]
 }
 
 // Two pairs of pages are each offered both ways round, so no choice stands out from the others.
@@ -240,6 +195,116 @@ fn opening_lures(question: Question) -> List<Lure> {
   ]
 }
 
-fn nearby_scans(scan: Int) -> List<Lure> {
-  [scan + 2, scan - 2, scan + 3].filter(it => it >= 1).map(it => Lure { answer: :scan(it) })
+// The answers to offer, in the order that they're taken until there are enough. One may repeat
+// another, or be the right answer.
+//
+// A slip's answer points at the right one, as "Both 4r and 4v" does at leaf 4. So each list is one
+// that a question with another answer has too. guesser.tests measures how well that works.
+fn options(question: Question) -> List<Answer> {
+  (page, facing) = (question.page, question.page.facing())
+  match question.form {
+    :join | :join_by_scan | :loose_sheet => if question.quire.is_regular() {
+      regular_sheet_options(question)
+    } else {
+      irregular_sheet_options(question)
+    }
+    :opening => opening_lures(question).map(lure => lure.answer)
+    :facing_scan => nearby_scans(question).map(scan => Answer.scan(scan))
+    :faced_when_new => when_new_options(question)
+    :strip | :text_break => [
+      :page(recto(page.leaf)),
+      :page(verso(page.leaf)),
+      :both_sides(page.leaf),
+      :nothing_missing,
+    ]
+    :missing_number => [
+      :page(facing),
+      :page(numbered_as_scan(page)),
+      :page(numbered_as_scan(facing)),
+    ]
+    :camera => [:page(facing), :both_sides(page.leaf), :both_sides(facing.leaf)]
+  }
+}
+
+// Which way the wrong choices lie from the right one.
+fn lean(question: Question) -> Int {
+  if question.seed % 2 == 0 { -1 } else { 1 }
+}
+
+// An irregular quire's choices need room for the change. If the mix-up of pages and leaves were
+// always among them, it would show where the right one is.
+fn offers_mix_up(question: Question) -> Bool { question.seed % 4 < 2 }
+
+// The answer and the mix-up for this leaf, and for a rival on the next sheet in or out. The
+// outermost and the innermost count as neighbors, so that every leaf is a rival equally often.
+fn regular_sheet_options(question: Question) -> List<Answer> {
+  (quire, page) = (question.quire, question.page)
+  depth = (quire.sheet_of(page.leaf) - lean(question)).floor_mod(quire.sheets.size)
+  is_first_half = quire.half(quire.place_of(page.leaf)) == :first
+  rival = if is_first_half { quire.first_leaf + depth } else { quire.last_leaf() - depth }
+  (partner, rival_partner) = (mirror_leaf(quire, page.leaf), mirror_leaf(quire, rival))
+  match question.form {
+    :join => [:leaf(rival_partner), :page(verso(page.leaf)), :page(verso(rival))]
+    :loose_sheet => [:both_sides(rival_partner), :page(recto(partner)), :page(recto(rival_partner))]
+    else => {
+      mix_ups = [page, Page { ..page, leaf: rival }].map(it => scan_taken_for_leaf(quire, it))
+
+      // In a book's first quire, some of those may be the same leaf.
+      spare = likely_partners(question) + [page.leaf]
+      (mix_ups + [rival_partner] + spare).map(leaf => Answer.leaf(leaf))
+    }
+  }
+}
+
+// That the leaf stands alone is always offered, beside two or three leaves that it might join.
+fn irregular_sheet_options(question: Question) -> List<Answer> {
+  likely = likely_partners(question)
+  if question.form == :loose_sheet {
+    var found: List<Answer> = [:nothing_missing]
+    halved = likely.get(if offers_mix_up(question) { 0 } else { 1 })
+    if halved is some(leaf) { found.push(:page(recto(leaf))) }
+    return found + likely.map(leaf => Answer.both_sides(leaf))
+  }
+
+  var found: List<Answer> = [:no_leaf]
+  if question.form == :join_by_scan {
+    found.push(:leaf(scan_taken_for_leaf(question.quire, question.page)))
+  } else if offers_mix_up(question) {
+    found.push(:page(verso(question.page.leaf)))
+  }
+
+  found + likely.map(leaf => Answer.leaf(leaf))
+}
+
+// The quire's other leaves: the partner, the mirror leaf, and then those that a miscount would
+// give.
+fn likely_partners(question: Question) -> List<Int> {
+  (quire, own) = (question.quire, question.page.leaf)
+  mirror = mirror_leaf(quire, own)
+  target = question.partner() else (if mirror == own { own + lean(question) } else { mirror })
+  quire.leaves()
+    .filter(leaf => leaf != own)
+    .sorted_by(leaf => (leaf != target, leaf != mirror, (leaf - target - lean(question)).abs()))
+}
+
+// The quire's odd or even scans. The first four include the two beside this one, in any position.
+fn nearby_scans(question: Question) -> List<Int> {
+  middle = question.page.scan() + 2 * (Int(question.seed) % 3 - 1)
+  question.quire.leaves()
+    .map(leaf => Page { leaf, side: question.page.facing().side }.scan())
+    .sorted_by(scan => (scan - middle).abs())
+}
+
+// A lost leaf, and three pages in a row that all face the same way.
+fn when_new_options(question: Question) -> List<Answer> {
+  (page, facing) = (question.page, question.page.facing())
+  step = facing.leaf - page.leaf
+  var found: List<Answer> = [:lost_leaf, :page(facing)]
+  if offers_mix_up(question) { found.push(:page(page.overleaf())) }
+  for leaf in [facing.leaf + step, facing.leaf + 2 * step] {
+    if question.quire.has_leaf(leaf) { found.push(:page(Page { ..facing, leaf })) }
+  }
+
+  // The quire may end too soon.
+  found + [:page(page.overleaf()), :page(facing.overleaf())]
 }

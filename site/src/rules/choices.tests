@@ -1,6 +1,5 @@
 import ./pages { Direction, page_in_scan }
 import ./question { Form, can_ask }
-import ./quire { Quire }
 
 fn about(form: Form, page: Page, direction: Direction = :right_to_left) -> Question {
   Question { form, quire: quire.regular(1, 4), direction, page }
@@ -40,14 +39,14 @@ test "the right answer turns up in every position" {
 test "taking the page of the leaf that's named twice doesn't find the missing scan" {
   form = each(Form.strip, :missing_number, :camera)
   var hits = 0
-  for seed in 0..100 {
-    question = Question { ..about(form, page_in_scan(3 + seed % 12)), seed: u16(seed / 12) }
+  for seed in 0..600 {
+    question = Question { ..about(form, page_in_scan(3 + seed % 12)), seed: u16(seed) }
     offered = choices(question)
     guess = offered.first_where(it => it is :page(page) and offered.has(:both_sides(page.leaf)))
     if guess == question.right_answer() { hits += 1 }
   }
 
-  expect hits <= 60
+  expect hits <= 360
 }
 
 test "any question about a quire of four leaves or more has four choices" (
@@ -117,5 +116,38 @@ test "a slip that an earlier version of the page offered is still that slip" {
   for (form, page, answer, slip) in earlier {
     question = Question { form, quire: cut, direction: :right_to_left, page, seed }
     expect slips_in(question, answer) == [slip]
+  }
+}
+
+test "scan 14 is still page 7v, and a mix-up is offered beside it" (seed: u16) {
+  question = Question {
+    ..about(:missing_number, verso(1)),
+    quire: quire.regular(5, 2),
+    page: page_in_scan(14),
+    seed,
+  }
+
+  expect question.right_answer() == :page(verso(7))
+  expect choices(question).has(:page(verso(14)))
+  expect slips_in(question, :page(verso(14))) == [:pages_for_leaves]
+}
+
+test "a whole run and one that lacks a scan have the same four choices" (seed: u16) {
+  cut = Quire { first_leaf: 1, sheets: [:intact, :intact, :lost(:first), :intact] }
+  for form in [Form.text_break, :strip] {
+    expect Set.of(choices(Question { ..about(:join, verso(2)), form, quire: cut, seed }))
+      == Set.of([Answer.page(recto(2)), :page(verso(2)), :both_sides(2), :nothing_missing])
+  }
+}
+
+test "no choice names a leaf or a scan before the first" (quire: Quire, seed: u16) {
+  for scan in recto(quire.first_leaf).scan()..=verso(quire.last_leaf()).scan() {
+    page = page_in_scan(scan)
+    for form in Form.all.filter(form => can_ask(form, quire, page)) {
+      for answer in choices(Question { form, quire, direction: :left_to_right, page, seed }) {
+        if answer is :leaf(number) | :scan(number) | :both_sides(number) { expect number >= 1 }
+        if answer is :page(named) { expect named.leaf >= 1 }
+      }
+    }
   }
 }

@@ -5,7 +5,7 @@ import ./choices
 import ./lesson { Focus }
 import ./manuscript { Change, Order }
 import ./pages { Opening, Page }
-import ./question { Answer, Question, Skill }
+import ./question { Answer, Form, Question, Skill }
 
 fn numbers_in(answer: Answer) -> List<Int> {
   match answer {
@@ -93,9 +93,10 @@ fn lessons(slip_rate: F64, most_changes: Int) -> List<Question> {
   questions
 }
 
-// "Close" could mean several things, from telling no gaps apart to telling all of them, so each
-// score is the best of these.
-const reaches: List<Int> = [1, 2, 3, 4, 100]
+// "Close" could mean several things, from telling no gaps apart to telling all of them.
+fn best_score(questions: [Question]) -> Int {
+  [1, 2, 3, 4, 100].map(far => score(questions, far)).max() else panic("there are five scores")
+}
 
 // Joins, facing pages and missing scans on regular quires, and then on irregular ones.
 fn six_scores(questions: [Question]) -> List<Int> {
@@ -103,7 +104,7 @@ fn six_scores(questions: [Question]) -> List<Int> {
   for is_regular in [true, false] {
     for skill in Skill.all {
       own = questions.filter(it => it.form.skill == skill and it.quire.is_regular() == is_regular)
-      scores.push(reaches.map(far => score(own, far)).max() else panic("there are several"))
+      scores.push(best_score(own))
     }
   }
 
@@ -119,4 +120,16 @@ test "a guesser is right at most three times in five, with and without slips and
 test "so is one who always slips, or never does, on the way to being secure" {
   set_time_limit(120s)
   expect six_scores(lessons(each(0.0, 1.0), 1)).filter(percent => percent > 60) == []
+}
+
+// A skill's other forms could hide one that gives itself away. The two kinds of run count as one.
+test "so is one who's only asked one form of question" {
+  set_time_limit(120s)
+  var by_form = Map<(Form, Bool), List<Question>>()
+  for question in lessons(0.5, 2) {
+    form = if question.form == :text_break { Form.strip } else { question.form }
+    by_form.get_or_insert((form, question.quire.is_regular()), []).push(question)
+  }
+
+  expect by_form.map((kind, own) => (kind, best_score(own))).filter(it => it.1 > 60) == []
 }

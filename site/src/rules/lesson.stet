@@ -105,9 +105,22 @@ fn fill(edit rng: Rng, slot: Slot, book: Manuscript, asked: [Question]) -> Quest
   forms = slot.forms.filter(form => not candidates(book, form, slot.is_irregular).is_empty())
   form = rng.choice(forms) else panic("an invented manuscript fits a form of every slot")
   var found = candidates(book, form, slot.is_irregular)
+
+  // Most questions that show up a change are answered by a leaf that isn't there. Unless those are
+  // held back, always saying so would pass.
+  if slot.is_irregular {
+    wants_absence = rng.below(8) == 0
+    wanted = found.filter(it => is_answered_by_absence(it) == wants_absence)
+    if not wanted.is_empty() { found = wanted }
+  }
+
   rng.shuffle(edit found)
   chosen = found.min_by(it => staleness(it, asked)) else panic("this form has candidates")
   Question { ..chosen, seed: u16(rng.below(65_536)) }
+}
+
+fn is_answered_by_absence(question: Question) -> Bool {
+  question.right_answer() is :no_leaf | :lost_leaf | :nothing_missing
 }
 
 // How often this has come up already: as the same question, as the same leaf, and as its partner.

@@ -150,7 +150,7 @@ fn at_face_value(asked: Question) -> List<Answer> {
     :join | :join_by_scan if opposite != page.leaf => [:leaf(opposite)]
     :loose_sheet if opposite != page.leaf => [:both_sides(opposite)]
     :faced_when_new => [:page(page.facing())]
-    :text_break => [:both_sides(page.leaf + 1)]
+    :text_break => [:page(page), :both_sides(page.leaf)]
     else => []
   }
 }
@@ -159,7 +159,10 @@ test "whoever overlooks a change is told so, and is never blamed for anything el
   for changed in every_change(quire.regular(2 * each(0..=10) + 1, each(3..=5))) {
     for asked in askable(changed) {
       for answer in at_face_value(asked) {
-        expect choices(asked).has(answer)
+        for seed in 0..4 {
+          expect choices(Question { ..asked, seed: u16(seed) }).has(answer)
+        }
+
         expect choices.slips_in(asked, answer) == [:overlooked_change]
       }
     }
@@ -187,4 +190,44 @@ test "about half of the runs that are asked about irregular quires really lack a
     .flat_map(lesson => lesson.filter(it => is_run(it) and not it.quire.is_regular()))
   short_count = runs.count(it => it.right_answer() is :page(_))
   expect runs.size >= 200 and 40 <= 100 * short_count / runs.size <= 60
+}
+
+test "each form can show up each of its slips, in lessons as they're planned" {
+  changes: List<Change> = [:lose_leaf]
+  asked = List
+    .filled_by(200, seed => lesson_for(seed, 3, Focus { on_pages: seed % 2 == 0 }, changes))
+    .flat_map(lesson => lesson)
+
+  (mix_up, side, change) = (Slip.pages_for_leaves, Slip.wrong_side, Slip.overlooked_change)
+  (form, is_regular, slips): (Form, Bool, List<Slip>) = each(
+    (:join, true, [mix_up]),
+    (:join, false, [mix_up, change]),
+    (:join_by_scan, true, [mix_up]),
+    (:join_by_scan, false, [mix_up, change]),
+    (:opening, true, [mix_up, side]),
+    (:facing_scan, true, [mix_up]),
+    (:faced_when_new, false, [mix_up, change]),
+    (:strip, true, [mix_up]),
+    (:strip, false, [mix_up]),
+    (:text_break, false, [change]),
+    (:missing_number, true, [mix_up]),
+    (:camera, true, [mix_up, side]),
+    (:loose_sheet, true, [mix_up]),
+    (:loose_sheet, false, [mix_up, change]),
+  )
+  own = asked.filter(it => it.form == form and it.quire.is_regular() == is_regular)
+  for slip in slips {
+    expect own.any(it => choices.can_catch(it, slip))
+    if is_regular { expect own.all(it => choices.can_catch(it, slip)) }
+  }
+}
+
+test "an irregular quire is still asked about the leaf that stands alone, and about the loss" {
+  changes: List<Change> = [:lose_leaf, :add_leaf]
+  answers = List
+    .filled_by(100, seed => lesson_for(seed, 3, Focus {}, changes))
+    .flat_map(lesson => lesson.map(it => it.right_answer()))
+  for absence in [Answer.no_leaf, :lost_leaf, :nothing_missing] {
+    expect answers.count(it => it == absence) >= 10
+  }
 }

@@ -32,7 +32,7 @@ spec fn mixes_pages_and_leaves(question: Question, answer: Answer) -> Bool {
 
     // A scan's number is taken for a leaf's. If that leaf has no partner here, the learner counts
     // in from the two ends of the quire's scans.
-    (:missing_number, :page(picked)) => picked.leaf == scan_of(page)
+    (:missing_number, :page(picked)) => picked.leaf == scan_of(page) and picked.side == page.side
     (:join_by_scan, :leaf(leaf)) => if truth.stands_alone(quire, scan_of(page)) {
       scan_of(page) - (2 * quire.first_leaf - 1) == 2 * quire.last_leaf() - leaf
     } else {

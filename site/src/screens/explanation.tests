@@ -173,7 +173,7 @@ test "a gap in a run is explained by the pages on each side of it" {
 }
 
 test "a lost leaf isn't a missing scan" {
-  (verdict, reason) = explain(open_question(:text_break, verso(10), about: cut), "Page 11r")
+  (verdict, reason) = explain(open_question(:text_break, verso(10), about: cut), "Page 10v")
   expect verdict == "That overlooks what happened to this quire"
   expect reason.starts_with("Every page is here. The text jumps after 10v")
 }
