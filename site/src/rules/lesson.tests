@@ -142,6 +142,14 @@ test "scan 3 isn't asked about where a mix-up and an overlooked loss both lead t
   expect asked.has(4) and not asked.has(3)
 }
 
+test "in leaves 1 to 6, scan 3 isn't asked about, since its mix-up is also a miscount by one" {
+  asked = candidates(book_of(quire.regular(1, 3)), :join_by_scan, false)
+  expect not asked.any(it => it.page.scan() == 3)
+  fourth = asked.first_where(it => it.page.scan() == 4) else panic("scan 4 can be asked about")
+  expect fourth.right_answer() == :leaf(5) and choices(fourth).has(:leaf(3))
+  expect choices.slips_in(fourth, :leaf(3)) == [:pages_for_leaves]
+}
+
 // What someone answers who goes by the leaves' numbers alone.
 fn at_face_value(asked: Question) -> List<Answer> {
   (quire, page) = (asked.quire, asked.page)
