@@ -6,6 +6,7 @@ import ./manuscript { Manuscript }
 import ./pages { page_in_scan, recto, verso }
 import ./question { Form, Question, Skill, can_ask }
 import ./quire { Quire }
+import ./slips { blames_a_miscount }
 
 // The slips that the last manuscript showed up. Each adds two questions to the next one.
 pub data Focus { on_pages: Bool = false, on_side: Bool = false }
@@ -57,6 +58,7 @@ pub fn plan(edit rng: Rng, book: Manuscript, focus: Focus) -> List<Question> {
     == 6 + (if focus.on_pages { 2 } else { 0 }) + (if focus.on_side { 2 } else { 0 })
 
   claim has_practice(result, focus) and covers_skills(result, book)
+  claim every question in result { not blames_a_miscount(question) }
 
   var slots = List<Slot>()
   if focus.on_pages { slots.extend(page_practice) }

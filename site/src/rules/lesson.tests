@@ -150,6 +150,29 @@ test "in leaves 1 to 6, scan 3 isn't asked about, since its mix-up is also a mis
   expect choices.slips_in(fourth, :leaf(3)) == [:pages_for_leaves]
 }
 
+// What someone answers who understands the question, and is one leaf or one scan out.
+fn miscounts(right: Answer) -> List<Answer> {
+  [-1, 1].flat_map(step => match right {
+    :leaf(leaf) => [Answer.leaf(leaf + step)]
+    :both_sides(leaf) => [:both_sides(leaf + step)]
+    :scan(scan) => [:scan(scan + step)]
+    :page(page) => [:page(pages.Page { ..page, leaf: page.leaf + step })]
+    else => List<Answer>()
+  })
+}
+
+test "in no form of question is a miscount by one offered, and then called a mix-up" {
+  whole = quire.regular(2 * each(0..=10) + 1, each(2..=5))
+  regular = Form.all.flat_map(form => candidates(book_of(whole), form, false))
+  for asked in regular + every_change(whole).flat_map(askable) {
+    for answer in miscounts(asked.right_answer()) {
+      is_offered =
+        [0, 1, 2, 3].any(seed => choices(Question { ..asked, seed: u16(seed) }).has(answer))
+      expect not (is_offered and choices.slips_in(asked, answer).has(:pages_for_leaves))
+    }
+  }
+}
+
 // What someone answers who goes by the leaves' numbers alone.
 fn at_face_value(asked: Question) -> List<Answer> {
   (quire, page) = (asked.quire, asked.page)

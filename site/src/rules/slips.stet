@@ -17,6 +17,15 @@ pub spec fn explains(slip: Slip, question: Question, answer: Answer) -> Bool {
   }
 }
 
+// Whether someone who's one leaf out would be told that they mix up pages and leaves.
+pub spec fn blames_a_miscount(question: Question) -> Bool {
+  any leaf: Int {
+    truth.share_a_sheet(question.quire, question.page.leaf, leaf)
+      and (mixes_pages_and_leaves(question, :leaf(leaf - 1))
+        or mixes_pages_and_leaves(question, :leaf(leaf + 1)))
+  }
+}
+
 spec fn mixes_pages_and_leaves(question: Question, answer: Answer) -> Bool {
   (quire, page) = (question.quire, question.page)
   match (question.form, answer) {
