@@ -217,12 +217,14 @@ fn options(question: Question) -> List<Answer> {
       :both_sides(page.leaf),
       :nothing_missing,
     ]
-    :missing_number => [
+
+    // Up to scan 3, taking its number for a leaf's looks the same as being one leaf out.
+    :missing_number if page.scan() > 3 => [
       :page(facing),
       :page(numbered_as_scan(page)),
       :page(numbered_as_scan(facing)),
     ]
-    :camera => [:page(facing), :both_sides(page.leaf), :both_sides(facing.leaf)]
+    :missing_number | :camera => [:page(facing), :both_sides(page.leaf), :both_sides(facing.leaf)]
   }
 }
 

@@ -8,6 +8,7 @@ import ./manuscript { Change, Manuscript, Order }
 import ./pages { Direction }
 import ./question { Answer, Question }
 import ./runs { Mark, Runs }
+import ./slips { blames_a_miscount }
 
 pub type Count = Int where 0 <= it
 
@@ -43,7 +44,7 @@ pub Drill is Json
 // Everyone begins with the same manuscript, so a trainer can take a group through it together.
 pub fn Drill.new() -> Drill {
   claim result.regular == Runs {} and result.irregular == Runs {} and result.right_count == 0
-  claim result.book.is_numbered_through()
+  claim result.book.is_numbered_through() and not result.questions.any(blames_a_miscount)
 
   begin(1)
 }
@@ -167,6 +168,8 @@ pub fn Drill.open_next_book(edit self, seed: Int) {
   claim if (old self).is_finished() {
     lesson.has_practice(@questions, @focus) and lesson.covers_skills(@questions, @book)
   }
+
+  claim if (old self).is_finished() { not @questions.any(blames_a_miscount) }
 
   // The questions are about the manuscript that's named above them, as it's read.
   claim if (old self).is_finished() {

@@ -101,7 +101,7 @@ spec fn fits(question: Question, slot: Slot) -> Bool {
 
 fn fill(edit rng: Rng, slot: Slot, book: Manuscript, asked: [Question]) -> Question {
   claim book.quires.has(result.quire) and result.direction == book.work.direction
-  claim fits(result, slot)
+  claim fits(result, slot) and not blames_a_miscount(result)
 
   // The form is drawn first, or one that fits only a single page would hardly ever come up.
   forms = slot.forms.filter(form => not candidates(book, form, slot.is_irregular).is_empty())
@@ -140,6 +140,7 @@ fn candidates(book: Manuscript, form: Form, is_irregular: Bool) -> List<Question
   }
 
   claim every it in result { it.form == form and it.quire.is_regular() != is_irregular }
+  claim every it in result { not blames_a_miscount(it) }
 
   var found = List<Question>()
   for quire in book.quires {
@@ -157,9 +158,9 @@ fn candidates(book: Manuscript, form: Form, is_irregular: Bool) -> List<Question
 
 // A question is only worth asking if the slip that it's meant for gives a wrong answer.
 fn is_telling(question: Question) -> Bool {
-  if question.form == :join_by_scan and not choices.can_catch(question, :pages_for_leaves) {
-    return false
-  }
+  claim if result { not blames_a_miscount(question) }
+
+  if question.form == :join_by_scan and not tells_scan_from_leaf(question) { return false }
 
   (quire, leaf) = (question.quire, question.page.leaf)
   if quire.is_regular() or question.form == :faced_when_new { return true }
@@ -174,6 +175,14 @@ fn is_telling(question: Question) -> Bool {
   mirror = quire.first_leaf + quire.last_leaf() - leaf
   question.partner() != mirror
     and not choices.slips_in(question, :leaf(mirror)).has(:pages_for_leaves)
+}
+
+// The mix-up has to give a wrong answer, and not one that a miscount by one gives too.
+fn tells_scan_from_leaf(question: Question) -> Bool {
+  if not choices.can_catch(question, :pages_for_leaves) { return false }
+  partner = question.partner() else return true
+  not choices.slips_in(question, :leaf(partner - 1)).has(:pages_for_leaves)
+    and not choices.slips_in(question, :leaf(partner + 1)).has(:pages_for_leaves)
 }
 
 // If a leaf was added just before the loss, a run of scans about this leaf would end short of it.
