@@ -129,6 +129,23 @@ test "an earlier version's save opens at its miss, though that choice may no lon
   expect tab.texts(css("h2")) == ["5 of 6 correct"]
 }
 
+const notice = "Your saved progress couldn't be read, so a new drill has begun."
+
+test "a save that was cut short is owned up to until the first answer, and is kept aside" {
+  damaged = earlier_save().first_bytes(200)
+  tab = helpers.open_saved(damaged)
+  expect tab.is_visible(notice)
+  tab.click("Skip to the drill")
+  expect_the_first_question(tab)
+  expect tab.is_visible(notice)
+  tab.click("Leaf 8")
+  expect not tab.is_visible(notice) and tab.stored(:local, "drill.unread") == damaged
+  tab.reload()
+  expect not tab.is_visible(notice) and tab.is_visible("1 of 1 correct so far")
+  press_start_over(tab)
+  expect not tab.is_visible(notice) and not open_new_browser().is_visible(notice)
+}
+
 type Step = choose | move_on | finish_book | turn_around | unfold_again | watch
 
 fn click_if_offered(tab: BrowserTab, label: Str) {
