@@ -108,6 +108,18 @@ const windows: List<(Int, Int, Bool)> = [
   (1366, 650, true),
 ]
 
+test "in any window and either language, the notice of an unreadable save is in sight at once" {
+  set_time_limit(180s)
+  (width, height, _) = windows[each(0..windows.size)]
+  tab = helpers.open_saved(`{"book":`)
+  tab.resize(width, height)
+  tab.reload()
+  expect is_in_sight(tab, css(".unread"), height) and fits(tab)
+  tab.click("العربية")
+  expect tab.texts(css(".unread")) == ["تعذّرت قراءة تقدمك المحفوظ، فبدأ تدريب جديد."]
+  expect is_in_sight(tab, css(".unread"), height) and fits(tab)
+}
+
 test "in any window, a miss shows the unfolding, and a correct answer shows the way on" {
   set_time_limit(180s)
   (width, height, has_room) = windows[each(0..windows.size)]

@@ -146,6 +146,48 @@ test "a save that was cut short is owned up to until the first answer, and is ke
   expect not tab.is_visible(notice) and not open_new_browser().is_visible(notice)
 }
 
+test "however a save is damaged, every screen of every tab says so until there's an answer" {
+  set_time_limit(120s)
+  saved = earlier_save()
+  damaged = each(
+    "",
+    "null",
+    "\{}",
+    saved.first_bytes(1),
+    saved.first_bytes(saved.size - 1),
+    saved.replace("strip", "a_later_form"),
+    saved.replace(`"leaf":3`, `"leaf":30`),
+    saved.replace(`"right_count":2`, `"right_count":0`),
+  )
+
+  // One tab is open when the damage is done, and the other opens afterward.
+  early = helpers.open_saved(saved)
+  expect not early.is_visible(notice)
+  early.store(:local, "drill", damaged)
+  late = open_tab("/")
+  expect late.is_visible(notice)
+  late.reload()
+  for tab in [early, late] {
+    for section in ["Workbench", "Guide", "Drill"] {
+      tab.click(section)
+      expect tab.is_visible(notice)
+    }
+  }
+
+  late.press("1")
+  expect not early.is_visible(notice) and not late.is_visible(notice)
+  expect late.stored(:local, "drill.unread") == damaged
+}
+
+test "the notice goes with the first answer, even if that can't be saved" {
+  tab = helpers.open_saved("\{")
+  tab.set_storage_full(true)
+  tab.click("Drill")
+  expect tab.is_visible(notice)
+  tab.click("Leaf 8")
+  expect tab.is_visible("1 of 1 correct so far") and not tab.is_visible(notice)
+}
+
 type Step = choose | move_on | finish_book | turn_around | unfold_again | watch
 
 fn click_if_offered(tab: BrowserTab, label: Str) {
