@@ -4,6 +4,7 @@
   "site/src/app.Say.guide: Guide": "الدليل",
   "site/src/app.Say.name: Which Leaf Joins Which": "أي ورقة تتصل بأي ورقة",
   "site/src/app.Say.sections: Sections": "الأقسام",
+  "site/src/app.Say.unread: Your saved progress couldn't be read, so a new drill has begun.": "تعذّرت قراءة تقدمك المحفوظ، فبدأ تدريب جديد.",
   "site/src/app.Say.workbench: Workbench": "طاولة العمل",
   "site/src/drawing/bundle.Say.caption: {side, select, recto {Recto} other {Verso}} · scan {scan}": "{side, select, recto {وجه} other {ظهر}} · الصورة {scan}",
   "site/src/drawing/bundle.Say.picture: A quire of leaves {first} to {last}": "كراسة من الورقة {first} إلى الورقة {last}",

@@ -16,8 +16,12 @@ h1 { display: flex; gap: 0.7rem; align-items: center; margin: 0; font: 600 1.4re
 
 .emblem { width: 2.2rem; flex: none }
 
+.unread { max-width: 82rem; margin-inline: auto; padding: 0 1.5rem 0.9rem }
+.unread p { margin: 0 }
+
 @media (width < 56rem) {
   .masthead { gap: 0 1rem; padding: 0.6rem 0.75rem }
   h1 { flex-basis: 100%; font-size: 1.15rem }
   .emblem { width: 1.8rem }
+  .unread { padding: 0 0.75rem 0.6rem }
 }

@@ -30,6 +30,7 @@ table Say   | text: Literal? {
   guide     | `Guide`
   drill     | `Drill`
   workbench | `Workbench`
+  unread    | `Your saved progress couldn't be read, so a new drill has begun.`
 }
 
 Say is translated
@@ -92,6 +93,13 @@ view Page() {
       <LanguageLink/>
     </header>
     <main>
+      if study.was_unreadable {
+        <div class="unread">
+          <p class="alert warning" role="alert">
+            <Icon name={icons.triangle_alert}/>{say(:unread)}
+          </p>
+        </div>
+      }
       <tabs.Panel id="sections" class="desk">
         match @section {
           :guide => <Guide on.finish={start_drill()}/>

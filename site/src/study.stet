@@ -7,6 +7,9 @@ live store = storage.slot("drill", Drill())
 
 pub live current = @store.value
 
+// The saved drill couldn't be read, and the new one that took its place has no answer yet.
+pub live was_unreadable = @store.is_unreadable and @current.answered() == 0
+
 // How often someone has started over since the page was loaded, in this tab or another. The drill's
 // stage and the workbench start afresh when it changes.
 pub var fresh_starts = 0

@@ -160,11 +160,7 @@ test "however a save is damaged, every screen of every tab says so until there's
     saved.replace(`"right_count":2`, `"right_count":0`),
   )
 
-  // One tab is open when the damage is done, and the other opens afterward.
-  early = helpers.open_saved(saved)
-  expect not early.is_visible(notice)
-  early.store(:local, "drill", damaged)
-  late = open_tab("/")
+  (early, late) = (helpers.open_saved(damaged), open_tab("/"))
   expect late.is_visible(notice)
   late.reload()
   for tab in [early, late] {
@@ -177,6 +173,15 @@ test "however a save is damaged, every screen of every tab says so until there's
   late.press("1")
   expect not early.is_visible(notice) and not late.is_visible(notice)
   expect late.stored(:local, "drill.unread") == damaged
+}
+
+test "a tab that was open when the save was damaged has lost nothing, and saves it again" {
+  early = helpers.open_saved(earlier_save())
+  early.store(:local, "drill", "\{")
+  late = open_tab("/")
+  expect late.is_visible(notice) and not early.is_visible(notice)
+  early.click("Continue")
+  expect saved_drill(late).answered() == 3 and not late.is_visible(notice)
 }
 
 test "the notice goes with the first answer, even if that can't be saved" {
