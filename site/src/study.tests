@@ -193,6 +193,39 @@ test "the notice goes with the first answer, even if that can't be saved" {
   expect tab.is_visible("1 of 1 correct so far") and not tab.is_visible(notice)
 }
 
+test "going through the guide again keeps the drill where it was" {
+  tab = open_drill()
+  for _ in 0..2 {
+    helpers.answer(tab)
+    tab.click("Continue")
+  }
+
+  tab.click("Guide")
+  for _ in 0..4 { tab.click("Next") }
+  tab.click("Start the drill")
+  expect tab.is_visible("Question 3 of 6") and tab.is_visible("2 of 2 correct so far")
+}
+
+test "no control changes the saved drill, but for those that answer, move on or confirm" {
+  set_time_limit(120s)
+  tab = helpers.open_saved(earlier_save())
+  tab.set_frame_rate(4)
+  saved = saved_drill(tab)
+  tour = each(
+    "Unfold again, Left to right, Start over, Keep it, العربية, English",
+    "Guide, Next, Back, Skip to the drill",
+    "Guide, Next, Next, Next, Next, Left to right, Start the drill",
+    "Workbench, Leaf 5, Pulled apart, Open, Left to right, Drill",
+  )
+  for label in tour.split_text(", ") {
+    tab.click(label)
+    expect saved_drill(tab) == saved
+  }
+
+  tab.reload()
+  expect saved_drill(tab) == saved and tab.is_visible("2 of 3 correct so far")
+}
+
 type Step = choose | move_on | finish_book | turn_around | unfold_again | watch
 
 fn click_if_offered(tab: BrowserTab, label: Str) {
