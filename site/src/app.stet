@@ -8,6 +8,7 @@ import widgets/shortcuts
 import widgets/tabs
 import ./drawing/page_art
 import ./rules/choices
+import ./rules/drill { Drill }
 import ./rules/question { Answer }
 import ./screens/asking { Asking }
 import ./screens/guide { Guide }
@@ -20,6 +21,17 @@ const config = site.Config { base: "./" }
 
 // Progress is never erased unless the learner has agreed to that.
 claim before study.start_over() { dialog.confirm returned true }
+
+// Nothing else saves but the drill's own steps, which lose no answer. Nor can they begin a new
+// drill.
+claim never uses Storage.set except [
+  study.start_over,
+  study.answer,
+  study.move_on,
+  study.open_next_book,
+]
+
+claim never uses Drill.new except [study.start_over, study.store]
 
 // Chance has a part only in the manuscripts that come after the first.
 claim never uses Random except [study.open_next_book]

@@ -38,6 +38,12 @@ pub type Drill {
     (not (old @regular).is_secure() or @regular.is_secure())
       and (not (old @irregular).is_secure() or @irregular.is_secure())
   }
+  // No step takes back an answer or a finished book.
+  claim every method {
+    @right_count >= old @right_count
+      and @miss_count >= old @miss_count
+      and @books_finished >= old @books_finished
+  }
 
 pub Drill is Json
 
