@@ -1,4 +1,4 @@
-import test_tabs { css }
+import test_tabs { BrowserTab, css }
 import ../helpers { answer, answer_the_rest, open_drill, saved_drill }
 import ../rules/pages
 
@@ -83,6 +83,28 @@ test "the summary charts every quire from its own side, with the lost half of a 
   expect tab.texts(css(".column")).join(" ") == "8 7 6 5 4 3 2 1 15 14 13 12 11  10 9"
   expect tab.attribute(css(".fold .lost_leaf"), "d") == "M220 0Q220 28 160 28"
   expect helpers.tag_x(tab, 9) > helpers.tag_x(tab, 15)
+}
+
+// The leaves of each chart, from left to right.
+fn charts(tab: BrowserTab) -> List<List<Int>> {
+  List.filled_by(tab.count(css(".chart")), i => {
+    tab.texts(css(".quire:nth-of-type({i + 1}) .column")).filter_map(leaf => leaf.to_int())
+  })
+}
+
+test "each chart has its lowest leaf at the left in a Coptic book, and at the right in an Arabic one" {
+  set_time_limit(120s)
+  tab = open_drill()
+  for (script, quire_count) in [("Arabic", 1), ("Coptic", 2), ("Arabic", 3), ("Coptic", 3)] {
+    answer_the_rest(tab)
+    expect tab.has_text(css(".title"), script) and charts(tab).size == quire_count
+    for leaves in charts(tab) {
+      expect leaves.size >= 7
+      expect leaves == if script == "Coptic" { leaves.sorted() } else { leaves.sorted().reversed() }
+    }
+
+    tab.click("Open the next manuscript")
+  }
 }
 
 test "the summary gives the score, the correction and the next direction in Arabic" {
