@@ -391,3 +391,40 @@ Review: starting over leaves the workbench turned around
 screens/workbench.stet -> study
 -   @direction = :right_to_left
 +   @direction = @direction
+
+# A book that's drawn from the wrong side.
+
+Direction: the summary charts every book as Arabic
+screens/summary.stet -> screens/summary
+- <Chart quire={quire} direction={drill.book.work.direction}/>
++ <Chart quire={quire} direction={:right_to_left}/>
+
+Direction: the summary stands every book up as Arabic
+screens/summary.stet -> drawing/chart_view
+- direction={drill.book.work.direction} stance
++ direction={:right_to_left} stance
+
+Direction: a question's chart is Arabic until it's answered
+screens/question_stage.stet -> drawing/chart_view
+- <Chart quire={question.quire} direction={@direction}
++ <Chart quire={question.quire} direction={if given is none { :right_to_left } else { @direction }}
+
+Direction: the guide's chart doesn't turn around
+screens/guide.stet -> drawing/chart_view
+- <Chart quire={sample} direction={@direction}
++ <Chart quire={sample} direction={:right_to_left}
+
+Direction: the guide's picture doesn't turn around
+screens/guide.stet -> drawing/chart_view
+-         direction={@direction}
++         direction={:right_to_left}
+
+Direction: the workbench's chart doesn't turn around
+screens/workbench.stet -> drawing/chart_view
+-       direction={@direction}
++       direction={:right_to_left}
+
+Direction: the workbench's picture doesn't turn around
+screens/workbench.stet -> drawing/chart_view
+- direction={@direction} stance
++ direction={:right_to_left} stance
