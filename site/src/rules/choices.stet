@@ -198,8 +198,8 @@ fn opening_lures(question: Question) -> List<Lure> {
 // The answers to offer, in the order that they're taken until there are enough. One may repeat
 // another, or be the right answer.
 //
-// A slip's answer points at the right one, as "Both 4r and 4v" does at leaf 4. So each list is one
-// that a question with another answer has too. guesser.tests measures how well that works.
+// A slip's answer points at the right one, as "Both 4r and 4v" does at leaf 4. So each list is made
+// to look like that of a question with another answer. guesser.tests measures how well that works.
 fn options(question: Question) -> List<Answer> {
   (page, facing) = (question.page, question.page.facing())
   match question.form {

@@ -108,8 +108,9 @@ fn fill(edit rng: Rng, slot: Slot, book: Manuscript, asked: [Question]) -> Quest
   form = rng.choice(forms) else panic("an invented manuscript fits a form of every slot")
   var found = candidates(book, form, slot.is_irregular)
 
-  // Most questions that show up a change are answered by a leaf that isn't there. Unless those are
-  // held back, always saying so would pass.
+  // The question that shows up a change is often one whose answer is "No leaf", "None" or a lost
+  // leaf, and in some quires it has to be. So those are held back, or always picking them would
+  // pass.
   if slot.is_irregular {
     wants_absence = rng.below(8) == 0
     wanted = found.filter(it => is_answered_by_absence(it) == wants_absence)
