@@ -428,3 +428,67 @@ Direction: the workbench's picture doesn't turn around
 screens/workbench.stet -> drawing/chart_view
 - direction={@direction} stance
 + direction={:right_to_left} stance
+
+# Progress that's lost with no confirmation, or with no notice.
+
+Erasing: a task saves a new drill
+study.stet -> prove
+- { @fresh_starts += 1 }
++ { @fresh_starts += 1 } else if answered == 500 { @store.set(Drill()) }
+
+Erasing: the guide's last button clears the storage
+app.stet -> prove
+- fn start_drill() {
++ fn start_drill() { _ = Storage.set(:local, "drill", none)
+
+Erasing: a late manuscript begins a new drill
+study.stet -> prove
+- saved => saved.open_next_book(seed))
++ saved => if saved.books_finished == 50 { saved = Drill() } else { saved.open_next_book(seed) })
+
+Erasing: the count of manuscripts goes round
+rules/drill.stet -> prove
+- books_finished = @books_finished + 1
++ books_finished = (@books_finished + 1) % 50
+
+Erasing: a new browser is told that its save couldn't be read
+study.stet -> study
+- @store.is_unreadable and @current
++ @current
+
+# Choices that give the answer away, or that blame the wrong slip.
+
+Choices: the wrong ones always lie to one side
+rules/choices.stet -> rules/guesser
+- { -1 } else { 1 }
++ { 1 } else { 1 }
+
+Choices: only the missed page's leaf is named twice
+rules/choices.stet -> rules/guesser
+- :both_sides(page.leaf), :both_sides(facing.leaf)]
++ :both_sides(page.leaf), :nothing_missing]
+
+Choices: an irregular quire always offers the mix-up
+rules/choices.stet -> rules/guesser
+- question.seed % 4 < 2
++ question.seed % 4 < 4
+
+Choices: "None" isn't held back
+rules/lesson.stet -> rules/guesser
+- if not wanted.is_empty() { found = wanted }
++ if found.is_empty() { found = wanted }
+
+Choices: a run from an irregular quire is always whole
+rules/lesson.stet -> rules/lesson
+- [:text_break, :strip, :loose_sheet]
++ [:text_break, :loose_sheet]
+
+Choices: a miscount is called a mix-up
+rules/lesson.stet -> prove
+- :leaf(partner - 1)
++ :leaf(partner - 2)
+
+Choices: an earlier version's answer isn't shown
+screens/choice_grid.stet -> study
+- some(answer) => choices.choices_with(question, answer)
++ some(_) => choices.choices(question)

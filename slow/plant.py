@@ -20,8 +20,12 @@ def read_mistakes():
             yield title, Path("site/src", source), check, old[2:], new[2:]
 
 
+def stet(folder, *arguments):
+    return subprocess.run(["stet", *arguments], cwd=folder, capture_output=True, text=True)
+
+
 def passes(folder, *arguments):
-    return subprocess.run(["stet", *arguments], cwd=folder, capture_output=True).returncode == 0
+    return stet(folder, *arguments).returncode == 0
 
 
 def command(check):
@@ -37,9 +41,10 @@ def plant(title, source, check, old, new):
         shutil.copytree(".", folder, dirs_exist_ok=True, ignore=built)
         Path(folder, source).write_text(text.replace(old, new))
 
-        # A mistake that doesn't compile says nothing about the checks.
-        if not passes(folder, "check"):
-            return "BROKEN"
+        # A mistake that doesn't compile says nothing, unless it's a `claim never uses` that stops it.
+        checked = stet(folder, "check")
+        if checked.returncode != 0:
+            return "caught" if "other-route" in checked.stdout + checked.stderr else "BROKEN"
         return "MISSED" if passes(folder, *command(check)) else "caught"
 
 
