@@ -129,6 +129,20 @@ test "an earlier version's save opens at its miss, though that choice may no lon
   expect tab.texts(css("h2")) == ["5 of 6 correct"]
 }
 
+test "a save of an irregular quire, from before a sheet could lose both leaves, still opens" {
+  quire = `{"first_leaf":1,"sheets":["intact",{"lost":"first"},"intact",{"added":"second"}]}`
+  tab = helpers.open_saved(
+    """
+      \{"regular":\{"joins":3,"facing":3,"gaps":3},"right_count":9,"books_finished":2,
+      "book":\{"work":"herbal","shelf_number":204,"quires":[{quire}]},
+      "questions":[\{"form":"faced_when_new","quire":{quire},"direction":"right_to_left",
+      "page":\{"leaf":1,"side":"verso"},"seed":7}]}
+      """
+  )
+  tab.click("A leaf that's now lost")
+  expect tab.is_visible("10 of 10 correct so far")
+}
+
 const notice = "Your saved progress couldn't be read, so a new drill has begun."
 
 test "a save that was cut short is owned up to until the first answer, and is kept aside" {

@@ -10,18 +10,22 @@ part proofs/quire
 
 // These limits are what the drawings have room for.
 pub const max_sheets = 8
-pub type FirstLeaf = Int where 1 <= it <= 99
+pub const max_leaves = 999
+pub type FirstLeaf = Int where 1 <= it <= max_leaves
 
 pub type Half = first | second
 
 // `lost` names the half that was cut away. `added` names the half where a single leaf was put in
-// later, which is held by a stub that shows in the other half.
-pub type Sheet = intact | lost(Half) | added(Half)
+// later, which is held by a stub that shows in the other half. A sheet that's `gone` has lost both
+// of its leaves.
+pub type Sheet = intact | lost(Half) | added(Half) | gone
 
 pub type Content = original_leaf | added_leaf | lost_leaf | stub
 
-// The outermost sheet comes first.
-pub data Quire { first_leaf: FirstLeaf, sheets: List<Sheet> } where 1 <= sheets.size <= max_sheets
+// The outermost sheet comes first. There's always a leaf to carry the first number.
+pub data Quire { first_leaf: FirstLeaf, sheets: List<Sheet> }
+  where 1 <= sheets.size <= max_sheets and sheets.any(sheet => sheet != :gone)
+
 pub Quire is Json
 
 pub fn regular(first_leaf: FirstLeaf, sheet_count: Int) -> Quire {
@@ -51,6 +55,7 @@ pub fn Quire.content(self, place: Int) -> Content {
     :intact => :original_leaf
     :lost(half) => if half == @half(place) { :lost_leaf } else { :original_leaf }
     :added(half) => if half == @half(place) { :added_leaf } else { :stub }
+    :gone => :lost_leaf
   }
 }
 
@@ -125,7 +130,9 @@ pub fn Quire.with_partner(self, leaf: Int) -> List<Int> {
   if @partner(leaf) is some(other) { [leaf, other] } else { [leaf] }
 }
 
-pub spec fn Quire.lost_count(self) -> Int { @sheets.count(sheet => sheet is :lost(_)) }
+pub spec fn Quire.lost_count(self) -> Int {
+  @sheets.count(sheet => sheet is :lost(_)) + 2 * @sheets.count(sheet => sheet == :gone)
+}
 
 pub spec fn Quire.added_count(self) -> Int { @sheets.count(sheet => sheet is :added(_)) }
 

@@ -11,6 +11,12 @@ test "a lost leaf takes no number, and leaves its partner alone" {
   expect quire.content(1) == :lost_leaf and quire.leaf_at(1) is none
 }
 
+test "a sheet that has lost both leaves keeps its two places, and parts no other pair" {
+  quire = Quire { first_leaf: 996, sheets: [:intact, :gone, :intact] }
+  expect partners(quire) == [999, 998, 997, 996]
+  expect quire.content(1) == :lost_leaf and quire.content(4) == :lost_leaf
+}
+
 test "an added leaf takes a number, and its stub doesn't" {
   quire = Quire { first_leaf: 1, sheets: [:intact, :added(:first), :intact] }
   expect partners(quire) == [5, none, 4, 3, 1]
