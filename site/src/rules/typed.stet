@@ -1,0 +1,33 @@
+// Text as people type or paste it, on an Arabic keyboard or an English one.
+import unicode
+
+const arabic_zero = 0x660
+const persian_zero = 0x6f0
+
+// The text in Western digits, without the invisible marks that set a writing direction.
+pub fn plain(text: Str) -> Text {
+  var out = ""
+  for c in text.chars {
+    match c {
+      '٠'..='٩' => out.add("{Int(c) - arabic_zero}")
+      '۰'..='۹' => out.add("{Int(c) - persian_zero}")
+      else => if not unicode.is_default_ignorable(c) { out.push_char(c) }
+    }
+  }
+
+  out
+}
+
+// The same, with no spaces either.
+pub fn squeezed(text: Str) -> Text { unicode.words(plain(text)).join("") }
+
+pub const digits = ascii_set("0123456789")
+
+// A number that's too large for an Int is read as the largest, which is over every limit too.
+pub fn number(text: Str) -> Int? {
+  if text.is_empty() or text.bytes.skip(0, digits) < text.size { return none }
+  text.to_int() else Int.max_value()
+}
+
+expect squeezed("\u{200f} ١\u{a0}٠x۹\t") == "10x9"
+expect number("0041") == 41 and number("+4") is none and number("") is none
