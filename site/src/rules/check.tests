@@ -1,0 +1,121 @@
+import ./notation { book_of }
+
+// A file for each page of this many leaves, but for those that are left out.
+pub fn page_files(leaf_count: Int, left_out: [Str]) -> List<Text> {
+  List
+    .filled_by(leaf_count, i => i + 1)
+    .flat_map(leaf => [(leaf, "r"), (leaf, "v")])
+    .filter(((leaf, side)) => not left_out.has("{leaf}{side}"))
+    .map(((leaf, side)) => "MS7_{leaf.zero_pad(3)}{side}.tif")
+}
+
+// A file for each of this many scans, from the last to the first.
+pub fn scan_files(scan_count: Int, left_out: [Int]) -> List<Text> {
+  List
+    .filled_by(scan_count, i => scan_count - i)
+    .filter(scan => not left_out.has(scan))
+    .map(scan => "{scan.zero_pad(4)}.tif")
+}
+
+fn named(name: Str) -> Int? {
+  scan_named(book_of("10x2, 8-3, 8+4", before: 3, after: 2), name)
+}
+
+test named {
+  "MS7_0041.tif"                 => 41
+  "MS7_0041"                     => 41
+  "MS7 0041.jp2"                 => 41
+  "MS7.0041"                     => 41
+  "MS7.2.0041.3fr"               => 41
+  `"D:\v1.2\MS7_0041.TIF"`       => 41
+  "000000000000000000000041.tif" => 41
+  "MS7_019v.tif"                 => 41
+  "MS7_019V.tif"                 => 41
+  "MS7.19v"                      => 41
+  "مخطوط_٠١٩ظ\u{200e}.tif"       => 41
+  "MS7_f19r.tif"                 => 40
+  "MS7_019R.tif"                 => 40
+  "MS7_019و.tif"                 => 40
+  "0077.tif"                     => 77
+  "0078.tif"                     => none
+  "0000.tif"                     => none
+  "MS7_000v.tif"                 => none
+  "MS7_037r.tif"                 => none
+  "MS7_019a.tif"                 => none
+  "MS7_019rv.tif"                => none
+  "MS7_cover.tif"                => none
+  "MS7_0041 (copy).tif"          => none
+  "MS7_0041.tif.md5"             => none
+  "99999999999999999999999.tif"  => none
+  ".tif"                         => none
+}
+
+expect names_in("\n a 1.tif \r\n\t\u{a0}\u{200f}\nb.tif") == ["a 1.tif", "b.tif"]
+
+test "a report has what's missing and why, what's named twice, and what's nothing in the book" {
+  names = page_files(16, ["2r", "2v", "7r", "7v", "8v", "9r", "12v"])
+    + ["MS7_0009.jp2", "MS7_017r.tif", "Thumbs.db"]
+  expect report(book_of("8x2"), names) == Report {
+    missing: [3, 4, 13, 14, 16, 17, 24],
+    sheets: [(2, 7)],
+    openings: [8],
+    repeats: [Repeat { scan: 9, names: ["MS7_005r.tif", "MS7_0009.jp2"] }],
+    strays: ["MS7_017r.tif", "Thumbs.db"],
+  }
+}
+
+test "a book is complete only when there's nothing to report" {
+  book = book_of("10x2, 8-3, 8+4", before: 3, after: 2)
+  all = scan_files(77, [])
+  expect report(book, all).is_complete()
+  for names in [scan_files(77, [2]), all + ["0077.tif"], all + ["Thumbs.db"]] {
+    expect not report(book, names).is_complete()
+  }
+}
+
+fn causes(quires: Str, left_out: [Str]) -> (List<(Int, Int)>, List<Int>) {
+  book = book_of(quires, before: 3, after: 2)
+  found = report(book, page_files(book.leaf_count, left_out))
+  (found.sheets, found.openings)
+}
+
+test "a sheet needs all four pages missing, and an opening needs the other sides there" {
+  expect causes("8", ["2r", "2v", "7r"]) == ([], [])
+  expect causes("8", ["4r", "4v", "5r", "5v"]) == ([(4, 5)], [])
+  expect causes("8", ["2r", "2v", "3r"]) == ([], []) and causes("8", ["2v", "3r", "3v"]) == ([], [])
+  expect causes("8", ["2v", "3r", "4v", "5r"]) == ([], [2, 4])
+
+  // A cover is no page of the book, and a leaf that stands alone is no sheet.
+  expect causes("8", ["1r", "8v"]) == ([], [])
+  expect causes("8-3", ["5r", "5v"]) == ([], []) and causes("8+4", ["5r", "5v"]) == ([], [])
+  expect causes("8-3", ["2r", "2v", "6r", "6v"]) == ([(2, 6)], [])
+  expect causes("8-3", ["2v", "3r"]) == ([], [2])
+}
+
+type Scan = Int where 0 <= it <= 18
+
+test "any files for a small book are reported as a tally says" (files: List<(Scan, Bool)>) {
+  // Scans 3 to 14 are the pages of six leaves, and there are 16 in all.
+  book = book_of("4-2, 2+1", before: 2, after: 2)
+  names = files.map(((scan, is_by_page)) => {
+    side = if scan % 2 == 1 { "r" } else { "v" }
+    if is_by_page and 3 <= scan <= 14 { "f{(scan - 1) / 2}{side}.tif" } else { "{scan}.tif" }
+  })
+
+  tally = List.filled_by(19, scan => files.count(file => file.0 == scan))
+  scans = List.filled_by(16, i => i + 1)
+  found = report(book, names)
+  expect found.missing == scans.filter(scan => tally[scan] == 0)
+  expect found.repeats.map(it => (it.scan, it.names.size))
+    == scans.filter(scan => tally[scan] > 1).map(scan => (scan, tally[scan]))
+  expect found.strays.size == tally[0] + tally[17] + tally[18]
+  expect found.sheets == [(1, 3), (4, 6)].filter(((a, b)) => {
+    tally[2 * a + 1] + tally[2 * a + 2] + tally[2 * b + 1] + tally[2 * b + 2] == 0
+  })
+
+  expect found.openings == [1, 2, 3, 4, 5].filter(leaf => {
+    tally[2 * leaf + 1..2 * leaf + 5].map(count => count > 0) == [true, false, false, true]
+  })
+}
+
+test "any text can be pasted" (pasted: Text) { _ = report(book_of("8"), names_in(pasted)) }
