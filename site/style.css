@@ -43,6 +43,11 @@
   padding: 0 1.5rem 1.5rem;
 }
 
+.whole-row { grid-column: 1 / -1 }
+
+/* Left to itself, a browser would turn ٨-٣ around, and 8-3 too in an Arabic sentence. */
+code, .notation { direction: ltr; unicode-bidi: isolate-override }
+
 .stage {
   position: sticky;
   top: 1rem;

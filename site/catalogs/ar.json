@@ -1,5 +1,6 @@
 {
   "document: Which Leaf Joins Which": "أي ورقة تتصل بأي ورقة",
+  "site/src/app.Say.desk: Desk": "المكتب",
   "site/src/app.Say.drill: Drill": "التدريب",
   "site/src/app.Say.guide: Guide": "الدليل",
   "site/src/app.Say.name: Which Leaf Joins Which": "أي ورقة تتصل بأي ورقة",
@@ -15,6 +16,38 @@
   "site/src/screens/asking.Say.page_practice: Extra practice: pages and leaves": "تدريب إضافي: الصفحات والأوراق",
   "site/src/screens/asking.Say.position: Question {number} of {count}": "السؤال {number} من {count}",
   "site/src/screens/asking.Say.side_practice: Extra practice: left and right": "تدريب إضافي: اليمين واليسار",
+  "site/src/screens/book_form.Say.about_addition: A leaf was added after its fourth, or with <code>8+0</code>, before its first.": "أُضيفت ورقة بعد ورقتها الرابعة، أو قبل الأولى إذا كتبت <code>8+0</code>.",
+  "site/src/screens/book_form.Say.about_both: Changes combine, and always count the leaves as bound.": "يمكن جمع التغييرات، وتُعدّ الأوراق فيها دائمًا كما جُلّدت.",
+  "site/src/screens/book_form.Say.about_copies: Twelve such quires. This always comes last.": "اثنتا عشرة كراسة مثلها. يأتي هذا دائمًا في الآخر.",
+  "site/src/screens/book_form.Say.about_loss: It has lost its third leaf.": "فقدت ورقتها الثالثة.",
+  "site/src/screens/book_form.Say.about_size: A quire that was bound with eight leaves.": "كراسة جُلّدت بثماني أوراق.",
+  "site/src/screens/book_form.Say.after: After the pages": "بعد الصفحات",
+  "site/src/screens/book_form.Say.bad_after: The scans after the pages must be a number from 0 to 20.": "عدد الصور بعد الصفحات يجب أن يكون من 0 إلى 20.",
+  "site/src/screens/book_form.Say.bad_before: The scans before the pages must be a number from 0 to 20.": "عدد الصور قبل الصفحات يجب أن يكون من 0 إلى 20.",
+  "site/src/screens/book_form.Say.bad_size: A quire is bound with an even number of leaves, from 2 to 16.": "تُجلَّد الكراسة بعدد زوجي من الأوراق، من 2 إلى 16.",
+  "site/src/screens/book_form.Say.before: Before the pages": "قبل الصفحات",
+  "site/src/screens/book_form.Say.covers: Scans of covers and flyleaves": "صور الغلاف وأوراق الوقاية",
+  "site/src/screens/book_form.Say.entry: Entry {number}, <code>{text}</code>, can't be used.": "البند {number}، <code>{text}</code>، غير مقبول.",
+  "site/src/screens/book_form.Say.example: For example, <code>10x2, 8-3</code> is two quires of ten leaves, and then one of eight that has lost its third.": "مثلًا، <code>10x2, 8-3</code> كراستان من عشر أوراق، ثم كراسة من ثماني أوراق فقدت الثالثة.",
+  "site/src/screens/book_form.Say.how: How to write the quires": "كيف تُكتب الكراسات",
+  "site/src/screens/book_form.Say.intro: Describe a real book to list its scans and check your files. Nothing here is scored.": "صِف كتابًا حقيقيًا لتحصل على قائمة صوره وتراجع ملفاتك. لا درجات هنا.",
+  "site/src/screens/book_form.Say.kept: The last good book is still shown.": "ما زال آخر كتاب صحيح معروضًا.",
+  "site/src/screens/book_form.Say.lost_twice: It loses the same leaf twice.": "فيه فقدُ الورقة نفسها مرتين.",
+  "site/src/screens/book_form.Say.no_copies: The number of such quires must be at least 1.": "عدد الكراسات المماثلة يجب ألا يقل عن 1.",
+  "site/src/screens/book_form.Say.no_leaf_to_follow: It adds a leaf after one that it wasn't bound with.": "فيه إضافة ورقة بعد ورقة لم تُجلَّد بها الكراسة.",
+  "site/src/screens/book_form.Say.no_leaf_to_lose: It loses a leaf that it wasn't bound with. Leaves are counted from 1.": "فيه فقدُ ورقة لم تُجلَّد بها الكراسة. تُعدّ الأوراق بدءًا من 1.",
+  "site/src/screens/book_form.Say.no_quires: Give at least one quire.": "اكتب كراسة واحدة على الأقل.",
+  "site/src/screens/book_form.Say.nothing_left: A quire must keep one of its original leaves.": "يجب أن تبقى في الكراسة ورقة من أوراقها الأصلية.",
+  "site/src/screens/book_form.Say.quires: Quires": "الكراسات",
+  "site/src/screens/book_form.Say.regular_example: For example, <code>10x2, 8</code> is two quires of ten leaves, and then one of eight.": "مثلًا، <code>10x2, 8</code> كراستان من عشر أوراق، ثم كراسة من ثماني أوراق.",
+  "site/src/screens/book_form.Say.separators: Put a comma or a line break between them. Spaces don't matter, and Arabic digits and commas work too.": "افصل بينها بفاصلة أو بسطر جديد. لا أثر للمسافات، وتُقبل الأرقام والفواصل العربية أيضًا.",
+  "site/src/screens/book_form.Say.show: Show the book": "اعرض الكتاب",
+  "site/src/screens/book_form.Say.title: The book on your desk": "الكتاب الذي على مكتبك",
+  "site/src/screens/book_form.Say.too_many_leaves: It would take the book past 999 leaves.": "يتجاوز الكتاب به 999 ورقة.",
+  "site/src/screens/book_form.Say.too_many_sheets: A quire has at most eight sheets, and each added leaf counts as another.": "لا تزيد الكراسة على ثمانية أفرخ، وكل ورقة مضافة تُحسب فرخًا.",
+  "site/src/screens/book_form.Say.unlocking: Lost and added leaves unlock once you're secure on regular quires. In the drill, get three in a row of each kind.": "تُتاح الأوراق المفقودة والمضافة بعد أن تتقن الكراسات المنتظمة. أصِب في التدريب ثلاث مرات متتالية في كل نوع.",
+  "site/src/screens/book_form.Say.unread: Your saved book couldn't be read. Please enter it again.": "تعذّرت قراءة كتابك المحفوظ. أدخِله من جديد.",
+  "site/src/screens/book_form.Say.unreadable: Write the number of leaves, then any changes, and last how many such quires there are.": "اكتب عدد الأوراق، ثم التغييرات إن وُجدت، وأخيرًا عدد الكراسات المماثلة.",
   "site/src/screens/catalog.Say.accounts: A Monastery's Grain Accounts": "حسابات غلال الدير",
   "site/src/screens/catalog.Say.added: Leaf {leaf} was added later.": "أُضيفت الورقة {leaf} لاحقًا.",
   "site/src/screens/catalog.Say.arabic: MS {number} · Arabic, read from right to left": "مخطوط {number} · عربي، يُقرأ من اليمين إلى اليسار",
@@ -121,6 +154,10 @@
   "site/src/screens/scan_strip.Say.missing: Missing": "ناقصة",
   "site/src/screens/scan_strip.Say.numbered: A page with the number {leaf}": "صفحة عليها الرقم {leaf}",
   "site/src/screens/scan_strip.Say.unnumbered: A page with no number": "صفحة بلا رقم",
+  "site/src/screens/shot_list.Say.leaves: Leaves": "الأوراق",
+  "site/src/screens/shot_list.Say.quires: Quires": "الكراسات",
+  "site/src/screens/shot_list.Say.scans: Scans": "الصور",
+  "site/src/screens/shot_list.Say.title: The shot list": "قائمة التصوير",
   "site/src/screens/summary.Say.coming: Your next manuscript": "مخطوطك التالي",
   "site/src/screens/summary.Say.correction: Answer: {answer}": "الإجابة: {answer}",
   "site/src/screens/summary.Say.finished: Manuscript {number} is finished": "انتهى المخطوط {number}",

@@ -25,3 +25,11 @@ h1 { display: flex; gap: 0.7rem; align-items: center; margin: 0; font: 600 1.4re
   .emblem { width: 1.8rem }
   .unread { padding: 0 0.75rem 0.6rem }
 }
+
+/* Four tabs and the other language still share one line on a small phone. */
+@media (width < 26rem) {
+  .masthead { gap: 0 0.5rem }
+  .masthead :global([role="tablist"]) { gap: 0.8rem }
+  .masthead :global([role="tab"]) { font-size: 0.92rem }
+  .language :global(svg) { display: none }
+}

@@ -6,11 +6,13 @@ import site
 import widgets/dialog
 import widgets/shortcuts
 import widgets/tabs
+import ./desk_book
 import ./drawing/page_art
 import ./rules/choices
 import ./rules/drill { Drill }
 import ./rules/question { Answer }
 import ./screens/asking { Asking }
+import ./screens/desk { Desk }
 import ./screens/guide { Guide }
 import ./screens/prompts
 import ./screens/summary { Summary }
@@ -22,13 +24,15 @@ const config = site.Config { base: "./" }
 // Progress is never erased unless the learner has agreed to that.
 claim before study.start_over() { dialog.confirm returned true }
 
-// Nothing else saves but the drill's own steps, which lose no answer. Nor can they begin a new
-// drill.
+// Nothing else saves but Desk's book, and the drill's own steps, which lose no answer. Nor can they
+// begin a new drill.
 claim never uses Storage.set except [
   study.start_over,
   study.answer,
   study.move_on,
   study.open_next_book,
+  desk_book.save,
+  desk_book.turn,
 ]
 
 claim never uses Drill.new except [study.start_over, study.store]
@@ -42,6 +46,7 @@ table Say   | text: Literal? {
   guide     | `Guide`
   drill     | `Drill`
   workbench | `Workbench`
+  desk      | `Desk`
   unread    | `Your saved progress couldn't be read, so a new drill has begun.`
 }
 
@@ -51,6 +56,7 @@ table Section | label: Say {
   guide       | :guide
   drill       | :drill
   workbench   | :workbench
+  desk        | :desk
 }
 
 var section = if study.current.answered() == 0 { Section.guide } else { :drill }
@@ -117,6 +123,7 @@ view Page() {
           :guide => <Guide on.finish={start_drill()}/>
           :drill => <Drilling/>
           :workbench => <Workbench/>
+          :desk => <Desk/>
         }
       </tabs.Panel>
     </main>

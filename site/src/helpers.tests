@@ -108,3 +108,26 @@ pub fn icon_in(tab: BrowserTab, selector: Str) -> Str {
     else => "other"
   }
 }
+
+// Desk, for a learner who's secure on regular quires.
+pub fn open_desk() -> BrowserTab {
+  tab = open_question(:join, pages.recto(11))
+  tab.click("Desk")
+  tab
+}
+
+pub fn enter_book(tab: BrowserTab, quires: Str, before: Int = 0, after: Int = 0) {
+  tab.type(css("fieldset label:first-of-type input"), "{before}")
+  tab.type(css("fieldset label:last-of-type input"), "{after}")
+  tab.type(css("textarea.notation"), quires)
+  tab.click(css("form .primary"))
+}
+
+// Four quires, 36 leaves and 77 scans, read from right to left.
+pub fn open_book() -> BrowserTab {
+  tab = open_desk()
+  enter_book(tab, "10x2, 8-3, 8+4", before: 3, after: 2)
+  tab
+}
+
+pub fn totals(tab: BrowserTab) -> List<Text> { tab.texts(css("#totals dd")) }

@@ -55,7 +55,7 @@ pub fn read(description: Description, regular: Runs) -> Book fails Refusal {
 
 fn read_covers(text: Str) -> CoverCount? { CoverCount.of(try typed.number(typed.squeezed(text))) }
 
-fn entries(text: Str) -> List<Str> {
+pub fn entries(text: Str) -> List<Str> {
   unicode
     .split_where(text, c => c is ',' | '،' | '\n' | '\r')
     .filter(entry => not typed.squeezed(entry).is_empty())

@@ -1,0 +1,141 @@
+import test_tabs { BrowserTab, css, open_tab }
+import ../helpers { enter_book, open_book, open_desk, totals }
+
+with test_tabs
+
+fn complaint(tab: BrowserTab) -> Text { tab.texts(css(".refusal")).join("") }
+
+const still_shown = "The last good book is still shown."
+
+const what_unlocks = "Lost and added leaves unlock once you're secure on regular quires. "
+  + "In the drill, get three in a row of each kind."
+
+test "a book shows its totals, in either kind of digits" {
+  tab = open_desk()
+  expect totals(tab).is_empty() and complaint(tab) == "" and not tab.is_visible(what_unlocks)
+  for written in ["10x2, 8-3, 8+4", "١٠x٢، ٨-٣، ٨+٤"] {
+    enter_book(tab, written, before: 3, after: 2)
+    expect tab.texts(css("#totals dl div")) == ["Quires 4", "Leaves 36", "Scans 77"]
+  }
+}
+
+test "a refusal says which entry is wrong and why, and the book before it stays" {
+  set_time_limit(120s)
+  tab = open_book()
+  for (entry, why) in [
+    ("7", "A quire is bound with an even number of leaves, from 2 to 16."),
+    ("18", "A quire is bound with an even number of leaves, from 2 to 16."),
+    ("8-9", "It loses a leaf that it wasn't bound with. Leaves are counted from 1."),
+    ("8-0", "It loses a leaf that it wasn't bound with. Leaves are counted from 1."),
+    ("8+9", "It adds a leaf after one that it wasn't bound with."),
+    ("8-3-3", "It loses the same leaf twice."),
+    ("2-1-2", "A quire must keep one of its original leaves."),
+    ("16+1", "A quire has at most eight sheets, and each added leaf counts as another."),
+    ("8x0", "The number of such quires must be at least 1."),
+    ("10x100", "It would take the book past 999 leaves."),
+    (
+      "<b>8",
+      "Write the number of leaves, then any changes, and last how many such quires there are.",
+    ),
+  ] {
+    enter_book(tab, "8, {entry}")
+    expect complaint(tab) == "Entry 2, {entry}, can't be used. {why} {still_shown}"
+    expect totals(tab) == ["4", "36", "77"]
+  }
+
+  tab.reload()
+  tab.click("Desk")
+  expect totals(tab) == ["4", "36", "77"] and complaint(tab) == ""
+}
+
+test "wrong covers or no quires are refused, until they're mended" {
+  tab = open_desk()
+  enter_book(tab, "8", before: 21)
+  expect complaint(tab) == "The scans before the pages must be a number from 0 to 20."
+  enter_book(tab, "8", after: -1)
+  expect complaint(tab) == "The scans after the pages must be a number from 0 to 20."
+  enter_book(tab, " ")
+  expect complaint(tab) == "Give at least one quire." and tab.stored(:local, "desk") is none
+  enter_book(tab, "8", before: 20, after: 20)
+  expect complaint(tab) == "" and totals(tab) == ["1", "8", "56"]
+}
+
+test "a new browser gets only regular quires, and its drill is left at the first question" {
+  tab = open_tab("/")
+  tab.click("Desk")
+  expect tab.is_visible(what_unlocks)
+  enter_book(tab, "10x3")
+  expect totals(tab) == ["3", "30", "60"]
+  enter_book(tab, "10x2, 8-3")
+  expect complaint(tab) == "Entry 2, 8-3, can't be used. {what_unlocks} {still_shown}"
+  expect totals(tab) == ["3", "30", "60"] and tab.stored_keys(:local) == ["desk"]
+
+  // The drill's keys are only digits here.
+  tab.press("1")
+  tab.click("Drill")
+  expect tab.is_visible("Question 1 of 6") and tab.count(css(".explanation")) == 0
+}
+
+test "a saved irregular book is hidden while the drill that unlocked it can't be read" {
+  tab = open_book()
+  secure_drill = tab.stored(:local, "drill")
+  tab.store(:local, "drill", "\{")
+  tab.reload()
+  tab.click("Desk")
+  expect totals(tab).is_empty() and complaint(tab) == "Entry 2, 8-3, can't be used. {what_unlocks}"
+  tab.store(:local, "drill", secure_drill)
+  expect totals(tab) == ["4", "36", "77"] and complaint(tab) == ""
+}
+
+test "the book survives a reload and a change of language, and the drill is as it was" {
+  tab = open_desk()
+  drill = tab.stored(:local, "drill")
+  (in_english, in_arabic) = each(("Right to left", "من اليمين"), ("Left to right", "من اليسار"))
+  tab.click(in_english)
+  enter_book(tab, "10x2\n8-3, 8+4", before: 3, after: 2)
+  tab.reload()
+  tab.click("العربية")
+  tab.click("المكتب")
+  expect tab.texts(css("#totals dl div")) == ["الكراسات 4", "الأوراق 36", "الصور 77"]
+  expect tab.texts(css("#totals p")) == ["{in_arabic} · 10x2, 8-3, 8+4"]
+  expect tab.attribute(in_arabic, "aria-pressed") == "true"
+  expect ["قبل الصفحات", "بعد الصفحات", "الكراسات"].map(field => tab.value(field))
+    == ["3", "2", "10x2\n8-3, 8+4"]
+  expect tab.stored(:local, "drill") == drill
+}
+
+test "turning the book around is saved at once, and leaves what's being typed" {
+  tab = open_book()
+  tab.type("Quires", "8x")
+  tab.click("Left to right")
+  expect tab.value("Quires") == "8x" and complaint(tab) == ""
+  tab.reload()
+  tab.click("Desk")
+  expect tab.texts(css("#totals p")) == ["Left to right · 10x2, 8-3, 8+4"]
+}
+
+test "two tabs share the book, and neither undoes what the other did" {
+  (tab, other) = (open_book(), open_tab("/"))
+  other.click("Desk")
+  enter_book(other, "8x2")
+  tab.click("Left to right")
+  other.click("Drill")
+  helpers.answer(other)
+  other.click("Desk")
+  for it in [tab, other] {
+    expect it.texts(css("#totals p")) == ["Left to right · 8x2"] and it.value("Quires") == "8x2"
+  }
+
+  enter_book(tab, "4")
+  expect totals(other) == ["1", "4", "8"] and helpers.saved_drill(tab).answered() == 10
+}
+
+test "a saved book that can't be read is owned up to, until another is entered" {
+  tab = open_desk()
+  tab.store(:local, "desk", `{"quires":`)
+  tab.reload()
+  tab.click("Desk")
+  expect tab.texts(css(".alert")) == ["Your saved book couldn't be read. Please enter it again."]
+  enter_book(tab, "8")
+  expect tab.count(css(".alert")) == 0 and helpers.saved_drill(tab).answered() == 9
+}
