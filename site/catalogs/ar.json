@@ -106,7 +106,7 @@
   "site/src/screens/guide.Say.start: Start the drill": "ابدأ التدريب",
   "site/src/screens/guide.Say.step: Step {number} of {count}": "الخطوة {number} من {count}",
   "site/src/screens/progress.Say.confirm: Start over?": "هل تبدأ من جديد؟",
-  "site/src/screens/progress.Say.consequence: This erases the progress that's saved in this browser.": "سيُمحى التقدم المحفوظ في هذا المتصفح.",
+  "site/src/screens/progress.Say.consequence: This erases the progress that's saved in this browser, and the book on Desk.": "سيُمحى التقدم المحفوظ في هذا المتصفح، والكتاب الذي في المكتب.",
   "site/src/screens/progress.Say.erase: Erase it": "امحُه",
   "site/src/screens/progress.Say.facing: Facing pages": "الصفحات المتقابلة",
   "site/src/screens/progress.Say.gaps: Missing scans": "الصور الناقصة",

@@ -21,8 +21,9 @@ import ./study
 
 const config = site.Config { base: "./" }
 
-// Progress is never erased unless the learner has agreed to that.
+// Neither the progress nor Desk's book is erased unless the learner has agreed to that.
 claim before study.start_over() { dialog.confirm returned true }
+claim never uses desk_book.erase except [study.start_over]
 
 // Nothing else saves but Desk's book, and the drill's own steps, which lose no answer. Nor can they
 // begin a new drill.

@@ -13,3 +13,5 @@ pub fn save(description: Description) { @store.set(description) }
 pub fn turn(direction: Direction) {
   @store.change(it => if edit it is some(description) { description.direction = direction })
 }
+
+pub fn erase() { @store.set(none) }

@@ -1,5 +1,6 @@
 // The learner's drill, which is saved in the browser after every step.
 import storage
+import ./desk_book
 import ./rules/drill { Drill }
 import ./rules/question { Answer, Question }
 
@@ -11,14 +12,17 @@ pub live current = @store.value
 pub live was_unreadable = @store.is_unreadable and @current.answered() == 0
 
 // How often someone has started over since the page was loaded, in this tab or another. The drill's
-// stage and the workbench start afresh when it changes.
+// stage, the workbench and Desk start afresh when it changes.
 pub var fresh_starts = 0
+
+// How many things "Start over" would erase. Nothing else lowers it.
+pub live at_stake = @current.answered() + Int(desk_book.saved is not none)
 
 task count_fresh_starts {
   loop {
-    answered = @current.answered()
-    await until @current.answered() != answered
-    if @current.answered() < answered { @fresh_starts += 1 }
+    was = @at_stake
+    await until @at_stake != was
+    if @at_stake < was { @fresh_starts += 1 }
   }
 }
 
@@ -31,4 +35,7 @@ pub fn open_next_book() {
   @store.change(saved => saved.open_next_book(seed))
 }
 
-pub fn start_over() { @store.set(Drill()) }
+pub fn start_over() {
+  @store.set(Drill())
+  desk_book.erase()
+}

@@ -131,14 +131,12 @@ test "an earlier version's save opens at its miss, though that choice may no lon
 
 test "a save of an irregular quire, from before a sheet could lose both leaves, still opens" {
   quire = `{"first_leaf":1,"sheets":["intact",{"lost":"first"},"intact",{"added":"second"}]}`
-  tab = helpers.open_saved(
-    """
-      \{"regular":\{"joins":3,"facing":3,"gaps":3},"right_count":9,"books_finished":2,
-      "book":\{"work":"herbal","shelf_number":204,"quires":[{quire}]},
-      "questions":[\{"form":"faced_when_new","quire":{quire},"direction":"right_to_left",
-      "page":\{"leaf":1,"side":"verso"},"seed":7}]}
-      """
-  )
+  tab = helpers.open_saved("""
+    \{"regular":\{"joins":3,"facing":3,"gaps":3},"right_count":9,"books_finished":2,
+    "book":\{"work":"herbal","shelf_number":204,"quires":[{quire}]},
+    "questions":[\{"form":"faced_when_new","quire":{quire},"direction":"right_to_left",
+    "page":\{"leaf":1,"side":"verso"},"seed":7}]}
+    """)
   tab.click("A leaf that's now lost")
   expect tab.is_visible("10 of 10 correct so far")
 }
@@ -319,4 +317,51 @@ test "whatever was done at the workbench, in any tab, the next person finds it a
   wait(2s)
   expect tab.is_enabled("Cut out leaf 2")
   expect appearance(tab) == appearance(trainer) and appearance(other_tab) == appearance(trainer)
+}
+
+// All that Desk shows, and what's in its fields.
+fn desk_appearance(tab: BrowserTab) -> List<Text?> {
+  tab.click("Desk")
+  fields = ["Before the pages", "After the pages", "Quires"].map(field => some(tab.value(field)))
+  fields + [some(tab.screen()), tab.attribute("Left to right", "aria-pressed")]
+}
+
+test "starting over says that it erases Desk's book, and does so only once it's confirmed" {
+  tab = helpers.open_book()
+  tab.click("Drill")
+  tab.click("Start over")
+  expect tab.is_visible(
+    "This erases the progress that's saved in this browser, and the book on Desk."
+  )
+  tab.click("Keep it")
+  tab.click("Desk")
+  expect helpers.totals(tab) == ["4", "36", "77"]
+  tab.click("Drill")
+  press_start_over(tab)
+  as_new = desk_appearance(open_new_browser())
+  expect desk_appearance(tab) == as_new
+  tab.reload()
+  expect desk_appearance(tab) == as_new
+  for key in tab.stored_keys(:local) {
+    expect not (tab.stored(:local, key) else "").contains("10x2")
+  }
+}
+
+test "whatever was left on Desk, in any tab, the next person finds it as new" {
+  set_time_limit(120s)
+  (has_answered, has_book) = each((true, true), (true, false), (false, true))
+  (tab, other_tab) = (open_drill(), open_drill())
+  if has_answered { tab.press("1") }
+  for it in [tab, other_tab] { it.click("Desk") }
+  if has_book { helpers.enter_book(tab, "10x3", before: 3) }
+  for it in [tab, other_tab] {
+    it.click("Left to right")
+    helpers.enter_book(it, "7", after: 2)
+  }
+
+  tab.click("Drill")
+  press_start_over(tab)
+  expect not tab.is_visible("Start over")
+  as_new = desk_appearance(open_new_browser())
+  expect desk_appearance(tab) == as_new and desk_appearance(other_tab) == as_new
 }

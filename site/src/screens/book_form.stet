@@ -73,7 +73,7 @@ live saved = desk_book.saved else Description {}
 
 // Turning the book around mustn't undo what's being typed.
 task follow_saved_book {
-  restart on @saved.before, @saved.after, @saved.quires
+  restart on study.fresh_starts, @saved.before, @saved.after, @saved.quires
 
   @draft = @saved
   @refused = none

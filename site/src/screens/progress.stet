@@ -19,7 +19,7 @@ table Say                        | text: Literal? {
   totals(right: Int, count: Int) | `{right} of {count} correct so far`
   start_over                     | `Start over`
   confirm                        | `Start over?`
-  consequence                    | `This erases the progress that's saved in this browser.`
+  consequence                    | `This erases the progress that's saved in this browser, and the book on Desk.`
   erase                          | `Erase it`
   keep                           | `Keep it`
 }
@@ -55,7 +55,7 @@ pub view Progress(drill: Drill) {
         <Icon name={icons.award}/>{say(:mastered)}
       }
     </p>
-    if drill.answered() > 0 {
+    if study.at_stake > 0 {
       <p class="totals">
         <span>{say(:totals(drill.right_count, drill.answered()))}</span>
         <button class="link" on.click={ask_to_start_over()}>{say(:start_over)}</button>
