@@ -91,3 +91,9 @@ code, .notation { direction: ltr; unicode-bidi: isolate-override }
   /* The padding keeps other things from under the stage, which mustn't count as hidden itself. */
   .stage.unfolds { position: sticky; top: 0; z-index: 1; scroll-margin-top: calc(-1 * var(--covered)) }
 }
+
+/* Desk prints its shot list, and nothing else. */
+@media print {
+  :root:has(.shots) :is(.masthead, .unread, .desk > :not(#totals, .shots, :has(.shots))) { display: none }
+  .desk:has(.shots) { display: block; padding: 0 }
+}

@@ -154,9 +154,23 @@
   "site/src/screens/scan_strip.Say.missing: Missing": "ناقصة",
   "site/src/screens/scan_strip.Say.numbered: A page with the number {leaf}": "صفحة عليها الرقم {leaf}",
   "site/src/screens/scan_strip.Say.unnumbered: A page with no number": "صفحة بلا رقم",
+  "site/src/screens/shot_list.Say.added: Alone: added": "مفردة: مضافة",
+  "site/src/screens/shot_list.Say.cover: Cover or flyleaf": "غلاف أو ورقة وقاية",
+  "site/src/screens/shot_list.Say.hand: {hand, select, left {Left} other {Right}}": "{hand, select, left {اليسار} other {اليمين}}",
+  "site/src/screens/shot_list.Say.join: Joined to": "تتصل بـ",
   "site/src/screens/shot_list.Say.leaves: Leaves": "الأوراق",
+  "site/src/screens/shot_list.Say.lost_after: {count, plural, one {One leaf is} other {# leaves are}} lost after {page}.": "{count, plural, one {فُقدت ورقة واحدة} two {فُقدت ورقتان} few {فُقدت # أوراق} other {فُقدت # ورقة}} بعد {page}.",
+  "site/src/screens/shot_list.Say.lost_before: {count, plural, one {One leaf is} other {# leaves are}} lost before {page}.": "{count, plural, one {فُقدت ورقة واحدة} two {فُقدت ورقتان} few {فُقدت # أوراق} other {فُقدت # ورقة}} قبل {page}.",
+  "site/src/screens/shot_list.Say.lost_between: {count, plural, one {One leaf is} other {# leaves are}} lost between {before} and {after}.": "{count, plural, one {فُقدت ورقة واحدة} two {فُقدت ورقتان} few {فُقدت # أوراق} other {فُقدت # ورقة}} بين {before} وبين {after}.",
+  "site/src/screens/shot_list.Say.page: Page": "الصفحة",
+  "site/src/screens/shot_list.Say.partner: Leaf {leaf}": "الورقة {leaf}",
+  "site/src/screens/shot_list.Say.partner_lost: Alone: partner lost": "مفردة: فُقدت قرينتها",
+  "site/src/screens/shot_list.Say.print: Print the list": "اطبع القائمة",
+  "site/src/screens/shot_list.Say.quire: Quire": "الكراسة",
   "site/src/screens/shot_list.Say.quires: Quires": "الكراسات",
+  "site/src/screens/shot_list.Say.scan: Scan": "الصورة",
   "site/src/screens/shot_list.Say.scans: Scans": "الصور",
+  "site/src/screens/shot_list.Say.side: Side": "الجهة",
   "site/src/screens/shot_list.Say.title: The shot list": "قائمة التصوير",
   "site/src/screens/summary.Say.coming: Your next manuscript": "مخطوطك التالي",
   "site/src/screens/summary.Say.correction: Answer: {answer}": "الإجابة: {answer}",

@@ -7,6 +7,22 @@ dl { display: flex; gap: 1.75rem; margin: 0 }
 dt { color: var(--muted-foreground); font-size: 0.85rem }
 dd { margin: 0; font: 600 1.6rem / 1.2 var(--font-heading) }
 
-@media (width < 56rem) {
+.shots :global(table) { width: 100% !important; font-size: 0.9rem }
+.shots :global(:is(th, td)) { padding-inline: 0.35rem }
+td { height: auto; padding-block: 0.45rem; white-space: normal }
+.loss td { color: var(--wrong-tone); background: color-mix(in srgb, var(--wrong-tone) 9%, transparent); font-weight: 600 }
+
+@media screen {
+  .shots { max-height: clamp(22rem, 100dvh - 6rem, 52rem) }
+}
+
+@media screen and (width < 56rem) {
   h2, dd { font-size: 1.25rem }
+  .shots { max-height: 65svh }
+}
+
+@media print {
+  header { padding: 0 0 0.75rem; border: 0 }
+  header button { display: none }
+  .shots { margin-inline: 0 }
 }
