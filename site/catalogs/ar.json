@@ -89,6 +89,16 @@
   "site/src/screens/explanation.Say.two_scans: Each leaf takes two scans, so leaf {leaf} has scans {first} and {second}.": "لكل ورقة صورتان، فللورقة {leaf} الصورتان {first} و{second}.",
   "site/src/screens/explanation.Say.verso_gap: Two numbered rectos come in a row, so the verso between them is missing: {page}.": "توالى وجهان مرقّمان، فالظهر الذي بينهما ناقص: {page}.",
   "site/src/screens/explanation.Say.widowed: Leaf {leaf} stands alone, because the other half of its sheet was lost.": "الورقة {leaf} مفردة، لأن النصف الآخر من فرخها فُقد.",
+  "site/src/screens/finder.Say.added: Leaf {leaf} stands alone, because it was added.": "الورقة {leaf} مفردة، لأنها مضافة.",
+  "site/src/screens/finder.Say.cover: Scan {scan} is a cover or flyleaf, and is in no quire.": "الصورة {scan} غلاف أو ورقة وقاية، وليست في أي كراسة.",
+  "site/src/screens/finder.Say.faces: It faces {page}, which is scan {scan}, in quire {quire}.": "تقابل {page}، وهي الصورة {scan}، في الكراسة {quire}.",
+  "site/src/screens/finder.Say.faces_nothing: It faces no page of the book.": "لا تقابل أي صفحة من الكتاب.",
+  "site/src/screens/finder.Say.find: Page or scan": "صفحة أو صورة",
+  "site/src/screens/finder.Say.hint: Pick a row of the list, or type a page such as 3v, or a scan's number.": "اختر صفًا من القائمة، أو اكتب صفحة مثل 3ظ، أو رقم صورة.",
+  "site/src/screens/finder.Say.joined: Leaf {leaf} joins leaf {other}.": "الورقة {leaf} تتصل بالورقة {other}.",
+  "site/src/screens/finder.Say.no_such: This book has no such page or scan.": "ليس في هذا الكتاب صفحة أو صورة بهذا الرقم.",
+  "site/src/screens/finder.Say.partner_lost: Leaf {leaf} stands alone, because its partner is lost.": "الورقة {leaf} مفردة، لأن قرينتها فُقدت.",
+  "site/src/screens/finder.Say.place: Page {page} is scan {scan}, on the {hand, select, left {left} other {right}}, in quire {quire}.": "الصفحة {page} هي الصورة {scan}، على {hand, select, left {اليسار} other {اليمين}}، في الكراسة {quire}.",
   "site/src/screens/guide.Say.about_directions: A Coptic book opens from the other side, so its rectos are on the right. Switch the direction, and watch: the picture turns around, but leaf 2 still joins leaf 7.": "الكتاب القبطي يُفتح من الجهة الأخرى، فوجوه أوراقه على اليمين. بدّل الاتجاه وانظر: ينقلب الرسم، وتظل الورقة 2 متصلة بالورقة 7.",
   "site/src/screens/guide.Say.about_openings: Turn leaf 3, and its back comes to lie beside the front of leaf 4. So 3v <b>faces</b> 4r. In an Arabic book like this one, the recto is always on the left.": "اقلب الورقة 3، فيصير ظهرها بجوار وجه الورقة 4. إذن 3ظ <b>تقابل</b> 4و. وفي كتاب عربي كهذا يكون الوجه دائمًا على اليسار.",
   "site/src/screens/guide.Say.about_quires: Fold a few sheets, tuck one inside another, and you have a <b>quire</b>. Once you know how they nest, you can tell which leaves are joined, which pages face each other, and when a scan is missing.": "اطوِ بضعة أفرخ وضع بعضها داخل بعض، تحصل على <b>كراسة</b>. ومتى عرفت كيف تتداخل، عرفت أي الأوراق متصلة، وأي الصفحات متقابلة، ومتى تنقص صورة.",
@@ -165,6 +175,7 @@
   "site/src/screens/shot_list.Say.page: Page": "الصفحة",
   "site/src/screens/shot_list.Say.partner: Leaf {leaf}": "الورقة {leaf}",
   "site/src/screens/shot_list.Say.partner_lost: Alone: partner lost": "مفردة: فُقدت قرينتها",
+  "site/src/screens/shot_list.Say.pick: Scan {scan}": "الصورة {scan}",
   "site/src/screens/shot_list.Say.print: Print the list": "اطبع القائمة",
   "site/src/screens/shot_list.Say.quire: Quire": "الكراسة",
   "site/src/screens/shot_list.Say.quires: Quires": "الكراسات",

@@ -19,7 +19,14 @@ Say is translated
 // What to draw attention to: the answer's leaves and pages, and a leaf that was picked by mistake.
 pub data Marks { lit: List<Int> = [], lit_pages: List<Page> = [], wrong: Int? = none }
 
-pub view Bundle(quire: Quire, direction: Direction, stance: Pose, marks: Marks = Marks {}) {
+// `covers` is how many scans come before page 1r.
+pub view Bundle(
+  quire: Quire,
+  direction: Direction,
+  stance: Pose,
+  marks: Marks = Marks {},
+  covers: Int = 0,
+) {
   live goal = pose.frame(quire, direction, stance)
   var moving: Frame = @goal
 
@@ -60,19 +67,29 @@ pub view Bundle(quire: Quire, direction: Direction, stance: Pose, marks: Marks =
       }
     </g>
     if stance is :open(turned, unturned) and @frame == @goal {
-      <Caption page={quire.leaf_at(turned).map(pages.verso)} direction={direction} marks={marks}/>
-      <Caption page={quire.leaf_at(unturned).map(pages.recto)} direction={direction} marks={marks}/>
+      <Caption
+        page={quire.leaf_at(turned).map(pages.verso)}
+        direction={direction}
+        marks={marks}
+        covers={covers}
+      />
+      <Caption
+        page={quire.leaf_at(unturned).map(pages.recto)}
+        direction={direction}
+        marks={marks}
+        covers={covers}
+      />
     }
   </svg>
 }
 
 // The words above one page of an open quire. There's no page if it's open at one of its ends.
-view Caption(page: Page?, direction: Direction, marks: Marks) {
+view Caption(page: Page?, direction: Direction, marks: Marks, covers: Int) {
   shown = page else return
   offset = if pages.hand(shown.side, direction) == :left { -120.0 } else { 120.0 }
 
   <text class="caption" class.lit={marks.lit_pages.has(shown)} x={pose.width / 2.0 + offset} y="30">
-    {say(:caption(shown.side, shown.scan()))}
+    {say(:caption(shown.side, covers + shown.scan()))}
   </text>
 }
 

@@ -21,6 +21,10 @@
 .column.lit { background: var(--gold); translate: 0 -2px }
 .column.wrong { background: var(--miss) }
 
+/* Three digits lie on their side, where a thick quire's columns are too narrow for them. */
+.column:has(.long) { container-type: inline-size }
+@container (width < 2.1em) { .long { writing-mode: vertical-rl; line-height: 1 } }
+
 .column button { width: 100%; height: 100%; min-height: 0; padding: 0; justify-content: center; text-align: center; color: inherit; background: none; font: inherit }
 .column:has(button):hover { translate: 0 -3px }
 .column button:focus-visible { outline: 2px solid white; outline-offset: 2px }

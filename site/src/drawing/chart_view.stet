@@ -48,7 +48,7 @@ pub view Chart(
             some(leaf) => if not is_hidden
                 or leaf == quire.first_leaf
                 or leaf == quire.last_leaf() {
-              "{leaf}"
+              <span class.long={leaf > 99}>"{leaf}"</span>
             }
             none => <span
               role="img"

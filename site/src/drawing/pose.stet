@@ -85,9 +85,10 @@ fn stance(quire: Quire, pose: Pose, place: Int) -> Stance {
 // wider, since their tips are foreshortened and their tags would touch.
 fn fan_angle(inward: F64) -> F64 { 89.0 - 76.0 * inward * (1.5 - 0.5 * inward) }
 
+// The hindmost leaves of a thick quire lie together, or they'd rise into the captions.
 fn open_angle(turned: Int, unturned: Int, place: Int) -> F64 {
-  if place <= turned { return -75.0 - 2.2 * F64(turned - place) }
-  if place >= unturned { return 75.0 + 2.2 * F64(place - unturned) }
+  if place <= turned { return -75.0 - 2.2 * F64(min(turned - place, 11)) }
+  if place >= unturned { return 75.0 + 2.2 * F64(min(place - unturned, 11)) }
   8.0 + 28.0 * F64(place - turned) / F64(unturned - turned)
 }
 

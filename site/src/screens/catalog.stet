@@ -46,10 +46,10 @@ pub view Title(book: Manuscript) {
   </div>
 }
 
-pub view Extent(book: Manuscript, quire: Quire) {
+pub view Extent(quires: [Quire], quire: Quire) {
   <div class="extent">
-    if book.quires.find(quire) is some(index) {
-      <strong>{say(:quire(index + 1, book.quires.size))}</strong>
+    if quires.find(quire) is some(index) {
+      <strong>{say(:quire(index + 1, quires.size))}</strong>
     }
     <span>{say(:extent(quire.first_leaf, quire.last_leaf()))}</span>
   </div>

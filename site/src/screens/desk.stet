@@ -2,9 +2,26 @@
 import ../desk_book
 import ../rules/book { Book }
 import ../rules/notation
+import ../rules/shots
+import ../rules/typed
 import ../study
+import ./finder { Finder }
 import ./book_form { BookForm }
 import ./shot_list { ShotList, Totals }
+
+// The page or scan to show, as it was typed.
+var query = ""
+
+task clear_for_next_learner {
+  restart on study.fresh_starts
+
+  @query = ""
+}
+
+fn pick(scan: Int) {
+  @query = "{scan}"
+  Window.scroll_into_view("finder")
+}
 
 // The book is read afresh, so an irregular one is hidden whenever the learner isn't secure.
 fn shown_book() -> Book? {
@@ -20,5 +37,13 @@ pub view Desk() {
   description = desk_book.saved else return
 
   <Totals book={book} description={description}/>
-  <ShotList book={book} direction={description.direction}/>
+
+  found = if shots.read_label(typed.squeezed(@query)) is some(it) {
+    shots.find(book, it)
+  } else {
+    none
+  }
+
+  <Finder book={book} direction={description.direction} query={edit @query} found={found}/>
+  <ShotList book={book} direction={description.direction} picked={found} on.pick={pick(value)}/>
 }

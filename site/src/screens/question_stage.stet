@@ -50,7 +50,7 @@ pub view QuestionStage(book: Manuscript, question: Question, given: Answer?) {
   <section id="unfolding" class="stage unfolds">
     <header>
       <catalog.Title book={book}/>
-      <catalog.Extent book={book} quire={question.quire}/>
+      <catalog.Extent quires={book.quires} quire={question.quire}/>
     </header>
     <div class="picture">
       <Bundle quire={question.quire} direction={@direction} stance={@stance} marks={@marks}/>

@@ -24,6 +24,7 @@ table Say                             | text: Literal? {
   partner(leaf: Int)                  | `Leaf {leaf}`
   partner_lost                        | `Alone: partner lost`
   added                               | `Alone: added`
+  pick(scan: Int)                     | `Scan {scan}`
   cover                               | `Cover or flyleaf`
   lost_between(count: Int, before: Text, after: Text) | `{count, plural, one {One leaf is} other {# leaves are}} lost between {before} and {after}.`
   lost_before(count: Int, page: Text) | `{count, plural, one {One leaf is} other {# leaves are}} lost before {page}.`
@@ -71,7 +72,7 @@ table Column | heading: Say | width: data_table.Width {
 data Line { position: Int }
 Line is fields.Fields
 
-pub view ShotList(book: Book, direction: Direction) {
+pub view ShotList(book: Book, direction: Direction, picked: Int?, on.pick: Int) {
   live rows = shots.list(book)
   live lines = List.filled_by(@rows.size, position => Line { position })
   live columns = Column.all.map(column => {
@@ -86,12 +87,36 @@ pub view ShotList(book: Book, direction: Direction) {
 
   live table = data_table.table(@lines, line => "{line.position}", @columns, is_paged: false)
 
-  <data_table.Table table={@table} label={say(:title)} cards={false} class="shots">
+  var clicked: Int? = none
+
+  // The list goes to a scan that's typed, but doesn't move from under the pointer.
+  task follow_picked {
+    restart on picked
+
+    if @clicked.take() == picked { return }
+    if @rows.find_where(row => row is :shot(scan, _) and scan == picked) is some(position) {
+      Window.scroll_to_row("shots", "{position}", -120.0)
+    }
+  }
+
+  <data_table.Table table={@table} label={say(:title)} cards={false} id="shots" class="shots">
     view row(_, line) {
       listed = @rows.get(line.record.position) else return
       match listed {
         :shot(scan, page) => <tr class="shot">
-          <td>"{scan}"</td>
+          <td>
+            <button
+              class="plain row-link"
+              aria-label={say(:pick(scan))}
+              aria-current={picked == scan}
+              on.click={
+                @clicked = scan
+                on.pick(scan)
+              }
+            >
+              "{scan}"
+            </button>
+          </td>
           if page is some(shown) {
             <PageCells book={book} page={shown} direction={direction}/>
           } else {

@@ -1,4 +1,4 @@
-import test_tabs { BrowserTab, css }
+import test_tabs { BrowserTab, css, wait }
 import ../helpers { enter_book, open_book, open_desk }
 
 with test_tabs
@@ -69,7 +69,7 @@ test "the largest list prints by itself, whole" {
   tab = open_desk()
   enter_book(tab, "10x99, 8+1", before: 20, after: 20)
   expect helpers.totals(tab) == ["100", "999", "2038"] and tab.count(css(".shot")) < 200
-  others = [".masthead", "form", ".help", "#totals button"]
+  others = [".masthead", "form", ".help", "#finder", "#totals button"]
   expect others.all(it => tab.is_visible(css(it)))
   tab.set_printing(true)
   expect not others.any(it => tab.is_visible(css(it))) and helpers.totals(tab).size == 3
@@ -77,4 +77,24 @@ test "the largest list prints by itself, whole" {
   expect rows.size == 2038 and rows[2017] == "2018 999v Right 100 Leaf 991"
   (list, last) = (tab.bounding_box(css(".shots")), tab.bounding_boxes(css(".shot"))[2037])
   expect last.y + last.height < list.y + list.height + 1.0
+}
+
+fn depth_in_list(tab: BrowserTab, row: Str) -> F64 {
+  tab.bounding_box(row).y - tab.bounding_box(css(".shots")).y
+}
+
+test "the list goes to a page that's typed, and stays put when a row is picked" {
+  set_time_limit(120s)
+  tab = open_desk()
+  tab.resize(1280, 800)
+  tab.set_frame_rate(4)
+  enter_book(tab, "10x99")
+  tab.type("Page or scan", "500r")
+  wait(1s)
+  expect 0.0 < depth_in_list(tab, "Scan 999") < 200.0
+  depth = depth_in_list(tab, "Scan 1005")
+  tab.click("Scan 1005")
+  wait(1s)
+  expect (depth_in_list(tab, "Scan 1005") - depth).abs() < 2.0
+  expect tab.value("Page or scan") == "1005"
 }
