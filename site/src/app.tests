@@ -137,3 +137,30 @@ test "in any window, a miss shows the unfolding, and a correct answer shows the 
     tab.close()
   }
 }
+
+test "a full Desk fits a small phone, in either language" {
+  set_time_limit(120s)
+  tab = helpers.open_desk()
+  tab.resize(340, 700)
+  tab.set_frame_rate(4)
+  if each(false, true) {
+    for label in ["العربية", "المكتب"] { tab.click(label) }
+  }
+
+  helpers.enter_book(tab, "10x98,4-1,16", before: 20, after: 20)
+  tab.type(css("#finder input"), "983v")
+  tab.paste(css(".check textarea"), ["a", "1", "1"].map(it => "_".repeat(200) + it).join("\n"))
+  helpers.enter_book(tab, "8".repeat(60))
+  wait(1s)
+  expect tab.count(css(".refusal, .report h3")) == 4
+  expect fits(tab) and not tab.overflows_horizontally(css(".shots"))
+}
+
+test "in Arabic, Desk has no English but what's to be typed" {
+  set_time_limit(120s)
+  tab = helpers.in_arabic(helpers.open_book())
+  tab.click("المكتب")
+  var shown = tab.texts(css("main")).join(" ")
+  for sample in tab.texts(css("code")) { shown = shown.replace_first(sample, "") }
+  expect shown.size > 1000 and not shown.bytes.any(c => c is 'a'..='z' | 'A'..='Z')
+}

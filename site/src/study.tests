@@ -365,3 +365,15 @@ test "whatever was left on Desk, in any tab, the next person finds it as new" {
   as_new = desk_appearance(open_new_browser())
   expect desk_appearance(tab) == as_new and desk_appearance(other_tab) == as_new
 }
+
+test "the next person's book doesn't get the last one's page or file names" {
+  set_time_limit(120s)
+  tab = helpers.open_book()
+  tab.type("Page or scan", "3v")
+  tab.type("File names", "0001.tif")
+  tab.click("Drill")
+  press_start_over(tab)
+  tab.click("Desk")
+  helpers.enter_book(tab, "8")
+  expect tab.value("Page or scan") == "" and tab.value("File names") == ""
+}

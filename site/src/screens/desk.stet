@@ -7,15 +7,18 @@ import ../rules/typed
 import ../study
 import ./finder { Finder }
 import ./book_form { BookForm }
+import ./scan_check { ScanCheck }
 import ./shot_list { ShotList, Totals }
 
-// The page or scan to show, as it was typed.
+// The page or scan to show, and the names of the files to check. Neither is saved.
 var query = ""
+var pasted = ""
 
 task clear_for_next_learner {
   restart on study.fresh_starts
 
   @query = ""
+  @pasted = ""
 }
 
 fn pick(scan: Int) {
@@ -46,4 +49,5 @@ pub view Desk() {
 
   <Finder book={book} direction={description.direction} query={edit @query} found={found}/>
   <ShotList book={book} direction={description.direction} picked={found} on.pick={pick(value)}/>
+  <ScanCheck book={book} direction={description.direction} pasted={edit @pasted}/>
 }
