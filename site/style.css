@@ -94,6 +94,6 @@ code, .notation { direction: ltr; unicode-bidi: isolate-override }
 
 /* Desk prints its shot list, and nothing else. */
 @media print {
-  :root:has(.shots) :is(.masthead, .unread, .desk > :not(#totals, .shots, :has(.shots))) { display: none }
-  .desk:has(.shots) { display: block; padding: 0 }
+  :is(.masthead, .unread):has(~ * #totals), :is(.panel, .help):has(~ #totals), #totals ~ section { display: none !important }
+  .desk:has(> #totals) { display: block; padding: 0 }
 }

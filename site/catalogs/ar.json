@@ -1,4 +1,31 @@
 {
+  "deps/extra/data_table/data_table.Say.table_ascending: {column}, ascending": "{column}، تصاعديًا",
+  "deps/extra/data_table/data_table.Say.table_blank: (blank)": "(فارغ)",
+  "deps/extra/data_table/data_table.Say.table_clear_filters: Clear filters": "امسح التصفية",
+  "deps/extra/data_table/data_table.Say.table_clear_selection: Clear selection": "ألغِ التحديد",
+  "deps/extra/data_table/data_table.Say.table_columns: Columns": "الأعمدة",
+  "deps/extra/data_table/data_table.Say.table_descending: {column}, descending": "{column}، تنازليًا",
+  "deps/extra/data_table/data_table.Say.table_filter: Filter by {column}": "تصفية حسب {column}",
+  "deps/extra/data_table/data_table.Say.table_filter_in_use: Filter by {column} ({count, number})": "تصفية حسب {column} ({count, number})",
+  "deps/extra/data_table/data_table.Say.table_loading: Loading…": "جارٍ التحميل…",
+  "deps/extra/data_table/data_table.Say.table_no: No": "لا",
+  "deps/extra/data_table/data_table.Say.table_no_matches: No results": "لا نتائج",
+  "deps/extra/data_table/data_table.Say.table_no_matches_hint: Try other words, or fewer filters.": "جرّب كلمات أخرى، أو شروط تصفية أقل.",
+  "deps/extra/data_table/data_table.Say.table_no_rows: Nothing here yet": "لا شيء هنا بعد",
+  "deps/extra/data_table/data_table.Say.table_number: {n, number}": "{n, number}",
+  "deps/extra/data_table/data_table.Say.table_page_size: Rows per page": "عدد الصفوف في الصفحة",
+  "deps/extra/data_table/data_table.Say.table_reset: Reset": "إعادة الضبط",
+  "deps/extra/data_table/data_table.Say.table_resize: Resize {column}": "تغيير عرض {column}",
+  "deps/extra/data_table/data_table.Say.table_search: Search": "بحث",
+  "deps/extra/data_table/data_table.Say.table_select_all: Select all {total, number}": "حدّد الكل ({total, number})",
+  "deps/extra/data_table/data_table.Say.table_select_page: Select all rows shown": "حدّد كل الصفوف المعروضة",
+  "deps/extra/data_table/data_table.Say.table_select_row: Select {row}": "حدّد {row}",
+  "deps/extra/data_table/data_table.Say.table_selected: {count, number} of {total, number} selected": "المحدَّد: {count, number} من {total, number}",
+  "deps/extra/data_table/data_table.Say.table_showing: {first, number}–{last, number} of {total, number}": "{first, number}–{last, number} من {total, number}",
+  "deps/extra/data_table/data_table.Say.table_sort: Sort by": "ترتيب حسب",
+  "deps/extra/data_table/data_table.Say.table_sort_rank: {column}, sort {rank, number}": "{column}، الترتيب {rank, number}",
+  "deps/extra/data_table/data_table.Say.table_unsorted: Default order": "الترتيب الأصلي",
+  "deps/extra/data_table/data_table.Say.table_yes: Yes": "نعم",
   "document: Which Leaf Joins Which": "أي ورقة تتصل بأي ورقة",
   "site/src/app.Say.desk: Desk": "المكتب",
   "site/src/app.Say.drill: Drill": "التدريب",
@@ -225,6 +252,7 @@
   "site/src/words.Say.right_to_left: Right to left": "من اليمين",
   "site/src/words.Say.verso: {leaf}v": "{leaf}ظ",
   "text: (what you haven't saved will be lost)": "(سيضيع ما لم تحفظه)",
+  "text: A change wasn't kept, because its item has been closed, replaced or removed.": "لم يُحفظ أحد التغييرات، لأن العنصر الخاص به أُغلق أو استُبدل أو حُذف.",
   "text: Cancel": "إلغاء",
   "text: Dismiss": "إغلاق",
   "text: OK": "حسنًا",
