@@ -1,6 +1,7 @@
 // A real book: its quires, numbered straight through, and the scans of covers around its pages.
 // Nothing here knows which way it's read, so that can't change a join or a number.
 import ./quire { Quire, max_leaves }
+import ./truth
 
 pub const max_covers = 20
 
@@ -29,11 +30,23 @@ pub fn Book.new(before: CoverCount, after: CoverCount) -> Book { Book { before, 
 
 // Binds a quire on at the end, and numbers its leaves. Returns false if that makes too many.
 pub fn Book.add(edit self, unnumbered: Quire) -> Bool {
+  claim result == (old @leaf_count + unnumbered.leaf_count() <= 999)
+  claim if result {
+    @quires == old @quires + [Quire { ..unnumbered, first_leaf: old @leaf_count + 1 }]
+  } else {
+    identical(self, old self)
+  }
+
   if unnumbered.leaf_count() > max_leaves - @leaf_count { return false }
   next = Quire { ..unnumbered, first_leaf: @leaf_count + 1 }
+  prove every earlier in @quires { earlier.has_leaf(earlier.last_leaf()) }
   @leaf_count += next.leaf_count()
   @quires.push(next)
   true
+}
+
+pub spec fn Book.is_regular(self) -> Bool {
+  every quire in @quires { quire.is_regular() }
 }
 
 pub fn Book.has_leaf(self, leaf: Int) -> Bool { 1 <= leaf <= @leaf_count }
@@ -54,8 +67,33 @@ pub fn Book.quire_of(self, leaf: Int) -> Quire {
 
 pub fn Book.join(self, leaf: Int) -> Join {
   require @has_leaf(leaf)
+  claim every own in @quires {
+    not own.has_leaf(leaf) or match result {
+      :partner(other) => truth.share_a_sheet(own, leaf, other)
+      :partner_lost => own.sheets[own.sheet_of(leaf)] is :lost(_)
+      :added => own.sheets[own.sheet_of(leaf)] is :added(_)
+    }
+  }
 
   quire = @quire_of(leaf)
   if quire.partner(leaf) is some(other) { return :partner(other) }
   if quire.content(quire.place_of(leaf)) == :added_leaf { :added } else { :partner_lost }
+}
+
+// A sheet's two leaves name each other, so no third leaf can name either.
+pub proof fn partners_are_pairs(book: Book, leaf: Int) {
+  require book.has_leaf(leaf)
+  claim if book.join(leaf) is :partner(other) {
+    other != leaf and book.has_leaf(other) and book.join(other) == :partner(leaf)
+  }
+}
+
+// If a leaf lies between the two leaves of a sheet, so does its partner, anywhere in the book.
+pub proof fn no_sheets_cross(book: Book, outer: Int, inner: Int) {
+  require book.has_leaf(outer) and book.has_leaf(inner)
+  claim if book.join(outer) is :partner(end)
+      and outer < inner < end
+      and book.join(inner) is :partner(other) {
+    outer < other < end
+  }
 }

@@ -42,9 +42,68 @@ fn without_extension(name: Str) -> Str {
 
 fn scan_named(book: Book, name: Str) -> Int? { shots.find(book, try label_in(name)) }
 
+spec fn naming(book: Book, names: [Text], scan: Int) -> [Text] {
+  names.filter(name => scan_named(book, name) == scan)
+}
+
+// Which of a leaf's two pages are missing, recto first.
+spec fn absent(book: Book, missing: [Int], leaf: Int) -> (Bool, Bool) {
+  (missing.has(book.before + 2 * leaf - 1), missing.has(book.before + 2 * leaf))
+}
+
+spec fn is_unscanned(book: Book, missing: [Int], leaf: Int, other: Int) -> Bool {
+  book.has_leaf(leaf)
+    and leaf < other
+    and book.join(leaf) is :partner(partner)
+    and partner == other
+    and absent(book, missing, leaf) == (true, true)
+    and absent(book, missing, other) == (true, true)
+}
+
+spec fn is_skipped(book: Book, missing: [Int], leaf: Int) -> Bool {
+  1 <= leaf < book.leaf_count
+    and absent(book, missing, leaf) == (false, true)
+    and absent(book, missing, leaf + 1) == (true, false)
+}
+
 pub fn report(book: Book, names: [Text]) -> Report {
+  // A scan is reported missing just when the book has it and no line names it.
+  claim every scan: Int {
+    result.missing.has(scan)
+      == (1 <= scan <= shots.scan_count(book) and naming(book, names, scan).is_empty())
+  }
+
+  claim every scan: Int {
+    (any it in result.repeats { it.scan == scan }) == (naming(book, names, scan).size > 1)
+  }
+
+  claim every it in result.repeats { it.names == naming(book, names, it.scan) }
+  claim result.strays == names.filter(name => scan_named(book, name) is none)
+
+  claim every leaf: Int {
+    every other: Int {
+      result.sheets.has((leaf, other)) == is_unscanned(book, result.missing, leaf, other)
+    }
+  }
+
+  claim every leaf: Int {
+    result.openings.has(leaf) == is_skipped(book, result.missing, leaf)
+  }
+
+  // Nobody is told that a book is complete while a scan has no file or two, or a file has no scan.
+  claim result.is_complete()
+    == ((every scan in 1..=shots.scan_count(book) { naming(book, names, scan).size == 1 })
+      and every name in names { scan_named(book, name) is not none })
+
   var named = Map<Int, List<Text>>(), strays = List<Text>()
-  for name in names {
+  for at, name in names {
+    invariant every scan: Int {
+      match named.get(scan) {
+        some(its) => its == naming(book, names[..at], scan) and its.size > 0
+        none => naming(book, names[..at], scan).is_empty()
+      }
+    }
+
     match scan_named(book, name) {
       some(scan) => named.get_or_insert(scan, []).push(name)
       none => strays.push(name)
@@ -53,30 +112,47 @@ pub fn report(book: Book, names: [Text]) -> Report {
 
   var missing = List<Int>(), repeats = List<Repeat>()
   for scan in 1..=shots.scan_count(book) {
+    invariant every it: Int { missing.has(it) == (1 <= it < scan and not named.has(it)) }
+    invariant every it in repeats { it.names.size > 1 and named.get(it.scan) == it.names }
+    invariant every it in 1..scan {
+      (named.get(it)?.size else 0) <= 1 or any repeat in repeats { repeat.scan == it }
+    }
+
     match named.get(scan) {
       none => missing.push(scan)
       some(its) => if its.size > 1 { repeats.push(Repeat { scan, names: its }) }
     }
   }
 
-  gaps = Set.of(missing)
-  (sheets, openings) = (unscanned_sheets(book, gaps), skipped_openings(book, gaps))
+  (sheets, openings) = (unscanned_sheets(book, missing), skipped_openings(book, missing))
   Report { missing, sheets, openings, repeats, strays }
 }
 
-fn lacks(book: Book, gaps: Set<Int>, page: Page) -> Bool { gaps.has(shots.scan_of(book, page)) }
+fn lacks(book: Book, missing: [Int], page: Page) -> Bool { missing.has(shots.scan_of(book, page)) }
 
-fn lacks_leaf(book: Book, gaps: Set<Int>, leaf: Int) -> Bool {
-  lacks(book, gaps, recto(leaf)) and lacks(book, gaps, verso(leaf))
+fn lacks_leaf(book: Book, missing: [Int], leaf: Int) -> Bool {
+  lacks(book, missing, recto(leaf)) and lacks(book, missing, verso(leaf))
 }
 
-fn unscanned_sheets(book: Book, gaps: Set<Int>) -> List<(Int, Int)> {
+fn unscanned_sheets(book: Book, missing: [Int]) -> List<(Int, Int)> {
+  claim every leaf: Int {
+    every other: Int {
+      result.has((leaf, other)) == is_unscanned(book, missing, leaf, other)
+    }
+  }
+
   var sheets = List<(Int, Int)>()
   for leaf in 1..=book.leaf_count {
-    if lacks_leaf(book, gaps, leaf)
+    invariant every a: Int {
+      every b: Int {
+        sheets.has((a, b)) == (a < leaf and is_unscanned(book, missing, a, b))
+      }
+    }
+
+    if lacks_leaf(book, missing, leaf)
         and book.join(leaf) is :partner(other)
         and leaf < other
-        and lacks_leaf(book, gaps, other) {
+        and lacks_leaf(book, missing, other) {
       sheets.push((leaf, other))
     }
   }
@@ -84,14 +160,20 @@ fn unscanned_sheets(book: Book, gaps: Set<Int>) -> List<(Int, Int)> {
   sheets
 }
 
-fn skipped_openings(book: Book, gaps: Set<Int>) -> List<Int> {
+fn skipped_openings(book: Book, missing: [Int]) -> List<Int> {
+  claim every leaf: Int { result.has(leaf) == is_skipped(book, missing, leaf) }
+
   var openings = List<Int>()
   for leaf in 1..book.leaf_count {
+    invariant every it: Int {
+      openings.has(it) == (it < leaf and is_skipped(book, missing, it))
+    }
+
     (earlier, later) = (verso(leaf), recto(leaf + 1))
-    if lacks(book, gaps, earlier)
-        and lacks(book, gaps, later)
-        and not lacks(book, gaps, earlier.overleaf())
-        and not lacks(book, gaps, later.overleaf()) {
+    if lacks(book, missing, earlier)
+        and lacks(book, missing, later)
+        and not lacks(book, missing, earlier.overleaf())
+        and not lacks(book, missing, later.overleaf()) {
       openings.push(leaf)
     }
   }

@@ -38,14 +38,14 @@ data Entry { size: Int, lost: List<Int>, added_after: List<Int>, copies: Int }
 // `regular` is how the learner has done on regular quires.
 pub fn read(description: Description, regular: Runs) -> Book fails Refusal {
   // Irregular quires appear only after regular ones are secure.
-  claim if succeeds and not regular.is_secure() {
-    every quire in result.quires { quire.is_regular() }
-  }
+  claim if succeeds { regular.is_secure() or result.is_regular() }
 
   before = read_covers(description.before) else fail Refusal.bad_before
   after = read_covers(description.after) else fail Refusal.bad_after
   var book = Book(before, after)
   for index, text in entries(description.quires) {
+    invariant regular.is_secure() or book.is_regular()
+
     add_entry(edit book, text, regular) catch fault { fail Refusal.entry(index + 1, text, fault) }
   }
 
@@ -63,6 +63,8 @@ pub fn entries(text: Str) -> List<Str> {
 }
 
 fn add_entry(edit book: Book, text: Str, regular: Runs) fails Fault {
+  claim if not regular.is_secure() and (old book).is_regular() { book.is_regular() }
+
   entry = parse(typed.squeezed(text)) else fail Fault.unreadable
   bound = bind(entry)
   if entry.copies == 0 { fail Fault.no_copies }

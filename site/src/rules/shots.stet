@@ -1,6 +1,7 @@
 // The scans that a book needs, in the order that they're shot.
 import ./book { Book }
 import ./pages { Page, Side, page_in_scan }
+import ./truth
 import ./typed
 
 // Leaves that are lost between one surviving leaf and the next. `after` is 0 before the first.
@@ -17,7 +18,16 @@ pub fn scan_of(book: Book, page: Page) -> Int {
   book.before + page.scan()
 }
 
+// Whether one of the book's quires still has this page's leaf.
+pub spec fn survives(book: Book, page: Page) -> Bool {
+  any quire in book.quires { quire.has_leaf(page.leaf) }
+}
+
 pub fn page_in(book: Book, scan: Int) -> Page? {
+  claim every page: Page {
+    (result == page) == (survives(book, page) and scan == book.before + truth.scan_of(page))
+  }
+
   if book.before < scan <= book.before + 2 * book.leaf_count {
     page_in_scan(scan - book.before)
   } else {
@@ -52,10 +62,34 @@ pub fn loss_beside(losses: Map<Int, Loss>, page: Page) -> Loss? {
   losses.get(if page.side == :verso { page.leaf } else { page.leaf - 1 })
 }
 
+spec fn Row.scan(self) -> Int? {
+  if self is :shot(scan, _) { scan } else { none }
+}
+
+spec fn Row.shows(self, page: Page) -> Bool { self is :shot(_, shown) and shown == page }
+
 pub fn list(book: Book) -> List<Row> {
+  // Every surviving page is listed exactly once, and no other page is asked for.
+  claim every page: Page {
+    result.count(row => row.shows(page)) == Int(survives(book, page))
+  }
+
+  // Each scan has one row, in order, with its own page.
+  claim result.filter_map(row => row.scan())
+    == range_list(1, book.before + 2 * book.leaf_count + book.after + 1)
+  claim every row in result {
+    if row is :shot(scan, page) { page == page_in(book, scan) }
+  }
+
   lost = losses(book)
   var rows = List<Row>()
   for scan in 1..=scan_count(book) {
+    invariant rows.filter_map(row => row.scan()) == range_list(1, scan)
+    invariant every page: Page {
+      rows.count(row => row.shows(page))
+        == Int(book.has_leaf(page.leaf) and book.before + truth.scan_of(page) < scan)
+    }
+
     page = page_in(book, scan)
     loss = if page is some(it) { loss_beside(lost, it) } else { none }
     if page == pages.recto(1) and loss is some(it) { rows.push(:loss(it)) }
@@ -85,6 +119,13 @@ pub fn read_label(text: Str) -> Label? {
 
 // The scan that has this label, if the book has one.
 pub fn find(book: Book, label: Label) -> Int? {
+  claim every scan: Int {
+    (result == scan) == match label {
+      :scan(number) => scan == number and 1 <= scan <= scan_count(book)
+      :page(page) => page_in(book, scan) == page
+    }
+  }
+
   match label {
     :scan(scan) if 1 <= scan <= scan_count(book) => scan
     :page(page) if book.has_leaf(page.leaf) => scan_of(book, page)
