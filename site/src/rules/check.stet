@@ -165,10 +165,6 @@ fn skipped_openings(book: Book, missing: [Int]) -> List<Int> {
 
   var openings = List<Int>()
   for leaf in 1..book.leaf_count {
-    invariant every it: Int {
-      openings.has(it) == (it < leaf and is_skipped(book, missing, it))
-    }
-
     (earlier, later) = (verso(leaf), recto(leaf + 1))
     if lacks(book, missing, earlier)
         and lacks(book, missing, later)

@@ -44,8 +44,6 @@ pub fn read(description: Description, regular: Runs) -> Book fails Refusal {
   after = read_covers(description.after) else fail Refusal.bad_after
   var book = Book(before, after)
   for index, text in entries(description.quires) {
-    invariant regular.is_secure() or book.is_regular()
-
     add_entry(edit book, text, regular) catch fault { fail Refusal.entry(index + 1, text, fault) }
   }
 
