@@ -204,6 +204,7 @@
   "site/src/screens/scan_strip.Say.numbered: A page with the number {leaf}": "صفحة عليها الرقم {leaf}",
   "site/src/screens/scan_strip.Say.unnumbered: A page with no number": "صفحة بلا رقم",
   "site/src/screens/shot_list.Say.added: Alone: added": "مفردة: مضافة",
+  "site/src/screens/shot_list.Say.check: Check files": "راجع الملفات",
   "site/src/screens/shot_list.Say.cover: Cover or flyleaf": "غلاف أو ورقة وقاية",
   "site/src/screens/shot_list.Say.hand: {hand, select, left {Left} other {Right}}": "{hand, select, left {اليسار} other {اليمين}}",
   "site/src/screens/shot_list.Say.join: Joined to": "تتصل بـ",

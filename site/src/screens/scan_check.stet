@@ -34,6 +34,7 @@ pub view ScanCheck(book: Book, direction: Direction, edit pasted: Text) {
       <label>
         {say(:names)}
         <textarea
+          id="names"
           dir="ltr"
           wrap="off"
           autocapitalize="off"

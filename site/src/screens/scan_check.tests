@@ -102,3 +102,10 @@ test "the report in Arabic" {
   expect tab.texts(css(".report h3"))[1..]
     == ["صور لها أكثر من اسم: 1", "أسماء ليست من هذا الكتاب: 2"]
 }
+
+test "the names can be reached without going through every row of the list" {
+  set_time_limit(120s)
+  tab = open_book()
+  tab.click("Check files")
+  expect tab.is_focused("File names")
+}

@@ -23,6 +23,6 @@ td { height: auto; padding-block: 0.45rem; white-space: normal }
 
 @media print {
   header { padding: 0 0 0.75rem; border: 0 }
-  header button { display: none }
+  header .row { display: none }
   .shots { margin-inline: 0 }
 }

@@ -15,6 +15,7 @@ table Say                             | text: Literal? {
   leaves                              | `Leaves`
   scans                               | `Scans`
   print                               | `Print the list`
+  check                               | `Check files`
   scan                                | `Scan`
   page                                | `Page`
   side                                | `Side`
@@ -48,7 +49,10 @@ pub view Totals(book: Book, description: Description) {
       <div><dt>{say(:leaves)}</dt><dd>"{book.leaf_count}"</dd></div>
       <div><dt>{say(:scans)}</dt><dd>"{shots.scan_count(book)}"</dd></div>
     </dl>
-    <button on.click={Window.print()}><Icon name={icons.printer}/>{say(:print)}</button>
+    <div class="row">
+      <button on.click={Window.print()}><Icon name={icons.printer}/>{say(:print)}</button>
+      <button on.click={Window.focus("names")}><Icon name={icons.arrow_down}/>{say(:check)}</button>
+    </div>
   </header>
 }
 

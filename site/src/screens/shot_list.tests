@@ -69,7 +69,7 @@ test "the largest list prints by itself, whole" {
   tab = open_desk()
   enter_book(tab, "10x99, 8+1", before: 20, after: 20)
   expect helpers.totals(tab) == ["100", "999", "2038"] and tab.count(css(".shot")) < 200
-  others = [".masthead", "form", ".help", "#finder", ".check", "#totals button"]
+  others = [".masthead", "form", ".help", "#finder", ".check", "#totals .row"]
   expect others.all(it => tab.is_visible(css(it)))
   tab.set_printing(true)
   expect not others.any(it => tab.is_visible(css(it))) and helpers.totals(tab).size == 3
