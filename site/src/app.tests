@@ -164,3 +164,11 @@ test "in Arabic, Desk has no English but what's to be typed" {
   for sample in tab.texts(css("code")) { shown = shown.replace_first(sample, "") }
   expect shown.size > 1000 and not shown.bytes.any(c => c is 'a'..='z' | 'A'..='Z')
 }
+
+test "nothing that's pressed at random breaks Desk" {
+  set_time_limit(120s)
+  tab = helpers.open_book()
+  tab.set_frame_rate(4)
+  tab.paste("File names", "1.tif\n1.jp2\nThumbs.db")
+  tab.run_random_steps(60)
+}

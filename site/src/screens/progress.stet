@@ -57,7 +57,9 @@ pub view Progress(drill: Drill) {
     </p>
     if study.at_stake > 0 {
       <p class="totals">
-        <span>{say(:totals(drill.right_count, drill.answered()))}</span>
+        <span>
+          if drill.answered() > 0 { {say(:totals(drill.right_count, drill.answered()))} }
+        </span>
         <button class="link" on.click={ask_to_start_over()}>{say(:start_over)}</button>
       </p>
     }

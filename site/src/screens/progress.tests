@@ -67,3 +67,12 @@ test "in Arabic, each run has its own name, and only the button that says so era
   tab.click("امحُه")
   expect helpers.saved_drill(tab).answered() == 0
 }
+
+test "a book on Desk offers Start over before there's any answer to count" {
+  set_time_limit(120s)
+  tab = open_drill()
+  tab.click("Desk")
+  helpers.enter_book(tab, "8")
+  tab.click("Drill")
+  expect tab.texts(css(".progress .totals")) == ["Start over"]
+}
