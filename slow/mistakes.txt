@@ -492,3 +492,65 @@ Choices: an earlier version's answer isn't shown
 screens/choice_grid.stet -> study
 - some(answer) => choices.choices_with(question, answer)
 + some(_) => choices.choices(question)
+
+# Desk.
+
+Desk: a learner who isn't secure is shown an irregular book
+rules/notation.stet -> prove
+- if not bound.is_regular() and not regular.is_secure() {
++ if not bound.is_regular() and regular.joins < 3 {
+
+Desk: the last scan has no row
+rules/shots.stet -> prove
+- rows.push(:shot(scan, page))
++ if scan < 2038 { rows.push(:shot(scan, page)) }
+
+Desk: a book with a stray name is called complete
+rules/check.stet -> prove
+-  and @strays.is_empty()
++  and @strays.size < 2
+
+Desk: a leaf that's added in the second half goes one place early
+rules/notation.stet -> rules/shots
+- added_sheets(entry, size - depth, :second)
++ added_sheets(entry, max(size - depth - 1, size / 2 + 1), :second)
+
+Desk: losses in one place aren't added up
+rules/shots.stet -> rules/shots
+- count: 0 }).count += 1
++ count: 0 }).count = 1
+
+Desk: a refused book replaces the good one
+screens/book_form.stet -> screens/book_form
+- @refused = entered
++ desk_book.save(entered)
+
+Desk: the book is kept only until the tab is closed
+desk_book.stet -> screens/book_form
+- ("desk", none)
++ ("desk", none, area: :session)
+
+Desk: the picture's captions leave out the covers
+drawing/bundle.stet -> screens/finder
+- covers + shown.scan()
++ min(covers, 0) + shown.scan()
+
+Desk: three digits spill out of a thick quire's chart
+drawing/chart_view.stet -> screens/finder
+- class.long={leaf > 99}
++ class.long={leaf > 990}
+
+Desk: a missing page's side ignores the direction
+screens/scan_check.stet -> screens/scan_check
+- pages.hand(page.side, direction)
++ pages.hand(page.side, direction.opposite())
+
+Desk: Start over leaves the book
+study.stet -> study
+- desk_book.erase()
++ if @fresh_starts > 9 { desk_book.erase() }
+
+Desk: Start over leaves the file names
+screens/desk.stet -> study
+-   @pasted = ""
++   @pasted = @pasted.trim()
