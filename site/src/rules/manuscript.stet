@@ -99,6 +99,10 @@ pub fn invent(edit rng: Rng, order: Order) -> Manuscript {
     quires.push(next)
   }
 
+  // Naming the quire that has the changes saves the prover a long search.
+  prove shows(quires[changed], order.changes)
+  prove every i, it in quires { i == changed or it.is_regular() }
+
   works = Work.all.filter(work => work.direction == order.direction)
   work = rng.choice(works) else panic("there are works in both directions")
   Manuscript { work, shelf_number: rng.between(101, 989), quires }
