@@ -434,7 +434,7 @@ screens/workbench.stet -> drawing/chart_view
 Erasing: a task saves a new drill
 study.stet -> prove
 - { @fresh_starts += 1 }
-+ { @fresh_starts += 1 } else if answered == 500 { @store.set(Drill()) }
++ { @fresh_starts += 1 } else if was == 500 { @store.set(Drill()) }
 
 Erasing: the guide's last button clears the storage
 app.stet -> prove
