@@ -73,7 +73,9 @@ fn add_entry(edit book: Book, text: Str, regular: Runs) fails Fault {
 }
 
 fn parse(text: Str) -> Entry? {
-  (quire, times) = text.cut('x')
+  // An Arabic keyboard has no x, but it has ×.
+  plain = text.replace("X", "x").replace("×", "x")
+  (quire, times) = plain.cut('x')
   copies = try typed.number(times else "1")
   var at = quire.bytes.skip(0, typed.digits)
   var entry = Entry { size: try typed.number(quire[..at]), lost: [], added_after: [], copies }

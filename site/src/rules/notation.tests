@@ -36,6 +36,11 @@ test "digits, commas, spaces and line breaks can be typed in several ways" {
   expect book_of(written) == book_of("10x2, 8-3, 8+4")
 }
 
+test "X and × stand for x" {
+  sign = each("X", "×")
+  expect book_of("10{sign}2, 8-3+4 {sign} ٣") == book_of("10, 10, 8-3+4, 8-3+4, 8-3+4")
+}
+
 test "changes combine, and count the leaves as bound" {
   expect joins(book_of("8-4-5")) == [6, 5, 4, 3, 2, 1].map(leaf => Join.partner(leaf))
   expect joins(book_of("4-4, 4-1"))
@@ -67,6 +72,10 @@ test fault_in {
   "8x2x2"                  => :unreadable
   "8x"                     => :unreadable
   "x2"                     => :unreadable
+  "8X2×2"                  => :unreadable
+  "8×"                     => :unreadable
+  "8×0"                    => :no_copies
+  "8*2"                    => :unreadable
   "-3"                     => :unreadable
   "8-"                     => :unreadable
   "8+-3"                   => :unreadable
@@ -80,6 +89,7 @@ test fault_in {
 
 test "a refusal names the first entry that's wrong, as it was typed" {
   expect refusal(Description { quires: "8x2,\n ٨ - ٩ , 7" }) == :entry(2, "٨ - ٩", :no_leaf_to_lose)
+  expect refusal(Description { quires: "8X2, 7×2" }) == :entry(2, "7×2", :bad_size)
   expect refusal(Description { quires: " ,\n" }) == :no_quires
 }
 
@@ -99,6 +109,6 @@ test "lost and added leaves wait until regular quires are secure" {
 }
 
 test "any text is either read or refused" (picks: List<u8>) {
-  pieces = ["8", "1", "0", "٢", "-", "+", "x", ",", "\n", " ", "ظ"]
+  pieces = ["8", "1", "0", "٢", "-", "+", "x", "X", "×", ",", "\n", " ", "ظ"]
   _ = refusal(Description { quires: picks.map(it => pieces[Int(it) % pieces.size]).join("") })
 }

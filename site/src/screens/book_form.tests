@@ -19,6 +19,12 @@ test "a book shows its totals, in either kind of digits" {
   }
 }
 
+test "a book can be written with X or ×" {
+  tab = open_desk()
+  enter_book(tab, each("10X2, 8", "١٠×٢، ٨"))
+  expect tab.texts(css("#totals dl div")) == ["Quires 3", "Leaves 28", "Scans 56"]
+}
+
 test "a refusal says which entry is wrong and why, and the book before it stays" {
   set_time_limit(120s)
   tab = open_book()
