@@ -411,8 +411,8 @@ screens/question_stage.stet -> drawing/chart_view
 
 Direction: the guide's chart doesn't turn around
 screens/guide.stet -> drawing/chart_view
-- <Chart quire={sample} direction={@direction}
-+ <Chart quire={sample} direction={:right_to_left}
+- <Chart quire={@sample} direction={@direction}
++ <Chart quire={@sample} direction={:right_to_left}
 
 Direction: the guide's picture doesn't turn around
 screens/guide.stet -> drawing/chart_view

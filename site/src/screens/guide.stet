@@ -1,10 +1,12 @@
-// Five short steps that give a newcomer the words that the drill uses.
+// Short steps that give a newcomer the words that the drill uses.
 import messages
 import ../drawing/bundle { Bundle, Marks }
 import ../drawing/chart_view { Chart }
 import ../drawing/pose { Pose }
+import ../rules/guide_steps { Step }
 import ../rules/pages { Direction, recto, verso }
-import ../rules/quire
+import ../rules/quire { Quire }
+import ../study
 import ./controls { DirectionSwitch }
 
 table Say                                     | text: Literal? {
@@ -19,28 +21,31 @@ table Say                                     | text: Literal? {
   about_openings                              | `Turn leaf 3, and its back comes to lie beside the front of leaf 4. So 3v <b>faces</b> 4r. In an Arabic book like this one, the recto is always on the left.`
   directions                                  | `Direction changes only the view`
   about_directions                            | `A Coptic book opens from the other side, so its rectos are on the right. Switch the direction, and watch: the picture turns around, but leaf 2 still joins leaf 7.`
+  loss                                        | `A leaf can be lost`
+  about_loss                                  | `This quire has lost its third leaf. The surviving leaves are numbered without gaps. Leaf 5 shared the lost leaf's sheet, so it stands alone. The text breaks at the loss, between 2v and 3r, though no scan is missing: those are scans 4 and 5.`
   back                                        | `Back`
   next                                        | `Next`
   start                                       | `Start the drill`
   skip                                        | `Skip to the drill`
   count(sheets: Int, leaves: Int, pages: Int) | `{sheets} sheets make {leaves} leaves and {pages} pages.`
+  count_now(leaves: Int, pages: Int)          | `It now has {leaves} leaves and {pages} pages.`
 }
 
 Say is translated
 
-table Step   | heading: Say | body: Say {
-  quires     | :quires      | :about_quires
-  sheets     | :sheets      | :about_sheets
-  sides      | :sides       | :about_sides
-  openings   | :openings    | :about_openings
-  directions | :directions  | :about_directions
+table wording(step: Step) -> (Say, Say) {
+  :quires     => (:quires, :about_quires)
+  :sheets     => (:sheets, :about_sheets)
+  :sides      => (:sides, :about_sides)
+  :openings   => (:openings, :about_openings)
+  :directions => (:directions, :about_directions)
+  :loss       => (:loss, :about_loss)
 }
 
-const sample = quire.regular(1, 4)
-
 fn stance(step: Step) -> Pose {
+  sample = step.quire()
   match step {
-    :quires | :directions => :fanned
+    :quires | :directions | :loss => :fanned
     :sheets => :apart(sample.sheet_of(2))
     :sides => pose.open_at(sample, recto(3))
     :openings => pose.open_at(sample, verso(3))
@@ -50,21 +55,35 @@ fn stance(step: Step) -> Pose {
 fn marks(step: Step) -> Marks {
   match step {
     :quires => Marks {}
-    :sheets | :directions => Marks { lit: sample.with_partner(2) }
+    :sheets | :directions => Marks { lit: step.quire().with_partner(2) }
     :sides => Marks { lit: [3], lit_pages: [recto(3)] }
     :openings => Marks { lit: [3, 4], lit_pages: [verso(3), recto(4)] }
+    :loss => Marks { lit: [5] }
   }
 }
 
+// Only a regular quire's leaves follow from its number of sheets.
+fn count(quire: Quire) -> Say {
+  leaves = quire.leaf_count()
+  if quire.is_regular() { return :count(quire.sheets.size, leaves, 2 * leaves) }
+  :count_now(leaves, 2 * leaves)
+}
+
 pub view Guide(on.finish) {
-  var index = 0
+  var reached = 0
   var chosen = Direction.right_to_left
   var has_opened = false
-  live step = Step.all[@index]
-  live is_last = @index == Step.all.size - 1
+  live steps = guide_steps.for_learner(study.current.regular)
 
-  // The earlier steps describe an Arabic book, whatever was chosen in the last.
-  live direction = if @is_last { @chosen } else { :right_to_left }
+  // Starting over in another tab can take away the step that was reached.
+  live index = min(@reached, @steps.size - 1)
+  live step = @steps[@index]
+  live is_last = @index == @steps.size - 1
+  live sample = @step.quire()
+
+  // The earlier steps describe an Arabic book, whatever is chosen later.
+  live can_turn = Int(@step) >= Int(Step.directions)
+  live direction = if @can_turn { @chosen } else { :right_to_left }
 
   task open_the_quire {
     await sleep(400ms)
@@ -74,27 +93,28 @@ pub view Guide(on.finish) {
   <section class="stage">
     <div class="picture">
       <Bundle
-        quire={sample}
+        quire={@sample}
         direction={@direction}
         stance={if @has_opened { stance(@step) } else { :shut }}
         marks={marks(@step)}
       />
     </div>
-    <Chart quire={sample} direction={@direction} marks={marks(@step)}/>
-    <p class="count">
-      {say(:count(sample.sheets.size, sample.leaf_count(), 2 * sample.leaf_count()))}
-    </p>
+    <Chart quire={@sample} direction={@direction} marks={marks(@step)}/>
+    <p class="count">{say(count(@sample))}</p>
   </section>
   <section class="panel guide">
-    <Lesson step={@step}/>
-    if @is_last {
+    <Lesson step={@step} step_count={@steps.size}/>
+    if @can_turn {
       <DirectionSwitch direction={@chosen} on.choose={@chosen = value}/>
     }
     <div class="buttons">
       if @index > 0 {
-        <button class="large" on.click={@index -= 1}>{say(:back)}</button>
+        <button class="large" on.click={@reached = @index - 1}>{say(:back)}</button>
       }
-      <button class="primary large" on.click={if @is_last { on.finish() } else { @index += 1 }}>
+      <button
+        class="primary large"
+        on.click={if @is_last { on.finish() } else { @reached = @index + 1 }}
+      >
         {say(if @is_last { :start } else { :next })}
       </button>
     </div>
@@ -104,12 +124,14 @@ pub view Guide(on.finish) {
   </section>
 }
 
-view Lesson(step: Step) {
+view Lesson(step: Step, step_count: Int) {
+  (heading, body) = wording(step)
+
   <hgroup aria-live="polite">
-    <p class="eyebrow">{say(:step(Int(step) + 1, Step.all.size))}</p>
-    <h2>{say(step.heading)}</h2>
+    <p class="eyebrow">{say(:step(Int(step) + 1, step_count))}</p>
+    <h2>{say(heading)}</h2>
     <p class="body">
-      for i, part in say_parts(step.body) key i {
+      for i, part in say_parts(body) key i {
         if part.tag == "b" { <dfn>{part.text}</dfn> } else { {part.text} }
       }
     </p>

@@ -1,0 +1,31 @@
+// The guide's steps, the quire that each one draws, and who gets to see them.
+import ./quire { Quire }
+import ./runs { Runs }
+
+pub type Step = quires | sheets | sides | openings | directions | loss
+
+const whole = quire.regular(1, 4)
+
+pub fn Step.quire(self) -> Quire {
+  match self {
+    :quires | :sheets | :sides | :openings | :directions => whole
+    :loss => Quire { ..whole, sheets: [:intact, :intact, :lost(:first), :intact] }
+  }
+}
+
+const first_steps: List<Step> = [:quires, :sheets, :sides, :openings, :directions]
+
+// `regular` is how the learner has done on regular quires.
+pub fn for_learner(regular: Runs) -> List<Step> {
+  // Irregular quires appear only after regular ones are secure.
+  claim regular.is_secure() or every step in result { step.quire().is_regular() }
+
+  // No other step is held back, and the steps keep their order.
+  claim every step: Step {
+    result.has(step) == (regular.is_secure() or step.quire().is_regular())
+  }
+
+  claim every i, step in result { Int(step) == i }
+
+  if regular.is_secure() { Step.all } else { first_steps }
+}
