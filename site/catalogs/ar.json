@@ -126,12 +126,14 @@
   "site/src/screens/finder.Say.no_such: This book has no such page or scan.": "ليس في هذا الكتاب صفحة أو صورة بهذا الرقم.",
   "site/src/screens/finder.Say.partner_lost: Leaf {leaf} stands alone, because its partner is lost.": "الورقة {leaf} مفردة، لأن قرينتها فُقدت.",
   "site/src/screens/finder.Say.place: Page {page} is scan {scan}, on the {hand, select, left {left} other {right}}, in quire {quire}.": "الصفحة {page} هي الصورة {scan}، على {hand, select, left {اليسار} other {اليمين}}، في الكراسة {quire}.",
+  "site/src/screens/guide.Say.about_addition: This quire is whole, and leaf 3 was added to it later. It joins no leaf. A <b>stub</b> holds it across the fold, and shows between 7v and 8r. A stub gets no number or scan, so those pages are scans 14 and 15.": "هذه الكراسة كاملة، وقد أُضيفت إليها الورقة 3 لاحقًا. وهي لا تتصل بأي ورقة، بل يمسكها وراء الطية <b>عقب</b> يبرز بين 7ظ وبين 8و. وليس للعقب رقم ولا صورة، فهاتان الصفحتان هما الصورتان 14 و15.",
   "site/src/screens/guide.Say.about_directions: A Coptic book opens from the other side, so its rectos are on the right. Switch the direction, and watch: the picture turns around, but leaf 2 still joins leaf 7.": "الكتاب القبطي يُفتح من الجهة الأخرى، فوجوه أوراقه على اليمين. بدّل الاتجاه وانظر: ينقلب الرسم، وتظل الورقة 2 متصلة بالورقة 7.",
   "site/src/screens/guide.Say.about_loss: This quire has lost its third leaf. The surviving leaves are numbered without gaps. Leaf 5 shared the lost leaf's sheet, so it stands alone. The text breaks at the loss, between 2v and 3r, though no scan is missing: those are scans 4 and 5.": "فقدت هذه الكراسة ورقتها الثالثة. تُرقَّم الأوراق الباقية بلا فجوات. كانت الورقة 5 تشترك في فرخ واحد مع الورقة المفقودة، فبقيت مفردة. ينقطع النص عند موضع الفقد، بين 2ظ وبين 3و، مع أنه لا تنقص أي صورة: فهما الصورتان 4 و5.",
   "site/src/screens/guide.Say.about_openings: Turn leaf 3, and its back comes to lie beside the front of leaf 4. So 3v <b>faces</b> 4r. In an Arabic book like this one, the recto is always on the left.": "اقلب الورقة 3، فيصير ظهرها بجوار وجه الورقة 4. إذن 3ظ <b>تقابل</b> 4و. وفي كتاب عربي كهذا يكون الوجه دائمًا على اليسار.",
   "site/src/screens/guide.Say.about_quires: Fold a few sheets, tuck one inside another, and you have a <b>quire</b>. Once you know how they nest, you can tell which leaves are joined, which pages face each other, and when a scan is missing.": "اطوِ بضعة أفرخ وضع بعضها داخل بعض، تحصل على <b>كراسة</b>. ومتى عرفت كيف تتداخل، عرفت أي الأوراق متصلة، وأي الصفحات متقابلة، ومتى تنقص صورة.",
   "site/src/screens/guide.Say.about_sheets: Each half of a <b>sheet</b> is a <b>leaf</b>. The first leaf joins the last, the second joins the second to last, and so on to the middle. So if leaf 2 comes loose, leaf 7 goes with it.": "كل نصف من <b>الفرخ</b> هو <b>ورقة</b>. تتصل الورقة الأولى بالأخيرة، والثانية بما قبل الأخيرة، وهكذا حتى الوسط. فإذا انفصلت الورقة 2 انفصلت معها الورقة 7.",
   "site/src/screens/guide.Say.about_sides: The side that's read first is the <b>recto</b>, and its back is the <b>verso</b>. Leaf 3 has pages 3r and 3v. Each <b>page</b> gets a scan, so those are scans 5 and 6.": "الجانب الذي يُقرأ أولًا هو <b>الوجه</b> (و)، وخلفه <b>الظهر</b> (ظ). فللورقة 3 صفحتان: 3و، ثم 3ظ. ولكل <b>صفحة</b> صورة، فهما الصورتان 5 و6.",
+  "site/src/screens/guide.Say.addition: A leaf can be added": "قد تُضاف ورقة",
   "site/src/screens/guide.Say.back: Back": "السابق",
   "site/src/screens/guide.Say.count: {sheets} sheets make {leaves} leaves and {pages} pages.": "{sheets} أفرخ فيها {leaves} أوراق و{pages} صفحة.",
   "site/src/screens/guide.Say.count_now: It now has {leaves} leaves and {pages} pages.": "فيها الآن {leaves} أوراق و{pages} صفحة.",

@@ -2,7 +2,7 @@
 import ./quire { Quire }
 import ./runs { Runs }
 
-pub type Step = quires | sheets | sides | openings | directions | loss
+pub type Step = quires | sheets | sides | openings | directions | loss | addition
 
 const whole = quire.regular(1, 4)
 
@@ -10,6 +10,7 @@ pub fn Step.quire(self) -> Quire {
   match self {
     :quires | :sheets | :sides | :openings | :directions => whole
     :loss => Quire { ..whole, sheets: [:intact, :intact, :lost(:first), :intact] }
+    :addition => Quire { ..whole, sheets: [:intact, :intact, :added(:first), :intact, :intact] }
   }
 }
 

@@ -23,6 +23,8 @@ table Say                                     | text: Literal? {
   about_directions                            | `A Coptic book opens from the other side, so its rectos are on the right. Switch the direction, and watch: the picture turns around, but leaf 2 still joins leaf 7.`
   loss                                        | `A leaf can be lost`
   about_loss                                  | `This quire has lost its third leaf. The surviving leaves are numbered without gaps. Leaf 5 shared the lost leaf's sheet, so it stands alone. The text breaks at the loss, between 2v and 3r, though no scan is missing: those are scans 4 and 5.`
+  addition                                    | `A leaf can be added`
+  about_addition                              | `This quire is whole, and leaf 3 was added to it later. It joins no leaf. A <b>stub</b> holds it across the fold, and shows between 7v and 8r. A stub gets no number or scan, so those pages are scans 14 and 15.`
   back                                        | `Back`
   next                                        | `Next`
   start                                       | `Start the drill`
@@ -40,6 +42,7 @@ table wording(step: Step) -> (Say, Say) {
   :openings   => (:openings, :about_openings)
   :directions => (:directions, :about_directions)
   :loss       => (:loss, :about_loss)
+  :addition   => (:addition, :about_addition)
 }
 
 fn stance(step: Step) -> Pose {
@@ -49,6 +52,9 @@ fn stance(step: Step) -> Pose {
     :sheets => :apart(sample.sheet_of(2))
     :sides => pose.open_at(sample, recto(3))
     :openings => pose.open_at(sample, verso(3))
+
+    // A fan would hide the stub behind the inner leaves.
+    :addition => :apart(sample.sheet_of(3))
   }
 }
 
@@ -59,6 +65,7 @@ fn marks(step: Step) -> Marks {
     :sides => Marks { lit: [3], lit_pages: [recto(3)] }
     :openings => Marks { lit: [3, 4], lit_pages: [verso(3), recto(4)] }
     :loss => Marks { lit: [5] }
+    :addition => Marks { lit: [3] }
   }
 }
 
