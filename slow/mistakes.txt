@@ -554,3 +554,48 @@ Desk: Start over leaves the file names
 screens/desk.stet -> study
 -   @pasted = ""
 +   @pasted = @pasted.trim()
+
+Desk: × isn't taken for x
+rules/notation.stet -> rules/notation
+- .replace("×", "x")
++ .replace("*", "x")
+
+Guide: a learner who isn't secure gets the irregular steps
+rules/guide_steps.stet -> prove
+-   if regular.is_secure() { Step.all }
++   if regular.joins == 3 { Step.all }
+
+Guide: the later steps wait for irregular quires to be secure
+screens/guide.stet -> screens/guide
+- study.current.regular
++ study.current.irregular
+
+Guide: the leaf is lost from the wrong half
+rules/guide_steps.stet -> screens/guide
+- :lost(:first)
++ :lost(:second)
+
+Guide: the leaf is added after the third
+rules/guide_steps.stet -> screens/guide
+- :added(:first), :intact, :intact]
++ :intact, :added(:first), :intact]
+
+Guide: an added leaf is counted as a sheet
+screens/guide.stet -> screens/guide
+- if quire.is_regular() {
++ if leaves >= 8 {
+
+Guide: only the last step can be turned around
+screens/guide.stet -> screens/guide
+- Int(@step) >= Int(Step.directions)
++ @is_last
+
+Guide: Back counts from a step that starting over took away
+screens/guide.stet -> screens/guide
+- @reached = @index - 1
++ @reached -= 1
+
+Guide: the drill's keys answer while it's being read
+app.stet -> screens/guide
+- if @section == :drill =>
++ if @section != :desk =>
