@@ -111,7 +111,7 @@ class Tab {
     await this.send("Input.insertText", { text })
   }
 
-  // Makes the learner secure, with one question to go.
+  // Makes the learner secure, from the next page that's loaded.
   async become_secure() {
     const quire = { first_leaf: 1, sheets: ["intact", "intact", "intact", "intact"] }
     await this.run(drill => localStorage.setItem("drill", drill), JSON.stringify({
@@ -144,7 +144,10 @@ export async function with_browser(steps, flags = []) {
     "--ozone-platform=headless", "--kiosk-printing", "--remote-debugging-pipe", "--no-sandbox",
     "--no-first-run", "--disable-gpu", "--disable-background-networking", "--password-store=basic",
     `--user-data-dir=${folder}`, ...flags, "about:blank",
-  ], { stdio: ["ignore", "ignore", "ignore", "pipe", "pipe"] })
+  ], { stdio: ["ignore", "ignore", "pipe", "pipe", "pipe"] })
+
+  // Its other processes share this pipe, so "close" waits until they've all left the folder.
+  child.stderr.resume()
   const [send, closed] = [connect(child), once(child, "close")]
 
   async function open_tab(url) {
@@ -172,6 +175,6 @@ export async function with_browser(steps, flags = []) {
     child.kill()
     await closed
     server.close()
-    fs.rmSync(folder, { recursive: true, force: true, maxRetries: 5 })
+    fs.rmSync(folder, { recursive: true, force: true })
   }
 }
