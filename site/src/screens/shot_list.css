@@ -7,13 +7,14 @@ dl { display: flex; gap: 1.75rem; margin: 0 }
 dt { color: var(--muted-foreground); font-size: 0.85rem }
 dd { margin: 0; font: 600 1.6rem / 1.2 var(--font-heading) }
 
-.shots :global(table) { width: 100% !important; font-size: 0.9rem }
-.shots :global(:is(th, td)) { padding-inline: 0.35rem }
+:is(.shots, .on-paper) :global(table) { width: 100% !important; font-size: 0.9rem }
+:is(.shots, .on-paper) :global(:is(th, td)) { padding-inline: 0.35rem }
 td { height: auto; padding-block: 0.45rem; white-space: normal }
 .loss td { color: var(--wrong-tone); background: color-mix(in srgb, var(--wrong-tone) 9%, transparent); font-weight: 600 }
 
 @media screen {
   .shots { max-height: clamp(22rem, 100dvh - 6rem, 52rem) }
+  .on-paper { display: none }
 }
 
 @media screen and (width < 56rem) {
@@ -23,6 +24,6 @@ td { height: auto; padding-block: 0.45rem; white-space: normal }
 
 @media print {
   header { padding: 0 0 0.75rem; border: 0 }
-  header .row { display: none }
-  .shots { margin-inline: 0 }
+  header .row, .shots { display: none }
+  .on-paper { margin-inline: 0 }
 }

@@ -106,31 +106,49 @@ pub view ShotList(book: Book, direction: Direction, picked: Int?, on.pick: Int) 
   <data_table.Table table={@table} label={say(:title)} cards={false} id="shots" class="shots">
     view row(_, line) {
       listed = @rows.get(line.record.position) else return
-      match listed {
-        :shot(scan, page) => <tr class="shot">
-          <td>
-            <button
-              class="plain row-link"
-              aria-label={say(:pick(scan))}
-              aria-current={picked == scan}
-              on.click={
-                @clicked = scan
-                on.pick(scan)
-              }
-            >
-              "{scan}"
-            </button>
-          </td>
-          if page is some(shown) {
-            <PageCells book={book} page={shown} direction={direction}/>
-          } else {
-            <td colspan="4" class="muted">{say(:cover)}</td>
-          }
-        </tr>
-        :loss(loss) => <tr class="loss"><td colspan="5">{loss_text(book, loss)}</td></tr>
+      <ListRow book={book} direction={direction} row={listed}>
+        view number(scan) {
+          <button
+            class="plain row-link"
+            aria-label={say(:pick(scan))}
+            aria-current={picked == scan}
+            on.click={
+              @clicked = scan
+              on.pick(scan)
+            }
+          >
+            "{scan}"
+          </button>
+        }
+      </ListRow>
+    }
+  </data_table.Table>
+
+  // That table draws only the rows in sight, so this one is printed in its place. It's always
+  // there, since a page can't count on drawing anything once printing has started.
+  <data_table.Table table={@table} label={say(:title)} cards={false} class="on-paper">
+    view body() {
+      for i, row in @rows key i {
+        <ListRow book={book} direction={direction} row={row}>
+          view number(scan) { "{scan}" }
+        </ListRow>
       }
     }
   </data_table.Table>
+}
+
+view ListRow(book: Book, direction: Direction, row: shots.Row, number: view(Int)) {
+  match row {
+    :shot(scan, page) => <tr class="shot">
+      <td>number(scan)</td>
+      if page is some(shown) {
+        <PageCells book={book} page={shown} direction={direction}/>
+      } else {
+        <td colspan="4" class="muted">{say(:cover)}</td>
+      }
+    </tr>
+    :loss(loss) => <tr class="loss"><td colspan="5">{loss_text(book, loss)}</td></tr>
+  }
 }
 
 view PageCells(book: Book, page: Page, direction: Direction) {

@@ -68,14 +68,14 @@ test "the largest list prints by itself, whole" {
   set_time_limit(120s)
   tab = open_desk()
   enter_book(tab, "10x99, 8+1", before: 20, after: 20)
-  expect helpers.totals(tab) == ["100", "999", "2038"] and tab.count(css(".shot")) < 200
+  expect helpers.totals(tab) == ["100", "999", "2038"] and tab.texts(css(".shot")).size < 200
   others = [".masthead", "form", ".help", "#finder", ".check", "#totals .row"]
   expect others.all(it => tab.is_visible(css(it)))
   tab.set_printing(true)
   expect not others.any(it => tab.is_visible(css(it))) and helpers.totals(tab).size == 3
   rows = tab.texts(css(".shot"))
   expect rows.size == 2038 and rows[2017] == "2018 999v Right 100 Leaf 991"
-  (list, last) = (tab.bounding_box(css(".shots")), tab.bounding_boxes(css(".shot"))[2037])
+  (list, last) = (tab.bounding_box(css(".on-paper")), tab.bounding_boxes(css(".shot"))[2037])
   expect last.y + last.height < list.y + list.height + 1.0
 }
 
