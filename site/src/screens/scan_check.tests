@@ -109,3 +109,13 @@ test "the names can be reached without going through every row of the list" {
   tab.click("Check files")
   expect tab.is_focused("File names")
 }
+
+fn fifteen_of_sixteen() -> List<Text> { scan_files(16, [7]).reversed().map(name => "MS7_{name}") }
+
+test "a PDF of the book doesn't stand in for a missing scan" {
+  set_time_limit(120s)
+  tab = open_desk()
+  enter_book(tab, "8")
+  paste(tab, fifteen_of_sixteen() + ["MS7.pdf"])
+  expect findings(tab)[0] == "Missing scans: 1" and not findings(tab).has(complete)
+}
