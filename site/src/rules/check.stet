@@ -26,21 +26,35 @@ pub fn names_in(pasted: Str) -> List<Text> {
   pasted.lines().filter(line => not typed.squeezed(line).is_empty()).map(line => unicode.trim(line))
 }
 
-// The number, or the number and a side's letter, that a name ends in without its extension.
-fn label_in(name: Str) -> Label? {
-  plain = typed.plain(name)
-  stem = without_extension(unicode.trim(plain))
-  (front, _) = unicode.split_suffix_where(stem, c => not c.is_digit())
-  shots.read_label(stem[front.trim_end_chars(typed.digits).size..])
+// All that comes before a name's final number or page, and its extension, with no capitals A to Z.
+data Pattern { front: Text, extension: Text }
+
+// A name's pattern, and the number or page that it ends in without its extension.
+fn read_name(name: Str) -> (Pattern, Label)? {
+  visible = typed.visible(name)
+  whole = unicode.trim(visible)
+  stem = without_extension(whole)
+  (numbered, _) = unicode.split_suffix_where(stem, c => not typed.is_digit(c))
+  (front, _) = unicode.split_suffix_where(numbered, typed.is_digit)
+  label = try shots.read_label(typed.plain(stem[front.size..]))
+  (Pattern { front: front.lower_ascii(), extension: whole[stem.size..].lower_ascii() }, label)
 }
 
 // "MS7.0041" has no extension, and mustn't be taken for scan 7.
 fn without_extension(name: Str) -> Str {
   (stem, some(ending)) = name.cut_last('.') else return name
-  if shots.read_label(ending) is none { stem } else { name }
+  if shots.read_label(typed.plain(ending)) is none { stem } else { name }
 }
 
-fn scan_named(book: Book, name: Str) -> Int? { shots.find(book, try label_in(name)) }
+// What a line says, if it names something in this book.
+data ScanFile { scan: Int, pattern: Pattern }
+
+fn file_named(book: Book, name: Str) -> ScanFile? {
+  (pattern, label) = try read_name(name)
+  ScanFile { scan: try shots.find(book, label), pattern }
+}
+
+fn scan_named(book: Book, name: Str) -> Int? { file_named(book, name)?.scan }
 
 spec fn naming(book: Book, names: [Text], scan: Int) -> [Text] {
   names.filter(name => scan_named(book, name) == scan)
@@ -88,6 +102,15 @@ pub fn report(book: Book, names: [Text]) -> Report {
 
   claim every leaf: Int {
     result.openings.has(leaf) == is_skipped(book, result.missing, leaf)
+  }
+
+  // No file of another kind, or of another book, can make up for a scan.
+  claim if result.is_complete() {
+    every name in names {
+      every other in names {
+        file_named(book, name)?.pattern == file_named(book, other)?.pattern
+      }
+    }
   }
 
   // Nobody is told that a book is complete while a scan has no file or two, or a file has no scan.

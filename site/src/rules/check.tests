@@ -50,6 +50,26 @@ test named {
   ".tif"                         => none
 }
 
+fn pattern_of(name: Str) -> Pattern { (read_name(name) else panic("it ends in a label")).0 }
+
+fn is_alike(name: Str, other: Str) -> Bool { pattern_of(name) == pattern_of(other) }
+
+test is_alike {
+  "MS7_0001.tif", "MS7_12.tif"                 => true
+  "MS7_0001.tif", "ms7_4R.TIF"                 => true
+  "MS7_0001.tif", "\u{200f}MS7_٤ظ\u{200e}.tif" => true
+  "MS7.0001", "MS7.٤و"                         => true
+  "1.tif", "2v.tif"                            => true
+  "MS7_0001.tif", "MS7_0002.tiff"              => false
+  "MS7_0001.tif", "MS7_0002"                   => false
+  "MS7_0001.tif", "MS7 0002.tif"               => false
+  "MS7_0001.tif", "MS07_0002.tif"              => false
+  "MS7_0001.tif", "MS٧_0002.tif"               => false
+  "É1.tif", "é2.tif"                           => false
+  "a/1.tif", "b/2.tif"                         => false
+  "a.1", "a2."                                 => false
+}
+
 expect names_in("\n a 1.tif \r\n\t\u{a0}\u{200f}\nb.tif") == ["a 1.tif", "b.tif"]
 
 test "a report has what's missing and why, what's named twice, and what's nothing in the book" {

@@ -4,7 +4,14 @@ import unicode
 const arabic_zero = 0x660
 const persian_zero = 0x6f0
 
-// The text in Western digits, without the invisible marks that set a writing direction.
+// The text without the invisible marks that set a writing direction.
+pub fn visible(text: Str) -> Text {
+  unicode.split_where(text, unicode.is_default_ignorable).join("")
+}
+
+pub fn is_digit(c: Char) -> Bool { c is '0'..='9' | '٠'..='٩' | '۰'..='۹' }
+
+// The visible text, in Western digits.
 pub fn plain(text: Str) -> Text {
   var out = ""
   for c in text.chars {
