@@ -195,16 +195,20 @@
   "site/src/screens/repair_tools.Say.unlocked: A lost leaf is dashed, and an added one is blue. Each leaves a stub at the fold.": "الورقة المفقودة بخط متقطع، والمضافة زرقاء. ولكل منهما عقب عند الطية.",
   "site/src/screens/scan_check.Say.complete: The book is complete. Every scan is named just once.": "الكتاب كامل. لكل صورة اسم واحد فقط.",
   "site/src/screens/scan_check.Say.cover: Scan {scan}: a cover or flyleaf": "الصورة {scan}: غلاف أو ورقة وقاية",
+  "site/src/screens/scan_check.Say.first_counted: These count for no scan. The first name that did count is:": "لا تُحتسب هذه لأي صورة. وأول اسم احتُسب هو:",
   "site/src/screens/scan_check.Say.how: Paste one name to a line, in any order. Without its extension, each ends in a scan's number, as in <code>MS7_0041.tif</code>, or in a page, as in <code>MS7_019v.tif</code>.": "الصق اسمًا واحدًا في كل سطر، بأي ترتيب. ينتهي الاسم، دون امتداده، برقم صورة مثل <code>MS7_0041.tif</code>، أو بصفحة مثل <code>MS7_019v.tif</code>.",
   "site/src/screens/scan_check.Say.limit: Names can't show what's in a picture. If the numbers ran on past a skipped page, it's the last scans that seem missing.": "الأسماء لا تكشف ما في الصورة. فإذا استمر الترقيم بعد صفحة متروكة، بدت الصور الأخيرة هي الناقصة.",
   "site/src/screens/scan_check.Say.missing: Missing scans: {count}": "الصور الناقصة: {count}",
   "site/src/screens/scan_check.Say.names: File names": "أسماء الملفات",
+  "site/src/screens/scan_check.Say.one_set: Paste one set of images at a time, since Desk can't tell which set is the correct one.": "الصق مجموعة واحدة من الصور في كل مرة، فالمكتب لا يعرف أي المجموعات هي الصحيحة.",
   "site/src/screens/scan_check.Say.opening: The opening of {earlier} and {later} was skipped.": "لم تُصوَّر الصفحتان المتقابلتان {earlier} مع {later}.",
   "site/src/screens/scan_check.Say.page: Scan {scan}: page {page}, on the {hand, select, left {left} other {right}}": "الصورة {scan}: الصفحة {page}، على {hand, select, left {اليسار} other {اليمين}}",
+  "site/src/screens/scan_check.Say.pattern: A name's pattern is all that comes before its final number or page, together with its extension. Capitals from <code>A</code> to <code>Z</code> don't matter. Among the lines that name something in this book, only those with the commonest pattern count. In a tie, it's the one pasted first.": "نمط الاسم هو كل ما يسبق الرقم أو الصفحة في آخره، مع امتداده. ولا فرق بين الحروف الكبيرة والصغيرة من <code>A</code> إلى <code>Z</code>. ومن الأسطر التي تسمّي شيئًا في هذا الكتاب، لا يُحتسب إلا ما جاء على النمط الأكثر تكرارًا. وعند التعادل يُعتمد النمط الذي لُصق أولًا.",
   "site/src/screens/scan_check.Say.repeats: Named more than once: {count}": "صور لها أكثر من اسم: {count}",
   "site/src/screens/scan_check.Say.sheet: The sheet of leaves {leaf} and {other} wasn't scanned.": "لم يُصوَّر فرخ الورقتين {leaf} و{other}.",
   "site/src/screens/scan_check.Say.strays: Nothing in this book: {count}": "أسماء ليست من هذا الكتاب: {count}",
   "site/src/screens/scan_check.Say.title: Check your scans": "راجع صورك",
+  "site/src/screens/scan_check.Say.unlike: Unlike the others: {count}": "أسماء تخالف البقية: {count}",
   "site/src/screens/scan_strip.Say.missing: Missing": "ناقصة",
   "site/src/screens/scan_strip.Say.numbered: A page with the number {leaf}": "صفحة عليها الرقم {leaf}",
   "site/src/screens/scan_strip.Say.unnumbered: A page with no number": "صفحة بلا رقم",

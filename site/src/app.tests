@@ -149,10 +149,13 @@ test "a full Desk fits a small phone, in either language" {
 
   helpers.enter_book(tab, "10x98,4-1,16", before: 20, after: 20)
   tab.type(css("#finder input"), "983v")
-  tab.paste(css(".check textarea"), ["a", "1", "1"].map(it => "_".repeat(200) + it).join("\n"))
+  tab.paste(
+    css(".check textarea"),
+    ["a", "1", "1", "1.xml"].map(it => "_".repeat(200) + it).join("\n"),
+  )
   helpers.enter_book(tab, "8".repeat(60))
   wait(1s)
-  expect tab.count(css(".refusal, .report h3")) == 4
+  expect tab.count(css(".refusal, .report h3")) == 5
   expect fits(tab) and not tab.overflows_horizontally(css(".shots"))
 }
 

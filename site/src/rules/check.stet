@@ -8,17 +8,20 @@ import ./typed
 pub data Repeat { scan: Int, names: List<Text> }
 
 // `sheets` has the two leaves of each sheet that wasn't scanned, and `openings` has the leaf before
-// each opening that was skipped. `strays` are the names that are nothing in this book.
+// each opening that was skipped. `strays` are the names that are nothing in this book, and `unlike`
+// are those that are something, but don't count, since their pattern isn't that of `first_counted`.
 pub data Report {
   missing: List<Int>,
   sheets: List<(Int, Int)>,
   openings: List<Int>,
   repeats: List<Repeat>,
   strays: List<Text>,
+  unlike: List<Text>,
+  first_counted: Text?,
 }
 
 pub fn Report.is_complete(self) -> Bool {
-  @missing.is_empty() and @repeats.is_empty() and @strays.is_empty()
+  @missing.is_empty() and @repeats.is_empty() and @strays.is_empty() and @unlike.is_empty()
 }
 
 // The lines that aren't blank.
@@ -54,10 +57,71 @@ fn file_named(book: Book, name: Str) -> ScanFile? {
   ScanFile { scan: try shots.find(book, label), pattern }
 }
 
-fn scan_named(book: Book, name: Str) -> Int? { file_named(book, name)?.scan }
+fn pattern_named(book: Book, name: Str) -> Pattern? { file_named(book, name)?.pattern }
 
-spec fn naming(book: Book, names: [Text], scan: Int) -> [Text] {
-  names.filter(name => scan_named(book, name) == scan)
+// Where the commonest pattern first comes. In a tie, it's the one that comes first.
+fn find_commonest(patterns: [Pattern?]) -> Int? {
+  claim match result {
+    none => every it in patterns { it is none }
+    some(at) => leads(patterns, at, patterns.size)
+  }
+
+  var tally = Map<Pattern, Int>()
+  for at, it in patterns {
+    invariant every pattern: Pattern {
+      (tally.get(pattern) else 0) == share(patterns[..at], pattern)
+    }
+
+    if it is some(pattern) { tally.get_or_insert(pattern, 0) += 1 }
+  }
+
+  var leader: Int? = none, most = 0
+  for at, it in patterns {
+    invariant match leader {
+      none => most == 0 and every earlier in patterns[..at] { earlier is none }
+      some(best) =>
+        best < at and leads(patterns, best, at) and most == share(patterns, patterns[best])
+    }
+
+    pattern = it else continue
+    count = tally.get(pattern) else panic("every pattern was tallied")
+    if count > most { (leader, most) = (some(at), count) }
+  }
+
+  leader
+}
+
+spec fn share(patterns: [Pattern?], pattern: Pattern?) -> Int {
+  patterns.count(it => it == pattern)
+}
+
+// Of the patterns before `end`, none is commoner than the one at `at`, and no earlier one is as
+// common.
+spec fn leads(patterns: [Pattern?], at: Int, end: Int) -> Bool {
+  0 <= at < patterns.size and patterns[at] is not none and every other in 0..end {
+    patterns[other] is none
+      or share(patterns, patterns[other]) + Int(other < at) <= share(patterns, patterns[at])
+  }
+}
+
+// The first line that has the book's pattern.
+fn first_to_count(book: Book, names: [Text]) -> Text? {
+  spec patterns = names.map(name => pattern_named(book, name))
+  claim match result {
+    none => every name in names { file_named(book, name) is none }
+    some(first) => any at in 0..names.size {
+      names[at] == first and leads(patterns, at, names.size)
+    }
+  }
+
+  names[try find_commonest(names.map(name => pattern_named(book, name)))]
+}
+
+// The lines that count for a scan, if `usual` is the book's pattern.
+spec fn naming(book: Book, usual: Pattern?, names: [Text], scan: Int) -> [Text] {
+  names.filter(
+    name => file_named(book, name) is some(it) and it.scan == scan and it.pattern == usual
+  )
 }
 
 // Which of a leaf's two pages are missing, recto first.
@@ -81,18 +145,28 @@ spec fn is_skipped(book: Book, missing: [Int], leaf: Int) -> Bool {
 }
 
 pub fn report(book: Book, names: [Text]) -> Report {
-  // A scan is reported missing just when the book has it and no line names it.
+  spec pattern = if first_to_count(book, names) is some(first) {
+    pattern_named(book, first)
+  } else {
+    none
+  }
+
+  claim result.first_counted == first_to_count(book, names)
+
+  // A scan is reported missing just when the book has it and no line in its pattern names it.
   claim every scan: Int {
     result.missing.has(scan)
-      == (1 <= scan <= shots.scan_count(book) and naming(book, names, scan).is_empty())
+      == (1 <= scan <= shots.scan_count(book) and naming(book, pattern, names, scan).is_empty())
   }
 
   claim every scan: Int {
-    (any it in result.repeats { it.scan == scan }) == (naming(book, names, scan).size > 1)
+    (any it in result.repeats { it.scan == scan }) == (naming(book, pattern, names, scan).size > 1)
   }
 
-  claim every it in result.repeats { it.names == naming(book, names, it.scan) }
-  claim result.strays == names.filter(name => scan_named(book, name) is none)
+  claim every it in result.repeats { it.names == naming(book, pattern, names, it.scan) }
+  claim result.strays == names.filter(name => file_named(book, name) is none)
+  claim result.unlike
+    == names.filter(name => file_named(book, name) is some(it) and it.pattern != pattern)
 
   claim every leaf: Int {
     every other: Int {
@@ -107,28 +181,29 @@ pub fn report(book: Book, names: [Text]) -> Report {
   // No file of another kind, or of another book, can make up for a scan.
   claim if result.is_complete() {
     every name in names {
-      every other in names {
-        file_named(book, name)?.pattern == file_named(book, other)?.pattern
-      }
+      every other in names { pattern_named(book, name) == pattern_named(book, other) }
     }
   }
 
   // Nobody is told that a book is complete while a scan has no file or two, or a file has no scan.
   claim result.is_complete()
-    == ((every scan in 1..=shots.scan_count(book) { naming(book, names, scan).size == 1 })
-      and every name in names { scan_named(book, name) is not none })
+    == ((every scan in 1..=shots.scan_count(book) { naming(book, pattern, names, scan).size == 1 })
+      and every name in names { file_named(book, name) is some(it) and it.pattern == pattern })
 
-  var named = Map<Int, List<Text>>(), strays = List<Text>()
+  first_counted = first_to_count(book, names)
+  usual = if first_counted is some(first) { pattern_named(book, first) } else { none }
+  var named = Map<Int, List<Text>>(), strays = List<Text>(), unlike = List<Text>()
   for at, name in names {
     invariant every scan: Int {
       match named.get(scan) {
-        some(its) => its == naming(book, names[..at], scan) and its.size > 0
-        none => naming(book, names[..at], scan).is_empty()
+        some(its) => its == naming(book, usual, names[..at], scan) and its.size > 0
+        none => naming(book, usual, names[..at], scan).is_empty()
       }
     }
 
-    match scan_named(book, name) {
-      some(scan) => named.get_or_insert(scan, []).push(name)
+    match file_named(book, name) {
+      some(file) if file.pattern == usual => named.get_or_insert(file.scan, []).push(name)
+      some(_) => unlike.push(name)
       none => strays.push(name)
     }
   }
@@ -148,7 +223,7 @@ pub fn report(book: Book, names: [Text]) -> Report {
   }
 
   (sheets, openings) = (unscanned_sheets(book, missing), skipped_openings(book, missing))
-  Report { missing, sheets, openings, repeats, strays }
+  Report { missing, sheets, openings, repeats, strays, unlike, first_counted }
 }
 
 fn lacks(book: Book, missing: [Int], page: Page) -> Bool { missing.has(shots.scan_of(book, page)) }

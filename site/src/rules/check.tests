@@ -18,7 +18,7 @@ pub fn scan_files(scan_count: Int, left_out: [Int]) -> List<Text> {
 }
 
 fn named(name: Str) -> Int? {
-  scan_named(book_of("10x2, 8-3, 8+4", before: 3, after: 2), name)
+  file_named(book_of("10x2, 8-3, 8+4", before: 3, after: 2), name)?.scan
 }
 
 test named {
@@ -74,13 +74,15 @@ expect names_in("\n a 1.tif \r\n\t\u{a0}\u{200f}\nb.tif") == ["a 1.tif", "b.tif"
 
 test "a report has what's missing and why, what's named twice, and what's nothing in the book" {
   names = page_files(16, ["2r", "2v", "7r", "7v", "8v", "9r", "12v"])
-    + ["MS7_0009.jp2", "MS7_017r.tif", "Thumbs.db"]
+    + ["MS7_0009.tif", "MS7_0003.jp2", "MS7_017r.tif", "Thumbs.db"]
   expect report(book_of("8x2"), names) == Report {
     missing: [3, 4, 13, 14, 16, 17, 24],
     sheets: [(2, 7)],
     openings: [8],
-    repeats: [Repeat { scan: 9, names: ["MS7_005r.tif", "MS7_0009.jp2"] }],
+    repeats: [Repeat { scan: 9, names: ["MS7_005r.tif", "MS7_0009.tif"] }],
     strays: ["MS7_017r.tif", "Thumbs.db"],
+    unlike: ["MS7_0003.jp2"],
+    first_counted: "MS7_001r.tif",
   }
 }
 
@@ -88,9 +90,57 @@ test "a book is complete only when there's nothing to report" {
   book = book_of("10x2, 8-3, 8+4", before: 3, after: 2)
   all = scan_files(77, [])
   expect report(book, all).is_complete()
-  for names in [scan_files(77, [2]), all + ["0077.tif"], all + ["Thumbs.db"]] {
+  for names in [scan_files(77, [2]), all + ["0077.tif"], all + ["Thumbs.db"], all + ["0077.xml"]] {
     expect not report(book, names).is_complete()
   }
+}
+
+// MS7_0001.tif to MS7_0016.tif, without MS7_0007.tif.
+pub fn fifteen_files() -> List<Text> { scan_files(16, [7]).reversed().map(name => "MS7_{name}") }
+
+test "a line that's unlike the others counts for no scan, wherever it's pasted" {
+  odd = each(
+    "MS7.pdf",
+    "MS7",
+    "MS7_0007.xml",
+    "._MS7_0007.tif",
+    "MS8_0007.tif",
+    "MS7_0011_v7.tif",
+    "MS7_flyleaf_4r.tif",
+  )
+  names = if each(true, false) { [Text(odd)] + fifteen_files() } else { fifteen_files() + [odd] }
+  expected = Report {
+    missing: [7],
+    sheets: [],
+    openings: [],
+    repeats: [],
+    strays: [],
+    unlike: [odd],
+    first_counted: "MS7_0001.tif",
+  }
+
+  expect report(book_of("8"), names) == expected
+  mended = report(book_of("8"), names + ["MS7_0007.tif"])
+  expect mended == Report { ..expected, missing: [] } and not mended.is_complete()
+}
+
+test "capitals, and a page in place of a number, leave the pattern as it is" {
+  names = fifteen_files() + ["ms7_4R.TIF"]
+  expect report(book_of("8"), names).is_complete()
+  found = report(book_of("8"), names + ["MS7_0007.tif", "MS7_0017.tif", "Thumbs.db"])
+  expect found.repeats == [Repeat { scan: 7, names: ["ms7_4R.TIF", "MS7_0007.tif"] }]
+  expect found.strays == ["MS7_0017.tif", "Thumbs.db"] and found.unlike.is_empty()
+}
+
+test "a tie goes to the pattern that's pasted first, and a stray name has no vote" {
+  found = report(book_of("2"), ["b3.tif", "a1.tif", "a2.tif", "b4.tif", "a9.tif"])
+  expect found.missing == [1, 2] and found.unlike == ["a1.tif", "a2.tif"]
+  expect found.first_counted == "b3.tif" and found.strays == ["a9.tif"]
+  moved = report(book_of("2"), ["a1.tif", "b3.tif", "a2.tif", "b4.tif", "a9.tif"])
+  expect moved.missing == [3, 4] and moved.unlike == ["b3.tif", "b4.tif"]
+
+  // Nor does a stray name make its pattern the first.
+  expect report(book_of("2"), ["a9.tif", "b3.tif", "a1.tif"]).unlike == ["a1.tif"]
 }
 
 fn causes(quires: Str, left_out: [Str]) -> (List<(Int, Int)>, List<Int>) {
@@ -114,21 +164,38 @@ test "a sheet needs all four pages missing, and an opening needs the other sides
 
 type Scan = Int where 0 <= it <= 18
 
-test "any files for a small book are reported as a tally says" (files: List<(Scan, Bool)>) {
+table Batch | front: Str | extension: Str {
+  master    | "ms7_f"    | ".tif"
+  copies    | "ms7_f"    | ".jpg"
+  other     | "ms8_f"    | ".tif"
+}
+
+data Pasted { batch: Batch, scan: Scan, is_by_page: Bool, is_in_capitals: Bool }
+
+fn Pasted.name(self) -> Text {
+  side = if @scan % 2 == 1 { "r" } else { "v" }
+  label = if @is_by_page and 3 <= @scan <= 14 { "{(@scan - 1) / 2}{side}" } else { "{@scan}" }
+  name = "{@batch.front}{label}{@batch.extension}"
+  if @is_in_capitals { name.upper_ascii() } else { name }
+}
+
+test "any files for a small book are reported as a tally says" (files: List<Pasted>) {
   // Scans 3 to 14 are the pages of six leaves, and there are 16 in all.
   book = book_of("4-2, 2+1", before: 2, after: 2)
-  names = files.map(((scan, is_by_page)) => {
-    side = if scan % 2 == 1 { "r" } else { "v" }
-    if is_by_page and 3 <= scan <= 14 { "f{(scan - 1) / 2}{side}.tif" } else { "{scan}.tif" }
-  })
+  known = files.filter(file => 1 <= file.scan <= 16)
 
-  tally = List.filled_by(19, scan => files.count(file => file.0 == scan))
+  // The sort is stable, so a tie goes to the first.
+  first = known.sorted_by(file => -known.count(it => it.batch == file.batch)).first()
+  tally =
+    List.filled_by(17, scan => known.count(it => it.batch == first?.batch and it.scan == scan))
   scans = List.filled_by(16, i => i + 1)
-  found = report(book, names)
+  found = report(book, files.map(file => file.name()))
   expect found.missing == scans.filter(scan => tally[scan] == 0)
   expect found.repeats.map(it => (it.scan, it.names.size))
     == scans.filter(scan => tally[scan] > 1).map(scan => (scan, tally[scan]))
-  expect found.strays.size == tally[0] + tally[17] + tally[18]
+  expect found.strays.size == files.size - known.size
+  expect found.unlike == known.filter(it => it.batch != first?.batch).map(it => it.name())
+  expect found.first_counted == first?.name()
   expect found.sheets == [(1, 3), (4, 6)].filter(((a, b)) => {
     tally[2 * a + 1] + tally[2 * a + 2] + tally[2 * b + 1] + tally[2 * b + 2] == 0
   })

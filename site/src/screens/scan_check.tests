@@ -1,6 +1,6 @@
 import test_tabs { BrowserTab, css }
 import ../helpers { enter_book, open_book, open_desk }
-import ../rules/check { page_files, scan_files }
+import ../rules/check { fifteen_files, page_files, scan_files }
 
 with test_tabs
 
@@ -20,10 +20,10 @@ fn open_gappy_book() -> BrowserTab {
 
 fn gappy_files() -> List<Text> {
   page_files(16, ["2r", "2v", "7r", "7v", "8v", "9r", "12v"])
-    + ["MS7_0009.jp2", "", "MS7_017r.tif", "Thumbs.db"]
+    + ["MS7_0009.tif", "", "MS7_017r.tif", "MS7_0009.jp2", "Thumbs.db", "MS7_0003.jp2"]
 }
 
-test "the report has each missing scan and its cause, each repeat and each stray name" {
+test "the report has each missing scan and its cause, each repeat, and each name that doesn't count" {
   set_time_limit(120s)
   tab = open_gappy_book()
   paste(tab, gappy_files())
@@ -39,7 +39,11 @@ test "the report has each missing scan and its cause, each repeat and each stray
     "Scan 17: page 9r, on the right",
     "Scan 24: page 12v, on the left",
     "Named more than once: 1",
-    "Scan 9: page 5r, on the right MS7_005r.tif MS7_0009.jp2",
+    "Scan 9: page 5r, on the right MS7_005r.tif MS7_0009.tif",
+    "Unlike the others: 2",
+    "These count for no scan. The first name that did count is: MS7_001r.tif",
+    "MS7_0009.jp2",
+    "MS7_0003.jp2",
     "Nothing in this book: 2",
     "MS7_017r.tif",
     "Thumbs.db",
@@ -100,7 +104,9 @@ test "the report in Arabic" {
     "الصورة 3: الصفحة 2و، على اليمين",
   ]
   expect tab.texts(css(".report h3"))[1..]
-    == ["صور لها أكثر من اسم: 1", "أسماء ليست من هذا الكتاب: 2"]
+    == ["صور لها أكثر من اسم: 1", "أسماء تخالف البقية: 2", "أسماء ليست من هذا الكتاب: 2"]
+  expect tab.texts(css(".report p, .unlike li"))
+    == ["لا تُحتسب هذه لأي صورة. وأول اسم احتُسب هو: MS7_001r.tif", "MS7_0009.jp2", "MS7_0003.jp2"]
 }
 
 test "the names can be reached without going through every row of the list" {
@@ -110,12 +116,19 @@ test "the names can be reached without going through every row of the list" {
   expect tab.is_focused("File names")
 }
 
-fn fifteen_of_sixteen() -> List<Text> { scan_files(16, [7]).reversed().map(name => "MS7_{name}") }
-
-test "a PDF of the book doesn't stand in for a missing scan" {
+test "a PDF of the book doesn't stand in for a missing scan, or belong in a complete book" {
   set_time_limit(120s)
   tab = open_desk()
   enter_book(tab, "8")
-  paste(tab, fifteen_of_sixteen() + ["MS7.pdf"])
-  expect findings(tab)[0] == "Missing scans: 1" and not findings(tab).has(complete)
+  expect tab.has_text(css(".check hgroup"), "only those with the commonest pattern count")
+    and tab.has_text(css(".limit"), "Paste one set of images at a time")
+  apart: List<Text> = [
+    "Unlike the others: 1",
+    "These count for no scan. The first name that did count is: MS7_0001.tif",
+    "MS7.pdf",
+  ]
+  paste(tab, fifteen_files() + ["MS7.pdf"])
+  expect findings(tab) == ["Missing scans: 1", "Scan 7: page 4r, on the left"] + apart
+  paste(tab, fifteen_files() + ["MS7.pdf", "MS7_0007.tif"])
+  expect findings(tab) == apart
 }
