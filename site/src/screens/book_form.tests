@@ -145,3 +145,25 @@ test "a saved book that can't be read is owned up to, until another is entered" 
   enter_book(tab, "8")
   expect tab.count(css(".alert")) == 0 and helpers.saved_drill(tab).answered() == 9
 }
+
+fn side_of_1r(tab: BrowserTab) -> Text { tab.texts(css(".shot:has(button) td:nth-child(3)"))[0] }
+
+test "a refused book doesn't turn the saved one around" {
+  set_time_limit(120s)
+  (tab, other) = (open_desk(), open_tab("/"))
+  other.click("Desk")
+  enter_book(tab, "8")
+  tab.click("Left to right")
+  expect tab.attribute("Left to right", "aria-pressed") == "true" and side_of_1r(tab) == "Left"
+  enter_book(tab, "10x2, 7")
+  expect complaint(tab) != "" and side_of_1r(tab) == "Left" and side_of_1r(other) == "Left"
+  if each(false, true) {
+    tab.reload()
+    tab.click("Desk")
+    expect tab.texts(css("#totals p")) == ["Right to left · 8"] and tab.value("Quires") == "8"
+    expect tab.attribute("Right to left", "aria-pressed") == "true"
+  } else {
+    enter_book(tab, "10x2, 8")
+    for it in [tab, other] { expect totals(it)[2] == "56" and side_of_1r(it) == "Right" }
+  }
+}
