@@ -10,6 +10,7 @@ import ./desk_book
 import ./drawing/page_art
 import ./rules/choices
 import ./rules/drill { Drill }
+import ./rules/notation
 import ./rules/question { Answer }
 import ./screens/asking { Asking }
 import ./screens/desk { Desk }
@@ -33,8 +34,10 @@ claim never uses Storage.set except [
   study.move_on,
   study.open_next_book,
   desk_book.save,
-  desk_book.turn,
 ]
+
+// A book that's refused, or still being typed, changes nothing about the saved one.
+claim before desk_book.save(description) { notation.read(description, _) returned _ }
 
 claim never uses Drill.new except [study.start_over, study.store]
 

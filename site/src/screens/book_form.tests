@@ -167,3 +167,26 @@ test "a refused book doesn't turn the saved one around" {
     for it in [tab, other] { expect totals(it)[2] == "56" and side_of_1r(it) == "Right" }
   }
 }
+
+test "whatever is put in the fields, the book changes only when all of them are accepted" {
+  set_time_limit(180s)
+  (tab, other) = (open_desk(), open_tab("/"))
+  other.click("Desk")
+  enter_book(tab, "8", before: 1, after: 1)
+  book = (tab.stored(:local, "desk"), tab.texts(css("#totals, .shots")))
+  wrong_field = each("Before the pages", "After the pages", "Quires")
+  for (field, text) in [("Before the pages", "2"), ("After the pages", "3"), ("Quires", "4")] {
+    tab.type(field, if field == wrong_field { "99" } else { text })
+  }
+
+  for control in ["Left to right", "Show the book", "Right to left", "Left to right"] {
+    tab.click(control)
+    for it in [tab, other] {
+      expect (it.stored(:local, "desk"), it.texts(css("#totals, .shots"))) == book
+    }
+  }
+
+  tab.type(wrong_field, match wrong_field { "Quires" => "4"; "After the pages" => "3"; else => "2" })
+  tab.click("Show the book")
+  expect other.texts(css("#totals p")) == ["Left to right · 4"] and totals(other) == ["1", "4", "13"]
+}
