@@ -1,7 +1,6 @@
 // The last good book that was entered on Desk. It's saved as it was typed, apart from the drill.
 import storage
 import ./rules/notation { Description }
-import ./rules/pages { Direction }
 
 live store = storage.slot<Description?>("desk", none)
 
@@ -9,9 +8,5 @@ pub live saved = @store.value
 pub live was_unreadable = @store.is_unreadable
 
 pub fn save(description: Description) { @store.set(description) }
-
-pub fn turn(direction: Direction) {
-  @store.change(it => if edit it is some(description) { description.direction = direction })
-}
 
 pub fn erase() { @store.set(none) }

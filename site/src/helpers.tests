@@ -123,6 +123,10 @@ pub fn enter_book(tab: BrowserTab, quires: Str, before: Int = 0, after: Int = 0)
   tab.click(css("form .primary"))
 }
 
+pub fn turn_book(tab: BrowserTab, direction: Str) {
+  for label in [direction, "Show the book"] { tab.click(label) }
+}
+
 // Four quires, 36 leaves and 77 scans, read from right to left.
 pub fn open_book() -> BrowserTab {
   tab = open_desk()

@@ -3,7 +3,6 @@ import icons { Icon }
 import messages
 import ../desk_book
 import ../rules/notation { Description, Fault, Refusal }
-import ../rules/pages { Direction }
 import ../study
 import ./controls { DirectionSwitch, Sentence }
 
@@ -71,15 +70,12 @@ var refused: Description? = none
 
 live saved = desk_book.saved else Description {}
 
-// Turning the book around mustn't undo what's being typed.
 task follow_saved_book {
-  restart on study.fresh_starts, @saved.before, @saved.after, @saved.quires
+  restart on study.fresh_starts, @saved
 
   @draft = @saved
   @refused = none
 }
-
-live direction = desk_book.saved?.direction else @draft.direction
 
 fn refusal_of(description: Description) -> Refusal? {
   _ = notation.read(description, study.current.regular) catch refusal { return refusal }
@@ -88,13 +84,8 @@ fn refusal_of(description: Description) -> Refusal? {
 
 live refusal = if (@refused else desk_book.saved) is some(it) { refusal_of(it) } else { none }
 
-fn turn(chosen: Direction) {
-  @draft.direction = chosen
-  if desk_book.saved is not none { desk_book.turn(chosen) }
-}
-
 fn show_book() {
-  entered = Description { ..@draft, direction: @direction }
+  entered = @draft
   if refusal_of(entered) is none {
     @refused = none
     desk_book.save(entered)
@@ -109,7 +100,7 @@ pub view BookForm(has_book: Bool) {
     <hgroup><h2>{say(:title)}</h2><p>{say(:intro)}</p></hgroup>
     if desk_book.was_unreadable { <p class="alert warning" role="alert">{say(:unread)}</p> }
     <div class="fields">
-      <DirectionSwitch direction={@direction} on.choose={turn(value)}/>
+      <DirectionSwitch direction={@draft.direction} on.choose={@draft.direction = value}/>
       <fieldset>
         <legend>{say(:covers)}</legend>
         <label>{say(:before)}<input inputmode="numeric" value={edit @draft.before}/></label>

@@ -110,26 +110,27 @@ test "the book survives a reload and a change of language, and the drill is as i
   expect tab.stored(:local, "drill") == drill
 }
 
-test "turning the book around is saved at once, and leaves what's being typed" {
+test "choosing a direction leaves what's being typed, and waits on another screen as that does" {
   tab = open_book()
   tab.type("Quires", "8x")
-  tab.click("Left to right")
+  for label in ["Left to right", "Drill", "Desk"] { tab.click(label) }
   expect tab.value("Quires") == "8x" and complaint(tab) == ""
-  tab.reload()
-  tab.click("Desk")
-  expect tab.texts(css("#totals p")) == ["Left to right · 10x2, 8-3, 8+4"]
+  expect tab.attribute("Left to right", "aria-pressed") == "true"
+  expect tab.texts(css("#totals p")) == ["Right to left · 10x2, 8-3, 8+4"]
 }
 
 test "two tabs share the book, and neither undoes what the other did" {
+  set_time_limit(120s)
   (tab, other) = (open_book(), open_tab("/"))
   other.click("Desk")
   enter_book(other, "8x2")
-  tab.click("Left to right")
+  helpers.turn_book(tab, "Left to right")
   other.click("Drill")
   helpers.answer(other)
   other.click("Desk")
   for it in [tab, other] {
     expect it.texts(css("#totals p")) == ["Left to right · 8x2"] and it.value("Quires") == "8x2"
+    expect it.attribute("Left to right", "aria-pressed") == "true"
   }
 
   enter_book(tab, "4")
@@ -186,7 +187,13 @@ test "whatever is put in the fields, the book changes only when all of them are 
     }
   }
 
-  tab.type(wrong_field, match wrong_field { "Quires" => "4"; "After the pages" => "3"; else => "2" })
+  tab.type(wrong_field, match wrong_field {
+    "Quires" => "4"
+    "After the pages" => "3"
+    else => "2"
+  })
+
   tab.click("Show the book")
-  expect other.texts(css("#totals p")) == ["Left to right · 4"] and totals(other) == ["1", "4", "13"]
+  expect other.texts(css("#totals p")) == ["Left to right · 4"]
+    and totals(other) == ["1", "4", "13"]
 }

@@ -17,7 +17,7 @@ test "a page or a scan's number unfolds its quire, and says what faces it in the
   tab = open_book()
   tab.set_frame_rate(4)
   (direction, hand) = each(("Right to left", "right"), ("Left to right", "left"))
-  tab.click(direction)
+  helpers.turn_book(tab, direction)
   for query in ["43", "20v", " ٢٠ ظ"] {
     expect look_up(tab, query) == [
       "Page 20v is scan 43, on the {hand}, in quire 2.",
@@ -36,7 +36,7 @@ test "the picture and the chart follow the book's direction, and not the page's 
   set_time_limit(120s)
   tab = open_book()
   is_coptic = each(false, true)
-  if is_coptic { tab.click("Left to right") }
+  if is_coptic { helpers.turn_book(tab, "Left to right") }
   (section, verso, recto) = each(("Desk", "22v", "23r"), ("المكتب", "22ظ", "23و"))
   if section != "Desk" { tab.click("العربية") }
   tab.click(section)

@@ -25,7 +25,7 @@ test "each scan has a row, with its page, side, quire and join" {
   expect rows[75..] == ["75 36v Right 4 Leaf 28", "76 Cover or flyleaf", "77 Cover or flyleaf"]
 
   // Only the sides change with the direction.
-  tab.click("Left to right")
+  helpers.turn_book(tab, "Left to right")
   expect printed(tab) == rows.map(row => {
     if row.contains("Left") { row.replace("Left", "Right") } else { row.replace("Right", "Left") }
   })
