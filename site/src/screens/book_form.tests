@@ -7,6 +7,8 @@ fn complaint(tab: BrowserTab) -> Text { tab.texts(css(".refusal")).join("") }
 
 const still_shown = "The last good book is still shown."
 
+const no_comma = "It has a space between two digits, so a comma may be missing."
+
 const what_unlocks = "Lost and added leaves unlock once you're secure on regular quires. "
   + "In the drill, get three in a row of each kind."
 
@@ -52,6 +54,25 @@ test "a refusal says which entry is wrong and why, and the book before it stays"
   tab.reload()
   tab.click("Desk")
   expect totals(tab) == ["4", "36", "77"] and complaint(tab) == ""
+}
+
+test "a forgotten comma is refused, and the book before it stays" {
+  set_time_limit(120s)
+  tab = open_book()
+  for (quires, number, entry) in [
+    ("10x2 8", 1, "10x2 8"),
+    ("١٠x٢ ٨", 1, "١٠x٢ ٨"),
+    ("1 0", 1, "1 0"),
+    ("16-1 2", 1, "16-1 2"),
+    ("8, 10x2 8", 2, "10x2 8"),
+  ] {
+    enter_book(tab, quires)
+    expect totals(tab) == ["4", "36", "77"]
+    expect complaint(tab) == "Entry {number}, {entry}, can't be used. {no_comma} {still_shown}"
+  }
+
+  enter_book(tab, "10 x 2 , 8 - 3")
+  expect totals(tab) == ["3", "27", "54"] and complaint(tab) == ""
 }
 
 test "wrong covers or no quires are refused, until they're mended" {
