@@ -36,6 +36,44 @@ test "digits, commas, spaces and line breaks can be typed in several ways" {
   expect book_of(written) == book_of("10x2, 8-3, 8+4")
 }
 
+const good_entries: List<Text> = ["2", "8", "10x2", "١٦-١", "۴+۲", "8-3+4×12", "12 + 10 X 3"]
+const gaps: List<Text> = [" ", "\t", "  \t ", "\u{a0}", "\u{2009}", "\u{200f} \u{200e}"]
+
+type GoodEntry = Int where 0 <= it < 7
+type Gap = Int where 0 <= it < 6
+
+test "wherever a gap stands for a comma, that entry is refused" (
+  earlier: GoodEntry?,
+  pair: (GoodEntry, GoodEntry),
+  gap: Gap,
+) {
+  joined = good_entries[pair.0] + gaps[gap] + good_entries[pair.1]
+  (quires, number) = match earlier {
+    some(it) => ("{good_entries[it]}, {joined}, 8", 2)
+    none => (joined, 1)
+  }
+
+  expect refusal(Description { quires }) is some(:entry(at, text, _))
+    and at == number
+    and text == joined
+}
+
+test "a gap never gives another book, and matters only between two digits" (
+  entry: GoodEntry,
+  gap: Gap,
+) {
+  text = good_entries[entry] + ",8"
+  for (at, next) in unicode.char_indices(text) {
+    quires = text[..at] + gaps[gap] + text[at..]
+    last = text[..at].chars.list().last() else ','
+    expect if unicode.is_digit(last) and unicode.is_digit(next) {
+      refusal(Description { quires }) is not none
+    } else {
+      book_of(quires) == book_of(text)
+    }
+  }
+}
+
 test "X and × stand for x" {
   sign = each("X", "×")
   expect book_of("10{sign}2, 8-3+4 {sign} ٣") == book_of("10, 10, 8-3+4, 8-3+4, 8-3+4")
