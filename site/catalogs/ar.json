@@ -60,6 +60,7 @@
   "site/src/screens/book_form.Say.intro: Describe a real book to list its scans and check your files. Nothing here is scored.": "صِف كتابًا حقيقيًا لتحصل على قائمة صوره وتراجع ملفاتك. لا درجات هنا.",
   "site/src/screens/book_form.Say.kept: The last good book is still shown.": "ما زال آخر كتاب صحيح معروضًا.",
   "site/src/screens/book_form.Say.lost_twice: It loses the same leaf twice.": "فيه فقدُ الورقة نفسها مرتين.",
+  "site/src/screens/book_form.Say.missing_comma: It has a space between two digits, so a comma may be missing.": "فيه مسافة بين رقمين، فلعل فاصلة ناقصة.",
   "site/src/screens/book_form.Say.no_copies: The number of such quires must be at least 1.": "عدد الكراسات المماثلة يجب ألا يقل عن 1.",
   "site/src/screens/book_form.Say.no_leaf_to_follow: It adds a leaf after one that it wasn't bound with.": "فيه إضافة ورقة بعد ورقة لم تُجلَّد بها الكراسة.",
   "site/src/screens/book_form.Say.no_leaf_to_lose: It loses a leaf that it wasn't bound with. Leaves are counted from 1.": "فيه فقدُ ورقة لم تُجلَّد بها الكراسة. تُعدّ الأوراق بدءًا من 1.",
@@ -67,7 +68,7 @@
   "site/src/screens/book_form.Say.nothing_left: A quire must keep one of its original leaves.": "يجب أن تبقى في الكراسة ورقة من أوراقها الأصلية.",
   "site/src/screens/book_form.Say.quires: Quires": "الكراسات",
   "site/src/screens/book_form.Say.regular_example: For example, <code>10x2, 8</code> is two quires of ten leaves, and then one of eight.": "مثلًا، <code>10x2, 8</code> كراستان من عشر أوراق، ثم كراسة من ثماني أوراق.",
-  "site/src/screens/book_form.Say.separators: Put a comma or a line break between them. Spaces don't matter, and Arabic digits and commas work too.": "افصل بينها بفاصلة أو بسطر جديد. لا أثر للمسافات، وتُقبل الأرقام والفواصل العربية أيضًا.",
+  "site/src/screens/book_form.Say.separators: Put a comma or a line break between them. A space between two digits is refused, and other spaces don't matter. Arabic digits and commas work too.": "افصل بينها بفاصلة أو بسطر جديد. تُرفض المسافة بين رقمين، ولا أثر لغيرها من المسافات. وتُقبل الأرقام والفواصل العربية أيضًا.",
   "site/src/screens/book_form.Say.show: Show the book": "اعرض الكتاب",
   "site/src/screens/book_form.Say.title: The book on your desk": "الكتاب الذي على مكتبك",
   "site/src/screens/book_form.Say.too_many_leaves: It would take the book past 999 leaves.": "يتجاوز الكتاب به 999 ورقة.",

@@ -19,6 +19,7 @@ pub Description is Json
 
 // What can be wrong with one entry in the list of quires.
 pub type Fault =
+  | missing_comma
   | unreadable
   | bad_size
   | no_leaf_to_lose
@@ -63,6 +64,7 @@ pub fn entries(text: Str) -> List<Str> {
 fn add_entry(edit book: Book, text: Str, regular: Runs) fails Fault {
   claim if not regular.is_secure() and (old book).is_regular() { book.is_regular() }
 
+  if typed.has_gap_between_digits(text) { fail Fault.missing_comma }
   entry = parse(typed.squeezed(text)) else fail Fault.unreadable
   bound = bind(entry)
   if entry.copies == 0 { fail Fault.no_copies }

@@ -30,7 +30,7 @@ test "digits, commas, spaces and line breaks can be typed in several ways" {
   written = each(
     "١٠x٢، ٨-٣، ٨+٤",
     "۱۰x۲،۸-۳،۸+۴",
-    " 1 0 x 2\n8 - 3\r\n\n8\u{a0}+4,\n",
+    " 10 x 2\n8 - 3\r\n\n8\u{a0}+4,\n",
     "\u{200f}10, 10x1,, 08-3, 8+4\u{200e}",
   )
   expect book_of(written) == book_of("10x2, 8-3, 8+4")
@@ -53,9 +53,7 @@ test "wherever a gap stands for a comma, that entry is refused" (
     none => (joined, 1)
   }
 
-  expect refusal(Description { quires }) is some(:entry(at, text, _))
-    and at == number
-    and text == joined
+  expect refusal(Description { quires }) == :entry(number, joined, :missing_comma)
 }
 
 test "a gap never gives another book, and matters only between two digits" (
@@ -67,7 +65,7 @@ test "a gap never gives another book, and matters only between two digits" (
     quires = text[..at] + gaps[gap] + text[at..]
     last = text[..at].chars.list().last() else ','
     expect if unicode.is_digit(last) and unicode.is_digit(next) {
-      refusal(Description { quires }) is not none
+      fault_in(quires) == :missing_comma
     } else {
       book_of(quires) == book_of(text)
     }
@@ -92,7 +90,9 @@ test fault_in {
   "7"                      => :bad_size
   "18"                     => :bad_size
   "0"                      => :bad_size
-  "8 8"                    => :bad_size
+  "88"                     => :bad_size
+  "8 8"                    => :missing_comma
+  "8-3 8ظ"                 => :missing_comma
   "99999999999999999998"   => :bad_size
   "8-9"                    => :no_leaf_to_lose
   "8-0"                    => :no_leaf_to_lose

@@ -30,6 +30,17 @@ pub fn squeezed(text: Str) -> Text { unicode.words(plain(text)).join("") }
 
 pub const digits = ascii_set("0123456789")
 
+// Whether squeezing the text would run two numbers together.
+pub fn has_gap_between_digits(text: Str) -> Bool {
+  western = plain(text)
+  words = unicode.words(western)
+  for i in 1..words.size {
+    if digits.has(words[i - 1][words[i - 1].size - 1]) and digits.has(words[i][0]) { return true }
+  }
+
+  false
+}
+
 // A number that's too large for an Int is read as the largest, which is over every limit too.
 pub fn number(text: Str) -> Int? {
   if text.is_empty() or text.bytes.skip(0, digits) < text.size { return none }

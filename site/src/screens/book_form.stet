@@ -15,7 +15,7 @@ table Say                       | text: Literal? {
   quires                        | `Quires`
   show                          | `Show the book`
   how                           | `How to write the quires`
-  separators                    | `Put a comma or a line break between them. Spaces don't matter, and Arabic digits and commas work too.`
+  separators                    | `Put a comma or a line break between them. A space between two digits is refused, and other spaces don't matter. Arabic digits and commas work too.`
   about_size                    | `A quire that was bound with eight leaves.`
   about_copies                  | `Twelve such quires. This always comes last.`
   about_loss                    | `It has lost its third leaf.`
@@ -29,6 +29,7 @@ table Say                       | text: Literal? {
   bad_after                     | `The scans after the pages must be a number from 0 to 20.`
   no_quires                     | `Give at least one quire.`
   entry(number: Int, text: Str) | `Entry {number}, <code>{text}</code>, can't be used.`
+  missing_comma                 | `It has a space between two digits, so a comma may be missing.`
   unreadable                    | `Write the number of leaves, then any changes, and last how many such quires there are.`
   bad_size                      | `A quire is bound with an even number of leaves, from 2 to 16.`
   no_leaf_to_lose               | `It loses a leaf that it wasn't bound with. Leaves are counted from 1.`
@@ -44,6 +45,7 @@ table Say                       | text: Literal? {
 Say is translated
 
 table reason(fault: Fault) -> Say {
+  :missing_comma     => :missing_comma
   :unreadable        => :unreadable
   :bad_size          => :bad_size
   :no_leaf_to_lose   => :no_leaf_to_lose

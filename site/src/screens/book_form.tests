@@ -75,6 +75,21 @@ test "a forgotten comma is refused, and the book before it stays" {
   expect totals(tab) == ["3", "27", "54"] and complaint(tab) == ""
 }
 
+test "a book that was saved with a forgotten comma keeps its text, and shows the refusal" {
+  set_time_limit(120s)
+  tab = open_desk()
+  old_save = `{"direction":"left_to_right","before":"1","after":"0","quires":"10x2 8"}`
+  tab.store(:local, "desk", old_save)
+  tab.reload()
+  tab.click("Desk")
+  expect complaint(tab) == "Entry 1, 10x2 8, can't be used. {no_comma}" and totals(tab).is_empty()
+  for label in ["العربية", "المكتب"] { tab.click(label) }
+  expect complaint(tab) == "البند 1، 10x2 8، غير مقبول. فيه مسافة بين رقمين، فلعل فاصلة ناقصة."
+  expect tab.value("الكراسات") == "10x2 8" and tab.stored(:local, "desk") == old_save
+  enter_book(tab, "10x2, 8", before: 1)
+  expect tab.texts(css("#totals p")) == ["من اليسار · 10x2, 8"] and totals(tab)[2] == "57"
+}
+
 test "wrong covers or no quires are refused, until they're mended" {
   tab = open_desk()
   enter_book(tab, "8", before: 21)
