@@ -8,6 +8,7 @@ import widgets/shortcuts
 import widgets/tabs
 import ./desk_book
 import ./drawing/page_art
+import ./language
 import ./rules/choices
 import ./rules/drill { Drill }
 import ./rules/notation
@@ -26,14 +27,15 @@ const config = site.Config { base: "./" }
 claim before study.start_over() { dialog.confirm returned true }
 claim never uses desk_book.erase except [study.start_over]
 
-// Nothing else saves but Desk's book, and the drill's own steps, which lose no answer. Nor can they
-// begin a new drill.
+// Nothing else saves but Desk's book, the language, and the drill's own steps, which lose no
+// answer. Nor can they begin a new drill.
 claim never uses Storage.set except [
   study.start_over,
   study.answer,
   study.move_on,
   study.open_next_book,
   desk_book.save,
+  language.choose_other,
 ]
 
 // A book that's refused, or still being typed, changes nothing about the saved one.
@@ -143,14 +145,13 @@ view Drilling() {
   }
 }
 
-// Each language is a document of its own. A plain host goes by its name, and `stet run` by `lang`.
 view LanguageLink() {
   if locale.language() == "ar" {
-    <a class="language" href="index.html?lang=en" lang="en">
+    <a class="language" href={language.english} lang="en" on.click={language.choose_other()}>
       <Icon name={icons.languages}/>"English"
     </a>
   } else {
-    <a class="language" href="index.ar.html?lang=ar" lang="ar">
+    <a class="language" href={language.arabic} lang="ar" on.click={language.choose_other()}>
       <Icon name={icons.languages}/>"العربية"
     </a>
   }

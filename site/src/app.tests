@@ -55,6 +55,16 @@ test "in Arabic, the drill carries on, and the book's left and right stay where 
   expect tab.texts(css(".explanation h3")) == ["Correct"]
 }
 
+// test/language.mjs tries the rest, since only a plain host shows whether a choice was kept.
+test "the language can be changed even when the choice can't be saved" {
+  tab = open_tab("/")
+  tab.set_storage_full(true)
+  tab.click("العربية")
+  expect tab.texts(css("h1")) == ["أي ورقة تتصل بأي ورقة"]
+  tab.click("English")
+  expect tab.texts(css("h1")) == ["Which Leaf Joins Which"]
+}
+
 // The page is mirrored in Arabic, and a Coptic book mustn't be mirrored with it.
 test "in Arabic, a Coptic book still starts on the left, in its choices, picture and chart" {
   set_time_limit(120s)
