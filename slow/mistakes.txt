@@ -560,6 +560,36 @@ rules/notation.stet -> rules/notation
 - .replace("×", "x")
 + .replace("*", "x")
 
+Desk: a book with a name that's unlike the others is called complete
+rules/check.stet -> prove
+-  and @unlike.is_empty()
++  and @unlike.size < 2
+
+Desk: a tie goes to the pattern that's pasted last
+rules/check.stet -> prove
+- if count > most {
++ if count >= most {
+
+Desk: a name's extension is no part of its pattern
+rules/check.stet -> rules/check
+- whole[stem.size..].lower_ascii()
++ whole[whole.size..].lower_ascii()
+
+Desk: the switch saves its direction at once
+screens/book_form.stet -> prove
+- on.choose={@draft.direction = value}
++ on.choose={desk_book.save(Description { ..@saved, direction: value })}
+
+Desk: a forgotten comma gets through between Arabic digits
+rules/typed.stet -> rules/notation
+- western = plain(text)
++ western = visible(text)
+
+Desk: the printout leaves out its marks of losses
+screens/shot_list.stet -> screens/shot_list
+- for i, row in @rows key i {
++ for i, row in @rows.filter(it => it is not :loss(_)) key i {
+
 Guide: a learner who isn't secure gets the irregular steps
 rules/guide_steps.stet -> prove
 -   if regular.is_secure() { Step.all }
