@@ -153,3 +153,33 @@ test "the facts in Arabic" {
     "الورقة 20 تتصل بالورقة 11.",
   ]
 }
+
+test "a space between digits is ignored in a count of covers, and in a scan that's looked up" {
+  set_time_limit(120s)
+  tab = open_desk()
+  for (field, text) in [("Before the pages", "1 0"), ("After the pages", "٢"), ("Quires", "8")] {
+    tab.type(field, text)
+  }
+
+  tab.click("Show the book")
+  expect helpers.totals(tab) == ["1", "8", "28"]
+  expect look_up(tab, "1 1")[0] == "Page 1r is scan 11, on the left, in quire 1."
+}
+
+test "a loss at either end of the book is told beside the page that faces nothing" {
+  set_time_limit(120s)
+  tab = open_desk()
+  enter_book(tab, "6-1-5-6")
+  expect look_up(tab, "1r") == [
+    "Page 1r is scan 1, on the left, in quire 1.",
+    "It faces no page of the book.",
+    "Leaf 1 stands alone, because its partner is lost.",
+    "One leaf is lost before 1r.",
+  ]
+  expect look_up(tab, "3v") == [
+    "Page 3v is scan 6, on the right, in quire 1.",
+    "It faces no page of the book.",
+    "Leaf 3 joins leaf 2.",
+    "2 leaves are lost after 3v.",
+  ]
+}

@@ -132,3 +132,36 @@ test "a PDF of the book doesn't stand in for a missing scan, or belong in a comp
   paste(tab, fifteen_files() + ["MS7.pdf", "MS7_0007.tif"])
   expect findings(tab) == apart
 }
+
+test "an opening that lies between two quires can be skipped" {
+  set_time_limit(120s)
+  tab = open_desk()
+  tab.click("Left to right")
+  enter_book(tab, "4-1, 4+2", before: 1)
+  expect helpers.totals(tab) == ["2", "8", "17"]
+  paste(tab, [1, 2, 3, 4, 5, 6, 9, 10, 11, 12, 13, 14, 15, 16].map(scan => "{scan}.tif"))
+  expect findings(tab) == [
+    "Missing scans: 3",
+    "The opening of 3v and 4r was skipped.",
+    "Scan 7: page 3v, on the left",
+    "Scan 8: page 4r, on the right",
+    "Scan 17: page 8v, on the left",
+  ]
+}
+
+test "a name that's unlike the others is listed each time it's pasted, and is never a repeat" {
+  set_time_limit(120s)
+  tab = open_desk()
+  enter_book(tab, "2")
+  paste(tab, ["a1.tif", "a1r.tif", "b2.tif", "b2.tif", "a3.tif", "a4.tif"])
+  expect findings(tab) == [
+    "Missing scans: 1",
+    "Scan 2: page 1v, on the right",
+    "Named more than once: 1",
+    "Scan 1: page 1r, on the left a1.tif a1r.tif",
+    "Unlike the others: 2",
+    "These count for no scan. The first name that did count is: a1.tif",
+    "b2.tif",
+    "b2.tif",
+  ]
+}

@@ -80,6 +80,18 @@ test "a cut leaves its partner alone, and an added leaf has none" {
   expect tab.texts(css("h2")) == ["Leaf 3 joins leaf 6"]
 }
 
+test "six sheets have room for two added leaves, which go when the quire is made regular" {
+  tab = open_unlocked_workbench()
+  tab.type("Sheets", "6")
+  for label in ["Add a leaf after 2", "Add a leaf after 3"] { tab.click(label) }
+  expect tab.texts(css("h2")) == ["Leaf 4 joins no other"]
+  expect tab.is_visible("Sheets: 6 · Leaves: 14 · Pages: 28")
+  expect tab.is_disabled("Cut out leaf 4") and tab.is_disabled("Add a leaf after 4")
+  tab.click("Make it regular")
+  expect tab.texts(css("h2")) == ["Leaf 4 joins leaf 9"]
+  expect tab.is_visible("Sheets: 6 · Leaves: 12 · Pages: 24")
+}
+
 test "starting over clears an irregular quire from the workbench" {
   tab = open_unlocked_workbench()
   tab.click("Cut out leaf 2")
