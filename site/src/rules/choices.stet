@@ -168,11 +168,8 @@ fn scan_taken_for_leaf(quire: Quire, page: Page) -> Int {
   recto(quire.first_leaf).scan() + verso(quire.last_leaf()).scan() - scan
 }
 
-// What the partner would be if the quire were regular.
-fn mirror_leaf(quire: Quire, leaf: Int) -> Int { quire.first_leaf + quire.last_leaf() - leaf }
-
 fn mirror_lures(question: Question) -> List<Lure> {
-  mirror = mirror_leaf(question.quire, question.page.leaf)
+  mirror = question.quire.mirror_leaf(question.page.leaf)
   if question.quire.is_regular() or mirror == question.page.leaf { return [] }
   [change_lure(if question.form == :loose_sheet { :both_sides(mirror) } else { :leaf(mirror) })]
 }
@@ -244,7 +241,7 @@ fn regular_sheet_options(question: Question) -> List<Answer> {
   depth = (quire.sheet_of(page.leaf) - lean(question)).floor_mod(quire.sheets.size)
   is_first_half = quire.half(quire.place_of(page.leaf)) == :first
   rival = if is_first_half { quire.first_leaf + depth } else { quire.last_leaf() - depth }
-  (partner, rival_partner) = (mirror_leaf(quire, page.leaf), mirror_leaf(quire, rival))
+  (partner, rival_partner) = (quire.mirror_leaf(page.leaf), quire.mirror_leaf(rival))
   match question.form {
     :join => [:leaf(rival_partner), :page(verso(page.leaf)), :page(verso(rival))]
     :loose_sheet => [:both_sides(rival_partner), :page(recto(partner)), :page(recto(rival_partner))]
@@ -282,7 +279,7 @@ fn irregular_sheet_options(question: Question) -> List<Answer> {
 // give.
 fn likely_partners(question: Question) -> List<Int> {
   (quire, own) = (question.quire, question.page.leaf)
-  mirror = mirror_leaf(quire, own)
+  mirror = quire.mirror_leaf(own)
   target = question.partner() else (if mirror == own { own + lean(question) } else { mirror })
   quire.leaves()
     .filter(leaf => leaf != own)

@@ -157,25 +157,12 @@ fn candidates(book: Manuscript, form: Form, is_irregular: Bool) -> List<Question
   found
 }
 
-// A question is only worth asking if the slip that it's meant for gives a wrong answer.
+// A question is only worth asking if its answer can tell what the learner has understood.
 fn is_telling(question: Question) -> Bool {
   claim if result { not blames_a_miscount(question) }
 
   if question.form == :join_by_scan and not tells_scan_from_leaf(question) { return false }
-
-  (quire, leaf) = (question.quire, question.page.leaf)
-  if quire.is_regular() or question.form == :faced_when_new { return true }
-  if question.form == :text_break { return is_lost_after(quire, leaf) }
-
-  // A run that lacks a scan crosses the loss too, so that it can be taken for a break in the text.
-  if question.form == :strip {
-    return is_lost_after(quire, leaf) or is_lost_after(quire, leaf - 1)
-  }
-
-  // Overlooking the change has to give a wrong answer, and not the one that a mix-up gives.
-  mirror = quire.first_leaf + quire.last_leaf() - leaf
-  question.partner() != mirror
-    and not choices.slips_in(question, :leaf(mirror)).has(:pages_for_leaves)
+  question.quire.is_regular() or turns_on_the_change(question)
 }
 
 // The mix-up has to give a wrong answer, and not one that a miscount by one gives too.
@@ -184,6 +171,27 @@ fn tells_scan_from_leaf(question: Question) -> Bool {
   partner = question.partner() else return true
   not choices.slips_in(question, :leaf(partner - 1)).has(:pages_for_leaves)
     and not choices.slips_in(question, :leaf(partner + 1)).has(:pages_for_leaves)
+}
+
+// A question about an irregular quire has to be about what happened to it.
+fn turns_on_the_change(question: Question) -> Bool {
+  (quire, leaf) = (question.quire, question.page.leaf)
+  match question.form {
+    // This form can only be asked beside a change.
+    :faced_when_new => true
+    :text_break => is_lost_after(quire, leaf)
+
+    // A run that lacks a scan crosses the loss too, so it can be taken for a break in the text.
+    :strip => is_lost_after(quire, leaf) or is_lost_after(quire, leaf - 1)
+    else => tells_partner_from_mirror(question)
+  }
+}
+
+// Overlooking the change has to give a wrong answer, and not the one that a mix-up gives.
+fn tells_partner_from_mirror(question: Question) -> Bool {
+  mirror = question.quire.mirror_leaf(question.page.leaf)
+  question.partner() != mirror
+    and not choices.slips_in(question, :leaf(mirror)).has(:pages_for_leaves)
 }
 
 // If a leaf was added just before the loss, a run of scans about this leaf would end short of it.

@@ -123,6 +123,9 @@ pub fn Quire.partner(self, leaf: Int) -> Int? {
   @leaf_at(@across(@place_of(leaf)))
 }
 
+// The leaf that would be this one's partner, if the quire were regular.
+pub fn Quire.mirror_leaf(self, leaf: Int) -> Int { @first_leaf + @last_leaf() - leaf }
+
 // This leaf, and then its partner if it has one.
 pub fn Quire.with_partner(self, leaf: Int) -> List<Int> {
   require @has_leaf(leaf)
