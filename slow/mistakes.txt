@@ -459,7 +459,7 @@ study.stet -> study
 # Choices that give the answer away, or that blame the wrong slip.
 
 Choices: the wrong ones always lie to one side
-rules/choices.stet -> rules/guesser
+rules/variation.stet -> rules/guesser
 - { -1 } else { 1 }
 + { 1 } else { 1 }
 
@@ -469,7 +469,7 @@ rules/choices.stet -> rules/guesser
 + :both_sides(page.leaf), :nothing_missing]
 
 Choices: an irregular quire always offers the mix-up
-rules/choices.stet -> rules/guesser
+rules/variation.stet -> rules/guesser
 - question.seed % 4 < 2
 + question.seed % 4 < 4
 

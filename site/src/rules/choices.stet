@@ -6,6 +6,7 @@ import ./pages { Opening, Page, Side, page_in_scan, recto, verso }
 import ./question { Answer, Question }
 import ./quire { Quire }
 import ./slips
+import ./variation { lean, offers_mix_up, scan_shift, turns_own_leaf }
 
 const choice_count = 4
 
@@ -178,7 +179,7 @@ fn mirror_lures(question: Question) -> List<Lure> {
 fn opening_lures(question: Question) -> List<Lure> {
   page = question.page
   actual = page.opening(question.direction)
-  impostor = if question.seed % 2 == 0 { page.overleaf() } else { page.facing().overleaf() }
+  impostor = if turns_own_leaf(question) { page.overleaf() } else { page.facing().overleaf() }
   mistaken = if actual.left == page {
     Opening { ..actual, right: impostor }
   } else {
@@ -224,15 +225,6 @@ fn options(question: Question) -> List<Answer> {
     :missing_number | :camera => [:page(facing), :both_sides(page.leaf), :both_sides(facing.leaf)]
   }
 }
-
-// Which way the wrong choices lie from the right one.
-fn lean(question: Question) -> Int {
-  if question.seed % 2 == 0 { -1 } else { 1 }
-}
-
-// An irregular quire's choices need room for the change. If the mix-up of pages and leaves were
-// always among them, it would show where the right one is.
-fn offers_mix_up(question: Question) -> Bool { question.seed % 4 < 2 }
 
 // The answer and the mix-up for this leaf, and for a rival on the next sheet in or out. The
 // outermost and the innermost count as neighbors, so that every leaf is a rival equally often.
@@ -288,7 +280,7 @@ fn likely_partners(question: Question) -> List<Int> {
 
 // The quire's odd or even scans. The first four include the two beside this one, in any position.
 fn nearby_scans(question: Question) -> List<Int> {
-  middle = question.page.scan() + 2 * (Int(question.seed) % 3 - 1)
+  middle = question.page.scan() + 2 * scan_shift(question)
   question.quire.leaves()
     .map(leaf => Page { leaf, side: question.page.facing().side }.scan())
     .sorted_by(scan => (scan - middle).abs())

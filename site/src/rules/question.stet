@@ -32,7 +32,7 @@ pub type Answer =
 
 pub Answer is Json
 
-// The seed sets the order of the choices.
+// The seed shuffles the choices, and picks among the wrong ones as variation.stet sets out.
 pub data Question { form: Form, quire: Quire, direction: Direction, page: Page, seed: u16 = 0 }
   where can_ask(form, quire, page)
 
