@@ -72,7 +72,7 @@ rules/question.stet -> prove
 + :scan(@page.overleaf().scan())
 
 Rule: the wrong camera's page is called a mix-up of pages and leaves
-rules/choices.stet -> prove
+rules/diagnosis.stet -> prove
 - side_lure(:page(page.facing())),
 + pages_lure(:page(page.facing())),
 

@@ -1,7 +1,8 @@
 // Ways to put the page in a known state.
 import json
 import test_tabs { BrowserTab, css, open_tab }
-import ./rules/choices { Slip }
+import ./rules/choices
+import ./rules/diagnosis { Slip }
 import ./rules/drill { Drill }
 import ./rules/manuscript { Manuscript, Work }
 import ./rules/pages { Direction, Page }
@@ -61,7 +62,8 @@ pub fn saved_drill(tab: BrowserTab) -> Drill {
 pub fn answer(tab: BrowserTab, slip: Slip? = none) {
   question = saved_drill(tab).question() else panic("no question is showing")
   offered = choices.choices(question)
-  tempting = offered.find_where(it => slip is some(due) and choices.slips_in(question, it) == [due])
+  tempting =
+    offered.find_where(it => slip is some(due) and diagnosis.slips_in(question, it) == [due])
   index = tempting else offered.find(question.right_answer()) else panic("it's always offered")
   tab.press("{index + 1}")
 }

@@ -1,35 +1,7 @@
-import ./pages { Direction, page_in_scan }
+import ./diagnosis { about }
+import ./pages { page_in_scan }
 import ./question { Form, can_ask }
-
-fn about(form: Form, page: Page, direction: Direction = :right_to_left) -> Question {
-  Question { form, quire: quire.regular(1, 4), direction, page }
-}
-
-test "taking a scan's number for a leaf's is a slip of pages for leaves" {
-  // Scan 6 is 3v. Leaf 3 joins 6, and leaf 6 joins 3.
-  expect slips_in(about(:join_by_scan, verso(3)), :leaf(3)) == [:pages_for_leaves]
-  expect slips_in(about(:join_by_scan, verso(3)), :leaf(5)) == []
-  expect slips_in(about(:missing_number, verso(3)), :page(verso(6))) == [:pages_for_leaves]
-  expect slips_in(about(:facing_scan, verso(3)), :scan(5)) == [:pages_for_leaves]
-}
-
-test "the same opening is right in one direction, and from the wrong side in the other" {
-  european = Answer.opening(Opening { left: verso(3), right: recto(4) })
-  expect slips_in(about(:opening, verso(3)), european) == [:wrong_side]
-  expect slips_in(about(:opening, verso(3), :left_to_right), european) == []
-  expect slips_in(about(:camera, recto(4)), :page(verso(3))) == [:wrong_side]
-}
-
-test "one answer can show both slips" {
-  answer = Answer.opening(Opening { left: verso(3), right: recto(3) })
-  expect slips_in(about(:opening, verso(3)), answer) == [:pages_for_leaves, :wrong_side]
-}
-
-test "counting past a loss as if the quire were regular is its own slip" {
-  cut = Quire { first_leaf: 1, sheets: [:intact, :intact, :lost(:first), :intact] }
-  question = Question { form: :join, quire: cut, direction: :right_to_left, page: recto(3) }
-  expect slips_in(question, :leaf(5)) == [:overlooked_change]
-}
+import ./quire { Quire }
 
 test "the right answer turns up in every position" {
   questions = List.filled_by(40, i => Question { ..about(:join, recto(2)), seed: u16(i) })
@@ -96,27 +68,6 @@ test "the slips in a quire with both a loss and an addition" {
     == Set.of([(Answer.page(recto(5)), pages), (:both_sides(6), change), (:nothing_missing, [])])
   expect verdicts(:faced_when_new, mended, verso(3))
     == Set.of([(Answer.page(recto(3)), pages), (:page(recto(4)), change), (:lost_leaf, [])])
-}
-
-// The next manuscript is shaped by the saved answers, so each has to go on meaning what it did.
-test "a slip that an earlier version of the page offered is still that slip" {
-  cut = Quire { first_leaf: 1, sheets: [:intact, :intact, :lost(:first), :intact] }
-  earlier: List<(Form, Page, Answer, Slip)> = [
-    (:join, recto(3), :page(verso(3)), :pages_for_leaves),
-    (:loose_sheet, recto(3), :page(recto(4)), :pages_for_leaves),
-    (:faced_when_new, verso(2), :page(recto(2)), :pages_for_leaves),
-    (:text_break, verso(2), :both_sides(3), :overlooked_change),
-    (:text_break, verso(2), :page(recto(3)), :overlooked_change),
-    (:missing_number, verso(3), :both_sides(3), :pages_for_leaves),
-    (:missing_number, recto(2), :page(recto(3)), :pages_for_leaves),
-    (:camera, verso(3), :page(recto(3)), :wrong_side),
-  ]
-
-  seed = u16(each(0..4))
-  for (form, page, answer, slip) in earlier {
-    question = Question { form, quire: cut, direction: :right_to_left, page, seed }
-    expect slips_in(question, answer) == [slip]
-  }
 }
 
 test "scan 14 is still page 7v, and a mix-up is offered beside it" (seed: u16) {

@@ -2,7 +2,7 @@
 // they've mastered.
 import json { Json }
 import random
-import ./choices { Slip }
+import ./diagnosis { Slip }
 import ./lesson { Focus }
 import ./manuscript { Change, Manuscript, Order }
 import ./pages { Direction }
@@ -127,10 +127,10 @@ pub fn Drill.practiced_slip(self) -> Slip? { @focus.practice().get(@position) }
 
 pub fn Drill.has_slipped(self, slip: Slip) -> Bool {
   claim result
-    == any i in 0..@answers.size { choices.slips_in(@questions[i], @answers[i]).has(slip) }
+    == any i in 0..@answers.size { diagnosis.slips_in(@questions[i], @answers[i]).has(slip) }
 
   for i, answer in @answers {
-    if choices.slips_in(@questions[i], answer).has(slip) { return true }
+    if diagnosis.slips_in(@questions[i], answer).has(slip) { return true }
   }
 
   false

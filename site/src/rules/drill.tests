@@ -1,9 +1,11 @@
+import ./choices
+
 // Goes through the whole book. It makes the slip at the first chance, and is otherwise right.
 fn finish_book(edit drill: Drill, slip: Slip? = none) {
   while drill.question() is some(question) {
     var answer = question.right_answer()
     if slip is some(due) and not drill.has_slipped(due) {
-      tempting = choices.choices(question).filter(it => choices.slips_in(question, it) == [due])
+      tempting = choices.choices(question).filter(it => diagnosis.slips_in(question, it) == [due])
       answer = tempting.first() else answer
     }
 

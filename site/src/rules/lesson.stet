@@ -1,7 +1,8 @@
 // Chooses the questions to ask about a manuscript.
 import json { Json }
 import random { Rng }
-import ./choices { Slip }
+import ./choices
+import ./diagnosis { Slip }
 import ./manuscript { Manuscript }
 import ./pages { page_in_scan, recto, verso }
 import ./question { Form, Question, Skill, can_ask }
@@ -169,8 +170,8 @@ fn is_telling(question: Question) -> Bool {
 fn tells_scan_from_leaf(question: Question) -> Bool {
   if not choices.can_catch(question, :pages_for_leaves) { return false }
   partner = question.partner() else return true
-  not choices.slips_in(question, :leaf(partner - 1)).has(:pages_for_leaves)
-    and not choices.slips_in(question, :leaf(partner + 1)).has(:pages_for_leaves)
+  not diagnosis.slips_in(question, :leaf(partner - 1)).has(:pages_for_leaves)
+    and not diagnosis.slips_in(question, :leaf(partner + 1)).has(:pages_for_leaves)
 }
 
 // A question about an irregular quire has to be about what happened to it.
@@ -191,7 +192,7 @@ fn turns_on_the_change(question: Question) -> Bool {
 fn tells_partner_from_mirror(question: Question) -> Bool {
   mirror = question.quire.mirror_leaf(question.page.leaf)
   question.partner() != mirror
-    and not choices.slips_in(question, :leaf(mirror)).has(:pages_for_leaves)
+    and not diagnosis.slips_in(question, :leaf(mirror)).has(:pages_for_leaves)
 }
 
 // If a leaf was added just before the loss, a run of scans about this leaf would end short of it.

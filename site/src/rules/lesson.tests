@@ -40,8 +40,8 @@ test "each slip is practiced first, in questions that could catch it again" (see
   questions = lesson_for(seed, 2, Focus { on_pages: true, on_side: true }, [])
   expect_variety(questions)
   for i, question in questions[..4] {
-    slip = if i < 2 { choices.Slip.pages_for_leaves } else { :wrong_side }
-    expect choices(question).any(answer => choices.slips_in(question, answer).has(slip))
+    slip = if i < 2 { diagnosis.Slip.pages_for_leaves } else { :wrong_side }
+    expect choices(question).any(answer => diagnosis.slips_in(question, answer).has(slip))
   }
 }
 
@@ -147,7 +147,7 @@ test "in leaves 1 to 6, scan 3 isn't asked about, since its mix-up is also a mis
   expect not asked.any(it => it.page.scan() == 3)
   fourth = asked.first_where(it => it.page.scan() == 4) else panic("scan 4 can be asked about")
   expect fourth.right_answer() == :leaf(5) and choices(fourth).has(:leaf(3))
-  expect choices.slips_in(fourth, :leaf(3)) == [:pages_for_leaves]
+  expect diagnosis.slips_in(fourth, :leaf(3)) == [:pages_for_leaves]
 }
 
 // What someone answers who understands the question, and is one leaf or one scan out.
@@ -168,7 +168,7 @@ test "in no form of question is a miscount by one offered, and then called a mix
     for answer in miscounts(asked.right_answer()) {
       is_offered =
         [0, 1, 2, 3].any(seed => choices(Question { ..asked, seed: u16(seed) }).has(answer))
-      expect not (is_offered and choices.slips_in(asked, answer).has(:pages_for_leaves))
+      expect not (is_offered and diagnosis.slips_in(asked, answer).has(:pages_for_leaves))
     }
   }
 }
@@ -194,7 +194,7 @@ test "whoever overlooks a change is told so, and is never blamed for anything el
           expect choices(Question { ..asked, seed: u16(seed) }).has(answer)
         }
 
-        expect choices.slips_in(asked, answer) == [:overlooked_change]
+        expect diagnosis.slips_in(asked, answer) == [:overlooked_change]
       }
     }
   }

@@ -1,6 +1,6 @@
-// What each slip leads a learner to pick, said without the code that offers the choices. The slips
-// that the drill finds are proved against this.
-import ./choices { Slip }
+// What each slip leads a learner to pick, said without the code that offers the choices or finds
+// their slips. diagnosis.stet is proved against this.
+import ./diagnosis { Slip }
 import ./pages { Page }
 import ./question { Answer, Question }
 import ./truth { hand_of, is_scan_of_leaf, scan_of, share_a_sheet }

@@ -1,7 +1,7 @@
 // Says whether an answer was right, which slip it shows, and why the right one is right.
 import icons { Icon }
 import messages
-import ../rules/choices { Slip }
+import ../rules/diagnosis { Slip }
 import ../rules/pages { Hand, recto, verso }
 import ../rules/question { Answer, Question }
 import ../words { page_name }
@@ -38,7 +38,7 @@ Say is translated
 
 pub view Explanation(question: Question, given: Answer) {
   live is_right = given == question.right_answer()
-  live slips = choices.slips_in(question, given)
+  live slips = diagnosis.slips_in(question, given)
 
   <div id="explanation" class="explanation" class.right={@is_right}>
     <h3>
@@ -68,7 +68,7 @@ fn reasons(question: Question, given: Answer) -> List<Say> {
   var found = List<Say>()
   if question.form is :join_by_scan | :missing_number {
     found.push(:two_scans(page.leaf, recto(page.leaf).scan(), verso(page.leaf).scan()))
-  } else if choices.confused_leaf(question, given) is some(leaf) {
+  } else if diagnosis.confused_leaf(question, given) is some(leaf) {
     found.push(:two_pages(leaf, page_name(recto(leaf)), page_name(verso(leaf))))
   }
 

@@ -1,5 +1,6 @@
 import test_tabs { BrowserTab, css }
 import ../helpers { cut, in_arabic, mended, open_question, patched }
+import ../rules/choices
 import ../rules/question { Form, can_ask }
 import ../rules/quire { Quire, Sheet }
 
