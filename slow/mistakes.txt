@@ -21,7 +21,7 @@ screens/prompts.stet -> screens/prompts
 
 Build: the summary charts a book from the wrong side
 screens/summary.stet -> screens/summary
-- <Chart quire={quire} direction={drill.book.work.direction}/>
+- <Chart quire={quire} direction={drill.manuscript.work.direction}/>
 + <Chart quire={quire} direction={:left_to_right}/>
 
 Build: the wrong half of a fold is dashed
@@ -190,7 +190,7 @@ drawing/unfolding.stet -> screens/question_stage
 
 Screen: the summary stands a book up from the wrong side
 screens/summary.stet -> screens/summary
-- direction={drill.book.work.direction} stance
+- direction={drill.manuscript.work.direction} stance
 + direction={:left_to_right} stance
 
 Screen: the summary ticks a miss
@@ -304,13 +304,13 @@ rules/drill.stet -> prove
 
 Review: the questions are read the other way from their book
 rules/drill.stet -> prove
-- focus, questions, answers
-+ focus, questions: questions.map(it => Question { ..it, direction: :left_to_right }), answers
+-     questions,
++     questions: questions.map(it => Question { ..it, direction: :left_to_right }),
 
 Review: the next manuscript forgets the misses
 rules/drill.stet -> prove
-- answers: [], position: 0 }
-+ answers: [], position: 0, miss_count: 0 }
+-     position: 0,
++     position: 0, miss_count: 0,
 
 Review: the picture opens at an added leaf, and hides the loss behind it
 drawing/pose.stet -> prove
@@ -396,12 +396,12 @@ screens/workbench.stet -> study
 
 Direction: the summary charts every book as Arabic
 screens/summary.stet -> screens/summary
-- <Chart quire={quire} direction={drill.book.work.direction}/>
+- <Chart quire={quire} direction={drill.manuscript.work.direction}/>
 + <Chart quire={quire} direction={:right_to_left}/>
 
 Direction: the summary stands every book up as Arabic
 screens/summary.stet -> drawing/chart_view
-- direction={drill.book.work.direction} stance
+- direction={drill.manuscript.work.direction} stance
 + direction={:right_to_left} stance
 
 Direction: a question's chart is Arabic until it's answered
@@ -443,13 +443,13 @@ app.stet -> prove
 
 Erasing: a late manuscript begins a new drill
 study.stet -> prove
-- saved => saved.open_next_book(seed))
-+ saved => if saved.books_finished == 50 { saved = Drill() } else { saved.open_next_book(seed) })
+- saved => saved.open_next_manuscript(seed))
++ saved => if saved.manuscripts_finished == 50 { saved = Drill() } else { saved.open_next_manuscript(seed) })
 
 Erasing: the count of manuscripts goes round
 rules/drill.stet -> prove
-- books_finished = @books_finished + 1
-+ books_finished = (@books_finished + 1) % 50
+- manuscripts_finished = @manuscripts_finished + 1
++ manuscripts_finished = (@manuscripts_finished + 1) % 50
 
 Erasing: a new browser is told that its save couldn't be read
 study.stet -> study

@@ -33,7 +33,7 @@ claim never uses Storage.set except [
   study.start_over,
   study.answer,
   study.move_on,
-  study.open_next_book,
+  study.open_next_manuscript,
   desk_book.save,
   language.choose_other,
 ]
@@ -44,7 +44,7 @@ claim before desk_book.save(description) { notation.read(description, _) returne
 claim never uses Drill.new except [study.start_over, study.store]
 
 // Chance has a part only in the manuscripts that come after the first.
-claim never uses Random except [study.open_next_book]
+claim never uses Random except [study.open_next_manuscript]
 
 table Say   | text: Literal? {
   name      | `Which Leaf Joins Which`

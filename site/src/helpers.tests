@@ -31,8 +31,8 @@ pub fn open_saved(saved: Str) -> BrowserTab {
   tab
 }
 
-// Opens a drill of one question, about the second quire of a book, for a learner who's secure on
-// regular quires.
+// Opens a drill of one question, about the second quire of a manuscript, for a learner who's secure
+// on regular quires.
 pub fn open_question(
   form: Form,
   page: Page,
@@ -41,12 +41,12 @@ pub fn open_question(
   seed: u16 = 0,
 ) -> BrowserTab {
   work = if direction == :right_to_left { Work.herbal } else { :psalter }
-  book = Manuscript { work, shelf_number: 204, quires: [quire.regular(1, 4), about] }
+  manuscript = Manuscript { work, shelf_number: 204, quires: [quire.regular(1, 4), about] }
   question = Question { form, quire: about, direction, page, seed }
   open_saved(
     `{"regular":{"joins":3,"facing":3,"gaps":3},"right_count":9,"books_finished":2,`
       + `"book":`
-      + json.encode(book)
+      + json.encode(manuscript)
       + `,"questions":[`
       + json.encode(question)
       + `]}`

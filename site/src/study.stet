@@ -30,9 +30,9 @@ pub fn answer(seen: Question, given: Answer) { @store.change(saved => saved.answ
 
 pub fn move_on() { @store.change(saved => saved.move_on()) }
 
-pub fn open_next_book() {
+pub fn open_next_manuscript() {
   seed = Random.below(1_000_000_000)
-  @store.change(saved => saved.open_next_book(seed))
+  @store.change(saved => saved.open_next_manuscript(seed))
 }
 
 pub fn start_over() {

@@ -72,15 +72,15 @@ test "a secure learner who starts over gets a new browser's six questions, and l
 
 test "the second manuscript is invented afresh for each person" {
   tab = open_drill()
-  var books = List<Manuscript>()
+  var manuscripts = List<Manuscript>()
   for _ in 0..2 {
     answer_the_rest(tab)
     tab.click("Open the next manuscript")
-    books.push(saved_drill(tab).book)
+    manuscripts.push(saved_drill(tab).manuscript)
     press_start_over(tab)
   }
 
-  expect books[0] != books[1]
+  expect manuscripts[0] != manuscripts[1]
 }
 
 // What the page saved before its wrong choices were redesigned, after two right answers and a miss.
@@ -238,7 +238,7 @@ test "no control changes the saved drill, but for those that answer, move on or 
   expect saved_drill(tab) == saved and tab.is_visible("2 of 3 correct so far")
 }
 
-type Step = choose | move_on | finish_book | turn_around | unfold_again | watch
+type Step = choose | move_on | finish_manuscript | turn_around | unfold_again | watch
 
 fn click_if_offered(tab: BrowserTab, label: Str) {
   if tab.is_visible(label) { tab.click(label) }
@@ -250,7 +250,7 @@ fn take_step(tab: BrowserTab, step: Step) {
     :move_on => for label in ["Open the next manuscript", "Continue"] {
       click_if_offered(tab, label)
     }
-    :finish_book => answer_the_rest(tab)
+    :finish_manuscript => answer_the_rest(tab)
     :turn_around => click_if_offered(tab, "Left to right")
     :unfold_again => click_if_offered(tab, "Unfold again")
     :watch => wait(3s)

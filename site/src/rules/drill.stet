@@ -4,7 +4,7 @@ import json { Json }
 import random
 import ./diagnosis { Slip }
 import ./lesson { Focus }
-import ./manuscript { Change, Manuscript, Order }
+import ./manuscript { Change, Manuscript, Order, invent, is_bound_to_order }
 import ./pages { Direction }
 import ./question { Answer, Question }
 import ./runs { Mark, Runs }
@@ -13,8 +13,8 @@ import ./slips { blames_a_miscount }
 pub type Count = Int where 0 <= it
 
 pub type Drill {
-  pub readonly books_finished: Count = 0,
-  pub readonly book: Manuscript,
+  pub readonly manuscripts_finished: Count = 0,
+  pub readonly manuscript: Manuscript,
   pub readonly focus: Focus = Focus {},
   pub readonly questions: List<Question>,
   pub readonly answers: List<Answer> = [],
@@ -28,7 +28,7 @@ pub type Drill {
 }
   // Irregular quires appear only after regular ones are secure.
   claim @regular.is_secure()
-    or (@book.is_regular() and every question in @questions { question.quire.is_regular() })
+    or (@manuscript.is_regular() and every question in @questions { question.quire.is_regular() })
   // Nobody gets that far on fewer than nine right answers.
   claim @regular.joins + @regular.facing + @regular.gaps <= @right_count
   claim @position <= @answers.size <= min(@position + 1, @questions.size)
@@ -38,19 +38,23 @@ pub type Drill {
     (not (old @regular).is_secure() or @regular.is_secure())
       and (not (old @irregular).is_secure() or @irregular.is_secure())
   }
-  // No step takes back an answer or a finished book.
+  // No step takes back an answer or a finished manuscript.
   claim every method {
     @right_count >= old @right_count
       and @miss_count >= old @miss_count
-      and @books_finished >= old @books_finished
+      and @manuscripts_finished >= old @manuscripts_finished
   }
 
-pub Drill is Json
+// Drills that are already saved call a manuscript a book.
+pub Drill is Json {
+  manuscript as "book"
+  manuscripts_finished as "books_finished"
+}
 
 // Everyone begins with the same manuscript, so a trainer can take a group through it together.
 pub fn Drill.new() -> Drill {
   claim result.regular == Runs {} and result.irregular == Runs {} and result.right_count == 0
-  claim result.book.is_numbered_through() and not result.questions.any(blames_a_miscount)
+  claim result.manuscript.is_numbered_through() and not result.questions.any(blames_a_miscount)
 
   begin(1)
 }
@@ -59,8 +63,8 @@ pub fn Drill.new() -> Drill {
 fn begin(seed: Int) -> Drill {
   var rng = random.new(seed)
   order = Order { direction: :right_to_left, quire_count: 1, is_thin: false, changes: [] }
-  book = manuscript.invent(edit rng, order)
-  Drill { book, questions: lesson.plan(edit rng, book, Focus {}) }
+  manuscript = invent(edit rng, order)
+  Drill { manuscript, questions: lesson.plan(edit rng, manuscript, Focus {}) }
 }
 
 pub fn Drill.question(self) -> Question? { @questions.get(@position) }
@@ -84,8 +88,10 @@ pub fn Drill.answer(edit self, seen: Question, answer: Answer) {
 
   // It's counted once, and stays on the screen with the question that it was given to.
   claim @answered() == (old self).answered() + Int(is_open)
-  claim @questions == old @questions and @position == old @position and @book == old @book
-  claim @focus == old @focus and @books_finished == old @books_finished
+  claim @questions == old @questions
+    and @position == old @position
+    and @manuscript == old @manuscript
+  claim @focus == old @focus and @manuscripts_finished == old @manuscripts_finished
 
   // It counts toward its own skill, on its own kind of quire.
   spec mark = Mark { skill: seen.form.skill, is_right: answer == seen.right_answer() }
@@ -113,7 +119,7 @@ pub fn Drill.move_on(edit self) {
   if @position < @answers.size { @position += 1 }
 }
 
-pub fn Drill.right_in_book(self) -> Int {
+pub fn Drill.right_in_manuscript(self) -> Int {
   var count = 0
   for i, answer in @answers {
     if answer == @questions[i].right_answer() { count += 1 }
@@ -142,11 +148,11 @@ pub fn Drill.next_focus(self) -> Focus {
 
 // The direction alternates, unless this one needs more practice.
 pub fn Drill.next_direction(self) -> Direction {
-  direction = @book.work.direction
+  direction = @manuscript.work.direction
   if @has_slipped(:wrong_side) { direction } else { direction.opposite() }
 }
 
-pub fn Drill.open_next_book(edit self, seed: Int) {
+pub fn Drill.open_next_manuscript(edit self, seed: Int) {
   claim @regular == old @regular and @irregular == old @irregular
   claim @right_count == old @right_count and @miss_count == old @miss_count
   claim if not (old self).is_finished() {
@@ -156,23 +162,24 @@ pub fn Drill.open_next_book(edit self, seed: Int) {
     @answers.is_empty()
       and @focus.on_pages == was.has_slipped(:pages_for_leaves)
       and @focus.on_side == was.has_slipped(:wrong_side)
-      and (@book.work.direction == was.book.work.direction) == was.has_slipped(:wrong_side)
+      and (@manuscript.work.direction == was.manuscript.work.direction)
+        == was.has_slipped(:wrong_side)
   }
 
   claim if (old self).is_finished() {
-    @book.is_numbered_through()
-      and (every quire in @book.quires { manuscript.is_bound_to_order(quire, @focus.on_pages) })
+    @manuscript.is_numbered_through()
+      and (every quire in @manuscript.quires { is_bound_to_order(quire, @focus.on_pages) })
       and if not @regular.is_secure() {
-        @book.is_regular()
+        @manuscript.is_regular()
       } else if not @irregular.is_secure() {
-        @book.has_only([:lose_leaf]) or @book.has_only([:add_leaf])
+        @manuscript.has_only([:lose_leaf]) or @manuscript.has_only([:add_leaf])
       } else {
-        @book.has_only([:lose_leaf, :add_leaf])
+        @manuscript.has_only([:lose_leaf, :add_leaf])
       }
   }
 
   claim if (old self).is_finished() {
-    lesson.has_practice(@questions, @focus) and lesson.covers_skills(@questions, @book)
+    lesson.has_practice(@questions, @focus) and lesson.covers_skills(@questions, @manuscript)
   }
 
   claim if (old self).is_finished() { not @questions.any(blames_a_miscount) }
@@ -180,26 +187,34 @@ pub fn Drill.open_next_book(edit self, seed: Int) {
   // The questions are about the manuscript that's named above them, as it's read.
   claim if (old self).is_finished() {
     every question in @questions {
-      @book.quires.has(question.quire) and question.direction == @book.work.direction
+      @manuscript.quires.has(question.quire) and question.direction == @manuscript.work.direction
     }
   }
 
   if not @is_finished() { return }
   var rng = random.new(seed)
   focus = @next_focus()
-  book = manuscript.invent(edit rng, Order {
+  manuscript = invent(edit rng, Order {
     direction: @next_direction(),
-    quire_count: if @books_finished == 0 { 2 } else { 3 },
+    quire_count: if @manuscripts_finished == 0 { 2 } else { 3 },
     is_thin: focus.on_pages,
     changes: @next_changes(rng.chance(0.5)),
   })
 
-  questions = lesson.plan(edit rng, book, focus)
-  books_finished = @books_finished + 1
-  self = Drill { ..self, books_finished, book, focus, questions, answers: [], position: 0 }
+  questions = lesson.plan(edit rng, manuscript, focus)
+  manuscripts_finished = @manuscripts_finished + 1
+  self = Drill {
+    ..self,
+    manuscripts_finished,
+    manuscript,
+    focus,
+    questions,
+    answers: [],
+    position: 0,
+  }
 }
 
-// A book has no change, then one at a time, and at last both in the same quire.
+// A manuscript has no change, then one at a time, and at last both in the same quire.
 fn Drill.next_changes(self, is_loss: Bool) -> List<Change> {
   if not @regular.is_secure() { return [] }
   if @irregular.is_secure() { return [:lose_leaf, :add_leaf] }

@@ -3,7 +3,7 @@
 import random
 import ./choices
 import ./lesson { Focus }
-import ./manuscript { Change, Order }
+import ./manuscript { Change, Order, invent }
 import ./pages { Opening, Page }
 import ./question { Answer, Form, Question, Skill }
 
@@ -80,14 +80,14 @@ fn lessons(slip_rate: F64, most_changes: Int) -> List<Question> {
       else => [:lose_leaf, :add_leaf]
     }
 
-    book = manuscript.invent(edit rng, Order {
+    manuscript = invent(edit rng, Order {
       direction: if rng.chance(0.5) { :right_to_left } else { :left_to_right },
       quire_count: if changes.is_empty() and rng.chance(0.5) { 2 } else { 3 },
       is_thin: focus.on_pages,
       changes,
     })
 
-    questions.extend(lesson.plan(edit rng, book, focus))
+    questions.extend(lesson.plan(edit rng, manuscript, focus))
   }
 
   questions
@@ -116,7 +116,7 @@ test "a guesser is right at most three times in five, with and without slips and
   expect six_scores(lessons(0.5, 2)).filter(percent => percent > 60) == []
 }
 
-// Someone who really guesses would slip in nearly every book, and so get only thin ones.
+// Someone who really guesses would slip in nearly every manuscript, and so get only thin ones.
 test "so is one who always slips, or never does, on the way to being secure" {
   set_time_limit(120s)
   expect six_scores(lessons(each(0.0, 1.0), 1)).filter(percent => percent > 60) == []

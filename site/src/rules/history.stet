@@ -5,7 +5,7 @@ import ./question { Answer, Question, Skill }
 import ./runs { Mark, Runs }
 
 // All that a learner can do to a drill, short of starting over.
-pub type Step = answer(seen: Question, given: Answer) | move_on | open_next_book(seed: Int)
+pub type Step = answer(seen: Question, given: Answer) | move_on | open_next_manuscript(seed: Int)
 
 // Whatever steps are taken, the learner is secure on each kind of quire just if they've earned it.
 pub fn secure_means_three_in_a_row(steps: [Step]) -> ProofOnly<Bool> {
@@ -35,14 +35,14 @@ pub fn secure_means_three_in_a_row(steps: [Step]) -> ProofOnly<Bool> {
         }
       }
       :move_on => drill.move_on()
-      :open_next_book(seed) => drill.open_next_book(seed)
+      :open_next_manuscript(seed) => drill.open_next_manuscript(seed)
     }
   }
 
   proof_only(
     drill.regular.is_secure() == has_earned(regular)
       and drill.irregular.is_secure() == has_earned(irregular)
-      and (has_earned(regular) or drill.book.is_regular())
+      and (has_earned(regular) or drill.manuscript.is_regular())
   )
 }
 

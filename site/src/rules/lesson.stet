@@ -50,27 +50,27 @@ const irregular_lesson: List<Slot> = [
   Slot { forms: [:text_break, :strip, :loose_sheet], is_irregular: true },
 ]
 
-pub fn plan(edit rng: Rng, book: Manuscript, focus: Focus) -> List<Question> {
+pub fn plan(edit rng: Rng, manuscript: Manuscript, focus: Focus) -> List<Question> {
   claim every question in result {
-    book.quires.has(question.quire) and question.direction == book.work.direction
+    manuscript.quires.has(question.quire) and question.direction == manuscript.work.direction
   }
 
   claim result.size
     == 6 + (if focus.on_pages { 2 } else { 0 }) + (if focus.on_side { 2 } else { 0 })
 
-  claim has_practice(result, focus) and covers_skills(result, book)
+  claim has_practice(result, focus) and covers_skills(result, manuscript)
   claim every question in result { not blames_a_miscount(question) }
 
   var slots = List<Slot>()
   if focus.on_pages { slots.extend(page_practice) }
   if focus.on_side { slots.extend(side_practice) }
-  slots.extend(if book.is_regular() { regular_lesson } else { irregular_lesson })
+  slots.extend(if manuscript.is_regular() { regular_lesson } else { irregular_lesson })
 
   var asked = List<Question>()
   for at, slot in slots {
     invariant asked.size == at and every i, question in asked { fits(question, slots[i]) }
 
-    asked.push(fill(edit rng, slot, book, asked))
+    asked.push(fill(edit rng, slot, manuscript, asked))
   }
 
   asked
@@ -88,10 +88,10 @@ pub spec fn has_practice(questions: [Question], focus: Focus) -> Bool {
 }
 
 // Every skill is asked about, in the irregular quire if there is one. So each run can be finished.
-pub spec fn covers_skills(questions: [Question], book: Manuscript) -> Bool {
+pub spec fn covers_skills(questions: [Question], manuscript: Manuscript) -> Bool {
   every skill: Skill {
     any question in questions {
-      question.form.skill == skill and question.quire.is_regular() == book.is_regular()
+      question.form.skill == skill and question.quire.is_regular() == manuscript.is_regular()
     }
   }
 }
@@ -100,14 +100,14 @@ spec fn fits(question: Question, slot: Slot) -> Bool {
   slot.forms.has(question.form) and question.quire.is_regular() != slot.is_irregular
 }
 
-fn fill(edit rng: Rng, slot: Slot, book: Manuscript, asked: [Question]) -> Question {
-  claim book.quires.has(result.quire) and result.direction == book.work.direction
+fn fill(edit rng: Rng, slot: Slot, manuscript: Manuscript, asked: [Question]) -> Question {
+  claim manuscript.quires.has(result.quire) and result.direction == manuscript.work.direction
   claim fits(result, slot) and not blames_a_miscount(result)
 
   // The form is drawn first, or one that fits only a single page would hardly ever come up.
-  forms = slot.forms.filter(form => not candidates(book, form, slot.is_irregular).is_empty())
+  forms = slot.forms.filter(form => not candidates(manuscript, form, slot.is_irregular).is_empty())
   form = rng.choice(forms) else panic("an invented manuscript fits a form of every slot")
-  var found = candidates(book, form, slot.is_irregular)
+  var found = candidates(manuscript, form, slot.is_irregular)
 
   // The question that shows up a change is often one whose answer is "No leaf", "None" or a lost
   // leaf, and in some quires it has to be. So those are held back, or always picking them would
@@ -136,21 +136,21 @@ fn staleness(candidate: Question, asked: [Question]) -> (Int, Int, Int) {
   )
 }
 
-fn candidates(book: Manuscript, form: Form, is_irregular: Bool) -> List<Question> {
+fn candidates(manuscript: Manuscript, form: Form, is_irregular: Bool) -> List<Question> {
   claim every it in result {
-    book.quires.has(it.quire) and it.direction == book.work.direction
+    manuscript.quires.has(it.quire) and it.direction == manuscript.work.direction
   }
 
   claim every it in result { it.form == form and it.quire.is_regular() != is_irregular }
   claim every it in result { not blames_a_miscount(it) }
 
   var found = List<Question>()
-  for quire in book.quires {
+  for quire in manuscript.quires {
     if quire.is_regular() == is_irregular { continue }
     for scan in recto(quire.first_leaf).scan()..=verso(quire.last_leaf()).scan() {
       page = page_in_scan(scan)
       if not can_ask(form, quire, page) { continue }
-      question = Question { form, quire, direction: book.work.direction, page }
+      question = Question { form, quire, direction: manuscript.work.direction, page }
       if is_telling(question) { found.push(question) }
     }
   }

@@ -1,6 +1,6 @@
 import random
 import ./choices { choices }
-import ./manuscript { Change, Order, QuireCount }
+import ./manuscript { Change, Order, QuireCount, invent }
 import ./question { Answer }
 
 fn lesson_for(
@@ -11,8 +11,8 @@ fn lesson_for(
 ) -> List<Question> {
   var rng = random.new(seed)
   order = Order { direction: :right_to_left, quire_count, is_thin: focus.on_pages, changes }
-  book = manuscript.invent(edit rng, order)
-  plan(edit rng, book, focus)
+  manuscript = invent(edit rng, order)
+  plan(edit rng, manuscript, focus)
 }
 
 fn expect_variety(questions: [Question]) {
@@ -45,11 +45,11 @@ test "each slip is practiced first, in questions that could catch it again" (see
   }
 }
 
-test "no question is repeated when a thin book has fewer leaves than there are questions" {
+test "no question is repeated when a thin manuscript has fewer leaves than there are questions" {
   expect_variety(lesson_for(2829824248, 2, Focus { on_pages: true, on_side: true }, []))
 }
 
-fn book_of(quire: Quire) -> Manuscript {
+fn manuscript_of(quire: Quire) -> Manuscript {
   Manuscript { work: :herbal, shelf_number: 204, quires: [quire] }
 }
 
@@ -79,7 +79,8 @@ fn every_change(whole: Quire) -> List<Quire> {
 
 fn expect_enough_to_ask(quire: Quire, slots: [Slot]) {
   for slot in slots.filter(it => it.is_irregular != quire.is_regular()) {
-    questions = slot.forms.flat_map(form => candidates(book_of(quire), form, slot.is_irregular))
+    questions =
+      slot.forms.flat_map(form => candidates(manuscript_of(quire), form, slot.is_irregular))
     expect not questions.is_empty() and questions.all(question => choices(question).size == 4)
   }
 }
@@ -99,7 +100,7 @@ test "so does every irregular one" {
 // Its explanation says that the text jumps after this page, and the book is opened there.
 test "a break in the text is asked about only just before the lost leaf" {
   for changed in every_change(quire.regular(9, each(3..=5))) {
-    for question in candidates(book_of(changed), :text_break, true) {
+    for question in candidates(manuscript_of(changed), :text_break, true) {
       start = changed.place_of(question.page.leaf)
       skipped = List.filled_by(changed.place_of(question.page.leaf + 1) - start, i => start + i)
       expect skipped.any(place => changed.content(place) == :lost_leaf)
@@ -109,16 +110,16 @@ test "a break in the text is asked about only just before the lost leaf" {
 
 test "so it's asked of a plain loss, and not when an added leaf hides the loss" {
   cut = Quire { first_leaf: 9, sheets: [:intact, :intact, :lost(:first), :intact] }
-  expect candidates(book_of(cut), :text_break, true).map(it => it.page) == [verso(10)]
+  expect candidates(manuscript_of(cut), :text_break, true).map(it => it.page) == [verso(10)]
   var replaced = cut
   replaced.add_after(10)
-  expect candidates(book_of(replaced), :text_break, true).is_empty()
+  expect candidates(manuscript_of(replaced), :text_break, true).is_empty()
 }
 
 // Every question that a lesson can ask about this irregular quire.
 fn askable(changed: Quire) -> List<Question> {
   forms = irregular_lesson.filter(slot => slot.is_irregular).flat_map(slot => slot.forms)
-  forms.flat_map(form => candidates(book_of(changed), form, true))
+  forms.flat_map(form => candidates(manuscript_of(changed), form, true))
 }
 
 fn pictures(asked: Question) -> List<pages.Page> {
@@ -138,12 +139,12 @@ test "the run of scans around a lost leaf may be whole, or may really lack one" 
 // and it's also the partner of leaf 3.
 test "scan 3 isn't asked about where a mix-up and an overlooked loss both lead to leaf 6" {
   cut = Quire { first_leaf: 1, sheets: [:intact, :lost(:second), :intact, :intact] }
-  asked = candidates(book_of(cut), :join_by_scan, true).map(it => it.page.scan())
+  asked = candidates(manuscript_of(cut), :join_by_scan, true).map(it => it.page.scan())
   expect asked.has(4) and not asked.has(3)
 }
 
 test "in leaves 1 to 6, scan 3 isn't asked about, since its mix-up is also a miscount by one" {
-  asked = candidates(book_of(quire.regular(1, 3)), :join_by_scan, false)
+  asked = candidates(manuscript_of(quire.regular(1, 3)), :join_by_scan, false)
   expect not asked.any(it => it.page.scan() == 3)
   fourth = asked.first_where(it => it.page.scan() == 4) else panic("scan 4 can be asked about")
   expect fourth.right_answer() == :leaf(5) and choices(fourth).has(:leaf(3))
@@ -163,7 +164,7 @@ fn miscounts(right: Answer) -> List<Answer> {
 
 test "in no form of question is a miscount by one offered, and then called a mix-up" {
   whole = quire.regular(2 * each(0..=10) + 1, each(2..=5))
-  regular = Form.all.flat_map(form => candidates(book_of(whole), form, false))
+  regular = Form.all.flat_map(form => candidates(manuscript_of(whole), form, false))
   for asked in regular + every_change(whole).flat_map(askable) {
     for answer in miscounts(asked.right_answer()) {
       is_offered =

@@ -25,7 +25,12 @@ pub view Asking(drill: Drill, question: Question) {
   live given = drill.given_answer()
 
   // Starting over can leave the same question showing. Its stage has to start afresh.
-  <QuestionStage key={study.fresh_starts} book={drill.book} question={question} given={@given}/>
+  <QuestionStage
+    key={study.fresh_starts}
+    manuscript={drill.manuscript}
+    question={question}
+    given={@given}
+  />
   <section class="panel">
     <hgroup>
       <p class="eyebrow">

@@ -5,7 +5,7 @@ import ../rules/pages { recto, verso }
 
 with test_tabs
 
-test "a question names its book and quire, and gives away no join" {
+test "a question names its manuscript and quire, and gives away no join" {
   tab = open_question(:join, recto(11))
   expect tab.texts(css(".stage header :is(strong, span)")) == [
     "A Herbal of the Delta",
@@ -107,7 +107,7 @@ test "before an answer, no mark or color gives it away, and each choice shows it
   expect tab.count(css(".column.colored")) == 8 and tab.count(css(".choice.right")) == 1
 }
 
-test "a Coptic book has a Coptic title" {
+test "a Coptic manuscript has a Coptic title" {
   expect open_question(:join, recto(11), direction: :left_to_right).texts(css(".title > *"))
     == ["A Psalter from the Fayyum", "MS 204 · Coptic, read from left to right"]
 }

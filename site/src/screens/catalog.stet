@@ -35,14 +35,13 @@ table title(work: Work) -> Say {
   :remedies  => :remedies
 }
 
-pub view Title(book: Manuscript) {
-  live is_arabic = book.work.direction == :right_to_left
+pub view Title(manuscript: Manuscript) {
+  live number = manuscript.shelf_number
+  live is_arabic = manuscript.work.direction == :right_to_left
 
   <div class="title">
-    <strong>{say(title(book.work))}</strong>
-    <span>
-      {say(if @is_arabic { :arabic(book.shelf_number) } else { :coptic(book.shelf_number) })}
-    </span>
+    <strong>{say(title(manuscript.work))}</strong>
+    <span>{say(if @is_arabic { :arabic(@number) } else { :coptic(@number) })}</span>
   </div>
 }
 

@@ -33,7 +33,7 @@ table skill_name(skill: Skill) -> Say {
 }
 
 pub view Progress(drill: Drill) {
-  live shown = if drill.book.is_regular() { drill.regular } else { drill.irregular }
+  live shown = if drill.manuscript.is_regular() { drill.regular } else { drill.irregular }
 
   <aside class="progress">
     <dl>
@@ -47,7 +47,7 @@ pub view Progress(drill: Drill) {
     <p class="goal">
       if not drill.regular.is_secure() {
         <Icon name={icons.lock}/>{say(:toward_regular)}
-      } else if drill.book.is_regular() {
+      } else if drill.manuscript.is_regular() {
         <Icon name={icons.lock_open}/>{say(:unlocked)}
       } else if not drill.irregular.is_secure() {
         <Icon name={icons.lock_open}/>{say(:toward_irregular)}

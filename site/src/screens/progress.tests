@@ -27,7 +27,7 @@ test "the bars stay full until there's an irregular quire to measure" {
   expect earned(tab) == [3, 3, 3] and tab.has_text(css(".goal"), "Your next manuscript")
 }
 
-test "in a book with an irregular quire, the bars count the answers about it" {
+test "in a manuscript with an irregular quire, the bars count the answers about it" {
   tab = open_question(:join, recto(9), about: cut)
   expect earned(tab) == [0, 0, 0]
   answer(tab)

@@ -19,7 +19,7 @@ table Say    | text: Literal? {
 
 Say is translated
 
-pub view QuestionStage(book: Manuscript, question: Question, given: Answer?) {
+pub view QuestionStage(manuscript: Manuscript, question: Question, given: Answer?) {
   var stance = Pose.shut
   var direction: Direction = question.direction
   var replays = 0
@@ -49,8 +49,8 @@ pub view QuestionStage(book: Manuscript, question: Question, given: Answer?) {
 
   <section id="unfolding" class="stage unfolds">
     <header>
-      <catalog.Title book={book}/>
-      <catalog.Extent quires={book.quires} quire={question.quire}/>
+      <catalog.Title manuscript={manuscript}/>
+      <catalog.Extent quires={manuscript.quires} quire={question.quire}/>
     </header>
     <div class="picture">
       <Bundle quire={question.quire} direction={@direction} stance={@stance} marks={@marks}/>

@@ -52,7 +52,7 @@ test "looking at it from the other direction changes neither the joins nor the m
   expect tab.texts(css(".column.lit")) == ["14", "11"]
   tab.click("Left to right")
   expect tab.texts(css(".column.lit")) == ["11", "14"] and tab.count(css(".mirrored")) == 1
-  expect saved_drill(tab).book.work.direction == :right_to_left
+  expect saved_drill(tab).manuscript.work.direction == :right_to_left
 }
 
 test "moving on in the middle of an unfolding leaves the next quire shut" {

@@ -30,20 +30,22 @@ Say is translated
 
 pub view Summary(drill: Drill) {
   <section class="stage">
-    <header><catalog.Title book={drill.book}/></header>
-    for quire in drill.book.quires key quire.first_leaf {
-      <div class="quire" class.only={drill.book.quires.size == 1}>
+    <header><catalog.Title manuscript={drill.manuscript}/></header>
+    for quire in drill.manuscript.quires key quire.first_leaf {
+      <div class="quire" class.only={drill.manuscript.quires.size == 1}>
         <div class="picture">
-          <Bundle quire={quire} direction={drill.book.work.direction} stance={:fanned}/>
+          <Bundle quire={quire} direction={drill.manuscript.work.direction} stance={:fanned}/>
         </div>
-        <Chart quire={quire} direction={drill.book.work.direction}/>
+        <Chart quire={quire} direction={drill.manuscript.work.direction}/>
       </div>
     }
   </section>
   <section class="panel">
     <hgroup>
-      <p class="eyebrow">{say(:finished(drill.books_finished + 1))}</p>
-      <h2 id="prompt" tabindex="-1">{say(:score(drill.right_in_book(), drill.questions.size))}</h2>
+      <p class="eyebrow">{say(:finished(drill.manuscripts_finished + 1))}</p>
+      <h2 id="prompt" tabindex="-1">
+        {say(:score(drill.right_in_manuscript(), drill.questions.size))}
+      </h2>
     </hgroup>
     <div class="coming">
       <h3>{say(:coming)}</h3>
@@ -91,6 +93,6 @@ fn forecast(drill: Drill) -> List<Say> {
 }
 
 fn open_next() {
-  study.open_next_book()
+  study.open_next_manuscript()
   Window.focus("prompt")
 }

@@ -4,7 +4,7 @@ import ../rules/pages
 
 with test_tabs
 
-test "a book with no slips is followed by one that opens from the other side" {
+test "a manuscript with no slips is followed by one that opens from the other side" {
   tab = open_drill()
   answer_the_rest(tab)
   expect tab.texts(css("hgroup > *")) == ["Manuscript 1 is finished", "6 of 6 correct"]
@@ -13,10 +13,10 @@ test "a book with no slips is followed by one that opens from the other side" {
   tab.double_click("Open the next manuscript")
   expect tab.has_text(css(".title"), "Coptic, read from left to right")
   expect tab.texts(css(".eyebrow span")) == ["Question 1 of 6"]
-  expect saved_drill(tab).books_finished == 1 and saved_drill(tab).answers.is_empty()
+  expect saved_drill(tab).manuscripts_finished == 1 and saved_drill(tab).answers.is_empty()
 }
 
-test "both slips are reported, and shape the next book as the summary says" {
+test "both slips are reported, and shape the next manuscript as the summary says" {
   tab = open_drill()
   tab.click("Page 3v")
   tab.click("Continue")
@@ -59,7 +59,7 @@ test "a slip of left and right is marked as the only miss, and brings only its o
   expect tab.count(css(".coming p")) == 1 and tab.has_text(css(".coming"), "read the same way")
 }
 
-test "two clean books bring an irregular quire, and three more bring two changes in one" {
+test "two clean manuscripts bring an irregular quire, and three more bring two changes in one" {
   set_time_limit(120s)
   tab = open_drill()
   var changes = List<Int>(), warnings = List<Bool>()
