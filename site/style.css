@@ -33,7 +33,7 @@
 .sheet-7 { --sheet: #e3b8a0 }
 
 /* Every screen is a stage with a panel beside it, or under it on a phone. */
-.desk {
+.screen {
   display: grid;
   grid-template-columns: minmax(0, 1fr) minmax(22rem, 28rem);
   gap: 2rem;
@@ -77,7 +77,7 @@ code, .notation { direction: ltr; unicode-bidi: isolate-override }
 .panel .eyebrow { display: flex; flex-wrap: wrap; gap: 0.3rem 0.8rem; align-items: center; color: var(--primary-text); font-size: 0.85rem; font-weight: 600 }
 
 @media (width < 56rem) {
-  .desk { grid-template-columns: minmax(0, 1fr); gap: 0.75rem; padding: 0 0.75rem 1.5rem }
+  .screen { grid-template-columns: minmax(0, 1fr); gap: 0.75rem; padding: 0 0.75rem 1.5rem }
   .stage { position: static; height: clamp(22rem, 50svh, 34rem); gap: 0.4rem; padding: 0.75rem }
   .panel { gap: 0.8rem; padding-inline: 0.25rem }
   .panel h2 { font-size: 1.25rem }
@@ -95,5 +95,5 @@ code, .notation { direction: ltr; unicode-bidi: isolate-override }
 /* Desk prints its shot list, and nothing else. */
 @media print {
   :is(.masthead, .unread):has(~ * #totals), :is(.panel, .help):has(~ #totals), #totals ~ section { display: none !important }
-  .desk:has(> #totals) { display: block; padding: 0 }
+  .screen:has(> #totals) { display: block; padding: 0 }
 }

@@ -170,8 +170,8 @@ drawing/pose.stet -> screens/guide
 
 Screen: the picture of a question is always of an Arabic book
 screens/question_stage.stet -> screens/question_stage
-- quire={question.quire} direction={@direction} stance
-+ quire={question.quire} direction={:right_to_left} stance
+- quire={question.quire} direction={@direction} pose
++ quire={question.quire} direction={:right_to_left} pose
 
 Screen: an opening lights only one of its pages
 drawing/unfolding.stet -> screens/question_stage
@@ -190,8 +190,8 @@ drawing/unfolding.stet -> screens/question_stage
 
 Screen: the summary stands a book up from the wrong side
 screens/summary.stet -> screens/summary
-- direction={drill.manuscript.work.direction} stance
-+ direction={:left_to_right} stance
+- direction={drill.manuscript.work.direction} pose
++ direction={:left_to_right} pose
 
 Screen: the summary ticks a miss
 screens/summary.stet -> screens/summary
@@ -401,8 +401,8 @@ screens/summary.stet -> screens/summary
 
 Direction: the summary stands every book up as Arabic
 screens/summary.stet -> drawing/chart_view
-- direction={drill.manuscript.work.direction} stance
-+ direction={:right_to_left} stance
+- direction={drill.manuscript.work.direction} pose
++ direction={:right_to_left} pose
 
 Direction: a question's chart is Arabic until it's answered
 screens/question_stage.stet -> drawing/chart_view
@@ -426,8 +426,8 @@ screens/workbench.stet -> drawing/chart_view
 
 Direction: the workbench's picture doesn't turn around
 screens/workbench.stet -> drawing/chart_view
-- direction={@direction} stance
-+ direction={:right_to_left} stance
+- direction={@direction} pose
++ direction={:right_to_left} pose
 
 # Progress that's lost with no confirmation, or with no notice.
 

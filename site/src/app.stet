@@ -124,7 +124,7 @@ view Page() {
           </p>
         </div>
       }
-      <tabs.Panel id="sections" class="desk">
+      <tabs.Panel id="sections" class="screen">
         match @section {
           :guide => <Guide on.finish={start_drill()}/>
           :drill => <Drilling/>

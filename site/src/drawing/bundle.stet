@@ -4,7 +4,7 @@ import ../rules/pages { Direction, Page }
 import ../rules/quire { Quire }
 import ../words
 import ./page_art { PageArt }
-import ./pose { Frame, Pose }
+import ./pose as poses { Frame, Pose }
 
 const glide_ms = 850.0
 const stub_width = 26.0
@@ -23,11 +23,11 @@ pub data Marks { lit: List<Int> = [], lit_pages: List<Page> = [], wrong: Int? = 
 pub view Bundle(
   quire: Quire,
   direction: Direction,
-  stance: Pose,
+  pose: Pose,
   marks: Marks = Marks {},
   covers: Int = 0,
 ) {
-  live goal = pose.frame(quire, direction, stance)
+  live goal = poses.frame(quire, direction, pose)
   var moving: Frame = @goal
 
   // A quire that has gained or lost a sheet has nothing to glide from.
@@ -51,14 +51,14 @@ pub view Bundle(
 
   <svg
     class="bundle"
-    class.fanned={stance == :fanned}
-    viewBox="0 0 {pose.width} {pose.height}"
+    class.fanned={pose == :fanned}
+    viewBox="0 0 {poses.width} {poses.height}"
     role="img"
     aria-label={say(:picture(quire.first_leaf, quire.last_leaf()))}
   >
     <g transform={@frame.enlargement()}>
       for place in @frame.back_to_front() {
-        <Place quire={quire} frame={@frame} place={place} is_dim={is_dim(quire, stance, place)}/>
+        <Place quire={quire} frame={@frame} place={place} is_dim={is_dim(quire, pose, place)}/>
       }
       if @frame.reveal > 0.0 {
         for leaf in quire.leaves() {
@@ -66,7 +66,7 @@ pub view Bundle(
         }
       }
     </g>
-    if stance is :open(turned, unturned) and @frame == @goal {
+    if pose is :open(turned, unturned) and @frame == @goal {
       <Caption
         page={quire.leaf_at(turned).map(pages.verso)}
         direction={direction}
@@ -88,13 +88,18 @@ view Caption(page: Page?, direction: Direction, marks: Marks, covers: Int) {
   shown = page else return
   offset = if pages.hand(shown.side, direction) == :left { -120.0 } else { 120.0 }
 
-  <text class="caption" class.lit={marks.lit_pages.has(shown)} x={pose.width / 2.0 + offset} y="30">
+  <text
+    class="caption"
+    class.lit={marks.lit_pages.has(shown)}
+    x={poses.width / 2.0 + offset}
+    y="30"
+  >
     {say(:caption(shown.side, covers + shown.scan()))}
   </text>
 }
 
-fn is_dim(quire: Quire, stance: Pose, place: Int) -> Bool {
-  stance is :apart(depth) and quire.depth(place) != depth
+fn is_dim(quire: Quire, pose: Pose, place: Int) -> Bool {
+  pose is :apart(depth) and quire.depth(place) != depth
 }
 
 view Place(quire: Quire, frame: Frame, place: Int, is_dim: Bool) {

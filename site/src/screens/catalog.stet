@@ -41,7 +41,9 @@ pub view Title(manuscript: Manuscript) {
 
   <div class="title">
     <strong>{say(title(manuscript.work))}</strong>
-    <span>{say(if @is_arabic { :arabic(@number) } else { :coptic(@number) })}</span>
+    <span>
+      {say(if @is_arabic { :arabic(@number) } else { :coptic(@number) })}
+    </span>
   </div>
 }
 

@@ -31,7 +31,7 @@ pub view Finder(book: Book, direction: Direction, edit query: Text, found: Int?)
   live page = if found is some(scan) { shots.page_in(book, scan) } else { none }
 
   <section id="finder">
-    <div class="asking">
+    <div class="lookup">
       <label>
         {say(:find)}
         <input autocomplete="off" autocapitalize="off" spellcheck="false" value={edit @query}/>
@@ -79,7 +79,7 @@ fn facts(book: Book, direction: Direction, page: Page) -> List<Text> {
 // A quire comes up shut, and then opens at the page, or fans out if there's none.
 view Unfolding(book: Book, quire: Quire, direction: Direction, page: Page?) {
   var is_shut = true
-  live stance: Pose = match page {
+  live pose: Pose = match page {
     _ if @is_shut => :shut
     some(it) => pose.open_at(quire, it)
     none => :fanned
@@ -97,13 +97,7 @@ view Unfolding(book: Book, quire: Quire, direction: Direction, page: Page?) {
 
   <header><catalog.Extent quires={book.quires} quire={quire}/></header>
   <div class="picture">
-    <Bundle
-      quire={quire}
-      direction={direction}
-      stance={@stance}
-      marks={@marks}
-      covers={book.before}
-    />
+    <Bundle quire={quire} direction={direction} pose={@pose} marks={@marks} covers={book.before}/>
   </div>
   <Chart quire={quire} direction={direction} marks={@marks}/>
 }

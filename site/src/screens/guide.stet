@@ -45,7 +45,7 @@ table wording(step: Step) -> (Say, Say) {
   :addition   => (:addition, :about_addition)
 }
 
-fn stance(step: Step) -> Pose {
+fn pose_for(step: Step) -> Pose {
   sample = step.quire()
   match step {
     :quires | :directions | :loss => :fanned
@@ -102,7 +102,7 @@ pub view Guide(on.finish) {
       <Bundle
         quire={@sample}
         direction={@direction}
-        stance={if @has_opened { stance(@step) } else { :shut }}
+        pose={if @has_opened { pose_for(@step) } else { :shut }}
         marks={marks(@step)}
       />
     </div>
@@ -110,7 +110,7 @@ pub view Guide(on.finish) {
     <p class="count">{say(count(@sample))}</p>
   </section>
   <section class="panel guide">
-    <Lesson step={@step} step_count={@steps.size}/>
+    <StepWords step={@step} step_count={@steps.size}/>
     if @can_turn {
       <DirectionSwitch direction={@chosen} on.choose={@chosen = value}/>
     }
@@ -131,7 +131,7 @@ pub view Guide(on.finish) {
   </section>
 }
 
-view Lesson(step: Step, step_count: Int) {
+view StepWords(step: Step, step_count: Int) {
   (heading, body) = wording(step)
 
   <hgroup aria-live="polite">

@@ -20,7 +20,7 @@ table Say    | text: Literal? {
 Say is translated
 
 pub view QuestionStage(manuscript: Manuscript, question: Question, given: Answer?) {
-  var stance = Pose.shut
+  var pose = Pose.shut
   var direction: Direction = question.direction
   var replays = 0
   live marks = if given is some(answer) { unfolding.marks(question, answer) } else { Marks {} }
@@ -33,18 +33,18 @@ pub view QuestionStage(manuscript: Manuscript, question: Question, given: Answer
     is_explaining = given != question.right_answer() or @replays > 0
     if is_explaining { Window.scroll_into_view("unfolding") }
 
-    if @stance != :shut {
-      @stance = :shut
+    if @pose != :shut {
+      @pose = :shut
       await sleep(1s)
     }
 
     // After a miss, it stops at the fan to show how all of the sheets nest.
     if is_explaining {
-      @stance = :fanned
+      @pose = :fanned
       await sleep(1.8s)
     }
 
-    @stance = unfolding.last_pose(question)
+    @pose = unfolding.last_pose(question)
   }
 
   <section id="unfolding" class="stage unfolds">
@@ -53,7 +53,7 @@ pub view QuestionStage(manuscript: Manuscript, question: Question, given: Answer
       <catalog.Extent quires={manuscript.quires} quire={question.quire}/>
     </header>
     <div class="picture">
-      <Bundle quire={question.quire} direction={@direction} stance={@stance} marks={@marks}/>
+      <Bundle quire={question.quire} direction={@direction} pose={@pose} marks={@marks}/>
       if @direction != question.direction { <p class="mirrored">{say(:mirrored)}</p> }
     </div>
     <Chart quire={question.quire} direction={@direction} marks={@marks} is_hidden={given is none}/>

@@ -34,7 +34,7 @@ pub view Summary(drill: Drill) {
     for quire in drill.manuscript.quires key quire.first_leaf {
       <div class="quire" class.only={drill.manuscript.quires.size == 1}>
         <div class="picture">
-          <Bundle quire={quire} direction={drill.manuscript.work.direction} stance={:fanned}/>
+          <Bundle quire={quire} direction={drill.manuscript.work.direction} pose={:fanned}/>
         </div>
         <Chart quire={quire} direction={drill.manuscript.work.direction}/>
       </div>

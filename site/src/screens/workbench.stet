@@ -50,7 +50,7 @@ live bench = @edited.for_learner(study.current.regular)
 live leaf = @bench.picked.leaf
 live marks = Marks { lit: @bench.quire.with_partner(@leaf), lit_pages: [@bench.picked] }
 
-live stance: Pose = match @look {
+live pose: Pose = match @look {
   :fanned => :fanned
   :apart => :apart(@bench.quire.sheet_of(@leaf))
   :open => pose.open_at(@bench.quire, @bench.picked)
@@ -81,7 +81,7 @@ pub view Workbench() {
       </div>
     </header>
     <div class="picture">
-      <Bundle quire={@bench.quire} direction={@direction} stance={@stance} marks={@marks}/>
+      <Bundle quire={@bench.quire} direction={@direction} pose={@pose} marks={@marks}/>
     </div>
     <Chart
       quire={@bench.quire}
