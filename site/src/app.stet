@@ -13,6 +13,7 @@ import ./rules/choices
 import ./rules/drill { Drill }
 import ./rules/notation
 import ./rules/question { Answer }
+import ./rules/typed
 import ./screens/asking { Asking }
 import ./screens/desk { Desk }
 import ./screens/guide { Guide }
@@ -79,17 +80,9 @@ live commands: List<shortcuts.Command<Answer>> = match study.current.question() 
   else => []
 }
 
-// Some Arabic keyboards type Arabic or Persian digits.
-table western_digit(key: Str) -> Str? {
-  "١" or "۱" => "1"
-  "٢" or "۲" => "2"
-  "٣" or "۳" => "3"
-  "٤" or "۴" => "4"
-  else       => none
-}
-
 fn hear_key(event: KeyEvent) {
-  key = western_digit(event.key) else event.key
+  // Some Arabic keyboards type Arabic or Persian digits.
+  key = typed.plain(event.key)
   answer = @listener.press(KeyEvent { ..event, key }, @commands) else return
   study.answer(study.current.question() else return, answer)
 }

@@ -37,8 +37,8 @@ fn read_name(name: Str) -> (Pattern, Label)? {
   visible = typed.visible(name)
   whole = unicode.trim(visible)
   stem = without_extension(whole)
-  (numbered, _) = unicode.split_suffix_where(stem, c => not typed.is_digit(c))
-  (front, _) = unicode.split_suffix_where(numbered, typed.is_digit)
+  (numbered, _) = unicode.split_suffix_where(stem, c => not typed.is_any_digit(c))
+  (front, _) = unicode.split_suffix_where(numbered, typed.is_any_digit)
   label = try shots.read_label(typed.plain(stem[front.size..]))
   (Pattern { front: front.lower_ascii(), extension: whole[stem.size..].lower_ascii() }, label)
 }

@@ -79,7 +79,7 @@ fn parse(text: Str) -> Entry? {
   plain = text.replace("X", "x").replace("×", "x")
   (quire, times) = plain.cut('x')
   copies = try typed.number(times else "1")
-  var at = quire.bytes.skip(0, typed.digits)
+  var at = quire.bytes.skip(0, typed.western_digits)
   var entry = Entry { size: try typed.number(quire[..at]), lost: [], added_after: [], copies }
   while at < quire.size {
     edit changes = match quire[at] {
@@ -88,7 +88,7 @@ fn parse(text: Str) -> Entry? {
       else => return none
     }
 
-    end = quire.bytes.skip(at + 1, typed.digits)
+    end = quire.bytes.skip(at + 1, typed.western_digits)
     changes.push(try typed.number(quire[at + 1..end]))
     at = end
   }

@@ -111,7 +111,7 @@ table side_named(letter: Str) -> Side? {
 
 // Reads "43" or "20v", in Western digits.
 pub fn read_label(text: Str) -> Label? {
-  end = text.bytes.skip(0, typed.digits)
+  end = text.bytes.skip(0, typed.western_digits)
   number = try typed.number(text[..end])
   if end == text.size { return Label.scan(number) }
   Label.page(Page { leaf: number, side: try side_named(text[end..]) })
