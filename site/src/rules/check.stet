@@ -1,8 +1,9 @@
 // Checks a list of file names against the scans that a book needs.
 import unicode
 import ./book { Book }
+import ./label { Label }
 import ./pages { Page, recto, verso }
-import ./shots { Label }
+import ./shots
 import ./typed
 
 pub data Repeat { scan: Int, names: List<Text> }
@@ -39,22 +40,22 @@ fn read_name(name: Str) -> (Pattern, Label)? {
   stem = without_extension(whole)
   (numbered, _) = unicode.split_suffix_where(stem, c => not typed.is_any_digit(c))
   (front, _) = unicode.split_suffix_where(numbered, typed.is_any_digit)
-  label = try shots.read_label(typed.plain(stem[front.size..]))
-  (Pattern { front: front.lower_ascii(), extension: whole[stem.size..].lower_ascii() }, label)
+  ending = try label.from_name(stem[front.size..])
+  (Pattern { front: front.lower_ascii(), extension: whole[stem.size..].lower_ascii() }, ending)
 }
 
 // "MS7.0041" has no extension, and mustn't be taken for scan 7.
 fn without_extension(name: Str) -> Str {
   (stem, some(ending)) = name.cut_last('.') else return name
-  if shots.read_label(typed.plain(ending)) is none { stem } else { name }
+  if label.from_name(ending) is none { stem } else { name }
 }
 
 // What a line says, if it names something in this book.
 data ScanFile { scan: Int, pattern: Pattern }
 
 fn file_named(book: Book, name: Str) -> ScanFile? {
-  (pattern, label) = try read_name(name)
-  ScanFile { scan: try shots.find(book, label), pattern }
+  (pattern, ending) = try read_name(name)
+  ScanFile { scan: try shots.find(book, ending), pattern }
 }
 
 fn pattern_named(book: Book, name: Str) -> Pattern? { file_named(book, name)?.pattern }

@@ -1,8 +1,8 @@
 // The scans that a book needs, in the order that they're shot.
 import ./book { Book }
+import ./label { Label }
 import ./pages { Page, Side, page_in_scan }
 import ./truth
-import ./typed
 
 // Leaves that are lost between one surviving leaf and the next. `after` is 0 before the first.
 pub data Loss { after: Int, count: Int }
@@ -98,23 +98,6 @@ pub fn list(book: Book) -> List<Row> {
   }
 
   rows
-}
-
-// What someone can call a scan by.
-pub type Label = scan(Int) | page(Page)
-
-table side_named(letter: Str) -> Side? {
-  "r" or "R" or "و" => :recto
-  "v" or "V" or "ظ" => :verso
-  else              => none
-}
-
-// Reads "43" or "20v", in Western digits.
-pub fn read_label(text: Str) -> Label? {
-  end = text.bytes.skip(0, typed.western_digits)
-  number = try typed.number(text[..end])
-  if end == text.size { return Label.scan(number) }
-  Label.page(Page { leaf: number, side: try side_named(text[end..]) })
 }
 
 // The scan that has this label, if the book has one.

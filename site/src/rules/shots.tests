@@ -32,7 +32,7 @@ test lost {
 }
 
 fn look_up(text: Str) -> Int? {
-  find(book_of("10x2, 8-3, 8+4", before: 3, after: 2), try read_label(text))
+  find(book_of("10x2, 8-3, 8+4", before: 3, after: 2), try label.from_field(text))
 }
 
 test look_up {

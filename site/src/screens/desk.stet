@@ -1,9 +1,9 @@
 // A real book: its description, the scans that it needs, and a check of those that were made.
 import ../desk_book
 import ../rules/book { Book }
+import ../rules/label
 import ../rules/notation
 import ../rules/shots
-import ../rules/typed
 import ../study
 import ./finder { Finder }
 import ./book_form { BookForm }
@@ -41,11 +41,7 @@ pub view Desk() {
 
   <Totals book={book} description={description}/>
 
-  found = if shots.read_label(typed.squeezed(@query)) is some(it) {
-    shots.find(book, it)
-  } else {
-    none
-  }
+  found = if label.from_field(@query) is some(it) { shots.find(book, it) } else { none }
 
   <Finder book={book} direction={description.direction} query={edit @query} found={found}/>
   <ShotList book={book} direction={description.direction} picked={found} on.pick={pick(value)}/>
