@@ -566,12 +566,12 @@ rules/check.stet -> prove
 +  and @unlike.size < 2
 
 Desk: a tie goes to the pattern that's pasted last
-rules/check.stet -> prove
+rules/book_pattern.stet -> prove
 - if count > most {
 + if count >= most {
 
 Desk: a name's extension is no part of its pattern
-rules/check.stet -> rules/check
+rules/file_names.stet -> rules/file_names
 - whole[stem.size..].lower_ascii()
 + whole[whole.size..].lower_ascii()
 

@@ -1,10 +1,9 @@
-// Checks a list of file names against the scans that a book needs.
-import unicode
+// Checks a list of file names against the scans that a book needs, and reports what's wrong.
 import ./book { Book }
-import ./label { Label }
+import ./book_pattern { first_to_count }
+import ./file_names { Pattern, file_named, pattern_named }
 import ./pages { Page, recto, verso }
 import ./shots
-import ./typed
 
 pub data Repeat { scan: Int, names: List<Text> }
 
@@ -25,103 +24,10 @@ pub fn Report.is_complete(self) -> Bool {
   @missing.is_empty() and @repeats.is_empty() and @strays.is_empty() and @unlike.is_empty()
 }
 
-// The lines that aren't blank.
-pub fn names_in(pasted: Str) -> List<Text> {
-  pasted.lines().filter(line => not typed.squeezed(line).is_empty()).map(line => unicode.trim(line))
-}
-
-// All that comes before a name's final number or page, and its extension, with no capitals A to Z.
-data Pattern { front: Text, extension: Text }
-
-// A name's pattern, and the number or page that it ends in without its extension.
-fn read_name(name: Str) -> (Pattern, Label)? {
-  visible = typed.visible(name)
-  whole = unicode.trim(visible)
-  stem = without_extension(whole)
-  (numbered, _) = unicode.split_suffix_where(stem, c => not typed.is_any_digit(c))
-  (front, _) = unicode.split_suffix_where(numbered, typed.is_any_digit)
-  ending = try label.from_name(stem[front.size..])
-  (Pattern { front: front.lower_ascii(), extension: whole[stem.size..].lower_ascii() }, ending)
-}
-
-// "MS7.0041" has no extension, and mustn't be taken for scan 7.
-fn without_extension(name: Str) -> Str {
-  (stem, some(ending)) = name.cut_last('.') else return name
-  if label.from_name(ending) is none { stem } else { name }
-}
-
-// What a line says, if it names something in this book.
-data ScanFile { scan: Int, pattern: Pattern }
-
-fn file_named(book: Book, name: Str) -> ScanFile? {
-  (pattern, ending) = try read_name(name)
-  ScanFile { scan: try shots.find(book, ending), pattern }
-}
-
-fn pattern_named(book: Book, name: Str) -> Pattern? { file_named(book, name)?.pattern }
-
-// Where the commonest pattern first comes. In a tie, it's the one that comes first.
-fn find_commonest(patterns: [Pattern?]) -> Int? {
-  claim match result {
-    none => every it in patterns { it is none }
-    some(at) => leads(patterns, at, patterns.size)
-  }
-
-  var tally = Map<Pattern, Int>()
-  for at, it in patterns {
-    invariant every pattern: Pattern {
-      (tally.get(pattern) else 0) == share(patterns[..at], pattern)
-    }
-
-    if it is some(pattern) { tally.get_or_insert(pattern, 0) += 1 }
-  }
-
-  var leader: Int? = none, most = 0
-  for at, it in patterns {
-    invariant match leader {
-      none => most == 0 and every earlier in patterns[..at] { earlier is none }
-      some(best) =>
-        best < at and leads(patterns, best, at) and most == share(patterns, patterns[best])
-    }
-
-    pattern = it else continue
-    count = tally.get(pattern) else panic("every pattern was tallied")
-    if count > most { (leader, most) = (some(at), count) }
-  }
-
-  leader
-}
-
-spec fn share(patterns: [Pattern?], pattern: Pattern?) -> Int {
-  patterns.count(it => it == pattern)
-}
-
-// Of the patterns before `end`, none is commoner than the one at `at`, and no earlier one is as
-// common.
-spec fn leads(patterns: [Pattern?], at: Int, end: Int) -> Bool {
-  0 <= at < patterns.size and patterns[at] is not none and every other in 0..end {
-    patterns[other] is none
-      or share(patterns, patterns[other]) + Int(other < at) <= share(patterns, patterns[at])
-  }
-}
-
-// The first line that has the book's pattern.
-fn first_to_count(book: Book, names: [Text]) -> Text? {
-  spec patterns = names.map(name => pattern_named(book, name))
-  claim match result {
-    none => every name in names { file_named(book, name) is none }
-    some(first) => any at in 0..names.size {
-      names[at] == first and leads(patterns, at, names.size)
-    }
-  }
-
-  names[try find_commonest(names.map(name => pattern_named(book, name)))]
-}
-
-// The lines that count for a scan, if `usual` is the book's pattern.
-spec fn naming(book: Book, usual: Pattern?, names: [Text], scan: Int) -> [Text] {
+// The lines that count for a scan, if `pattern` is the book's pattern.
+spec fn naming(book: Book, pattern: Pattern?, names: [Text], scan: Int) -> [Text] {
   names.filter(
-    name => file_named(book, name) is some(it) and it.scan == scan and it.pattern == usual
+    name => file_named(book, name) is some(it) and it.scan == scan and it.pattern == pattern
   )
 }
 
@@ -192,23 +98,7 @@ pub fn report(book: Book, names: [Text]) -> Report {
       and every name in names { file_named(book, name) is some(it) and it.pattern == pattern })
 
   first_counted = first_to_count(book, names)
-  usual = if first_counted is some(first) { pattern_named(book, first) } else { none }
-  var named = Map<Int, List<Text>>(), strays = List<Text>(), unlike = List<Text>()
-  for at, name in names {
-    invariant every scan: Int {
-      match named.get(scan) {
-        some(its) => its == naming(book, usual, names[..at], scan) and its.size > 0
-        none => naming(book, usual, names[..at], scan).is_empty()
-      }
-    }
-
-    match file_named(book, name) {
-      some(file) if file.pattern == usual => named.get_or_insert(file.scan, []).push(name)
-      some(_) => unlike.push(name)
-      none => strays.push(name)
-    }
-  }
-
+  SortedLines { named, strays, unlike } = sort_lines(book, names, first_counted)
   var missing = List<Int>(), repeats = List<Repeat>()
   for scan in 1..=shots.scan_count(book) {
     invariant every it: Int { missing.has(it) == (1 <= it < scan and not named.has(it)) }
@@ -225,6 +115,30 @@ pub fn report(book: Book, names: [Text]) -> Report {
 
   (sheets, openings) = (unscanned_sheets(book, missing), skipped_openings(book, missing))
   Report { missing, sheets, openings, repeats, strays, unlike, first_counted }
+}
+
+// `named` has the lines that count for each scan. The other two are as in a Report.
+data SortedLines { named: Map<Int, List<Text>>, strays: List<Text>, unlike: List<Text> }
+
+fn sort_lines(book: Book, names: [Text], first_counted: Text?) -> SortedLines {
+  pattern = if first_counted is some(first) { pattern_named(book, first) } else { none }
+  var named = Map<Int, List<Text>>(), strays = List<Text>(), unlike = List<Text>()
+  for at, name in names {
+    invariant every scan: Int {
+      match named.get(scan) {
+        some(its) => its == naming(book, pattern, names[..at], scan) and its.size > 0
+        none => naming(book, pattern, names[..at], scan).is_empty()
+      }
+    }
+
+    match file_named(book, name) {
+      some(file) if file.pattern == pattern => named.get_or_insert(file.scan, []).push(name)
+      some(_) => unlike.push(name)
+      none => strays.push(name)
+    }
+  }
+
+  SortedLines { named, strays, unlike }
 }
 
 fn lacks(book: Book, missing: [Int], page: Page) -> Bool { missing.has(shots.scan_of(book, page)) }

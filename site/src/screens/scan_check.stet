@@ -3,6 +3,7 @@ import icons { Icon }
 import messages
 import ../rules/book { Book }
 import ../rules/check { Report }
+import ../rules/file_names
 import ../rules/pages { Direction, recto, verso }
 import ../rules/shots
 import ../words { page_name }
@@ -30,7 +31,7 @@ table Say                             | text: Literal? {
 Say is translated
 
 pub view ScanCheck(book: Book, direction: Direction, edit pasted: Text) {
-  live names = check.names_in(@pasted)
+  live names = file_names.names_in(@pasted)
 
   <section class="check whole-row">
     <div class="panel">
