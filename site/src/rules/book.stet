@@ -1,6 +1,6 @@
 // A real book: its quires, numbered straight through, and the scans of covers around its pages.
 // Nothing here knows which way it's read, so that can't change a join or a number.
-import ./quire { Quire, max_leaves }
+import ./quire { Join, Quire, max_leaves }
 import ./truth
 
 pub const max_covers = 20
@@ -22,9 +22,6 @@ pub type Book {
   claim every later in 0..@quires.size {
     every earlier in 0..later { @quires[earlier].last_leaf() < @quires[later].first_leaf }
   }
-
-// Whether a leaf shares its sheet, and if it doesn't, why not.
-pub type Join = partner(Int) | partner_lost | added
 
 pub fn Book.new(before: CoverCount, after: CoverCount) -> Book { Book { before, after } }
 
@@ -75,9 +72,7 @@ pub fn Book.join(self, leaf: Int) -> Join {
     }
   }
 
-  quire = @quire_of(leaf)
-  if quire.partner(leaf) is some(other) { return :partner(other) }
-  if quire.content(quire.place_of(leaf)) == :added_leaf { :added } else { :partner_lost }
+  @quire_of(leaf).join(leaf)
 }
 
 // A sheet's two leaves name each other, so no third leaf can name either.

@@ -1,4 +1,4 @@
-import ./book { Join }
+import ./quire { Join }
 
 pub const secure = Runs { joins: 3, facing: 3, gaps: 3 }
 

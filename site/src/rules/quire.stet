@@ -22,6 +22,12 @@ pub type Sheet = intact | lost(Half) | added(Half) | gone
 
 pub type Content = original_leaf | added_leaf | lost_leaf | stub
 
+// Whether a leaf shares its sheet, and if it doesn't, why not.
+pub type Join = partner(Int) | partner_lost | added
+
+// A leaf that was lost after the surviving leaf with this number, or one that was added.
+pub type Alteration = lost(after: Int) | added(leaf: Int)
+
 // The outermost sheet comes first. There's always a leaf to carry the first number.
 pub data Quire { first_leaf: FirstLeaf, sheets: List<Sheet> }
   where 1 <= sheets.size <= max_sheets and sheets.any(sheet => sheet != :gone)
@@ -123,6 +129,13 @@ pub fn Quire.partner(self, leaf: Int) -> Int? {
   @leaf_at(@across(@place_of(leaf)))
 }
 
+pub fn Quire.join(self, leaf: Int) -> Join {
+  require @has_leaf(leaf)
+
+  if @partner(leaf) is some(other) { return :partner(other) }
+  if @content(@place_of(leaf)) == :added_leaf { :added } else { :partner_lost }
+}
+
 // The leaf that would be this one's partner, if the quire were regular.
 pub fn Quire.mirror_leaf(self, leaf: Int) -> Int { @first_leaf + @last_leaf() - leaf }
 
@@ -131,6 +144,25 @@ pub fn Quire.with_partner(self, leaf: Int) -> List<Int> {
   require @has_leaf(leaf)
 
   if @partner(leaf) is some(other) { [leaf, other] } else { [leaf] }
+}
+
+// Each lost or added leaf, in reading order. A loss at the very start comes after the last leaf of
+// the quire before, or after 0.
+pub fn Quire.alterations(self) -> List<Alteration> {
+  var found = List<Alteration>(), passed = @first_leaf - 1
+  for place in 0..@place_count() {
+    match @content(place) {
+      :original_leaf => passed += 1
+      :added_leaf => {
+        passed += 1
+        found.push(:added(passed))
+      }
+      :lost_leaf => found.push(:lost(passed))
+      :stub => {}
+    }
+  }
+
+  found
 }
 
 pub spec fn Quire.lost_count(self) -> Int {

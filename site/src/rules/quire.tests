@@ -23,6 +23,15 @@ test "an added leaf takes a number, and its stub doesn't" {
   expect quire.content(1) == :added_leaf and quire.content(4) == :stub
 }
 
+test "a quire says where it lost or gained each leaf, and why a leaf stands alone" {
+  // Its places hold a loss, 9, 10 (added), 11, 12, a stub, another loss and 13.
+  quire = Quire { first_leaf: 9, sheets: [:lost(:first), :lost(:second), :added(:first), :intact] }
+  expect quire.alterations() == [:lost(8), :added(10), :lost(12)]
+  expect quire.leaves().map(leaf => quire.join(leaf))
+    == [:partner_lost, :added, :partner(12), :partner(11), :partner_lost]
+  expect regular(9, 3).alterations().is_empty()
+}
+
 // The model binds the quire by hand, wrapping each sheet around those inside it, and labels each
 // leaf with its sheet.
 test "partners match a quire that's bound by hand" (quire: Quire) {

@@ -44,11 +44,10 @@ pub fn facing(book: Book, page: Page) -> Page? {
 
 // Leaves that are lost together make one loss, even from two quires or with a stub between them.
 pub fn losses(book: Book) -> Map<Int, Loss> {
-  var found = Map<Int, Loss>(), after = 0
+  var found = Map<Int, Loss>()
   for quire in book.quires {
-    for place in 0..quire.place_count() {
-      if quire.holds_leaf(place) { after += 1 }
-      if quire.content(place) == :lost_leaf {
+    for alteration in quire.alterations() {
+      if alteration is :lost(after) {
         found.get_or_insert(after, Loss { after, count: 0 }).count += 1
       }
     }

@@ -1,6 +1,6 @@
-import ./book { Join }
 import ./notation { Description, book_of, secure }
 import ./pages { recto, verso }
+import ./quire { Join }
 
 fn lost(quires: Str) -> List<(Int, Int)> {
   losses(book_of(quires)).values().map(loss => (loss.after, loss.count))

@@ -58,12 +58,8 @@ pub view Extent(quires: [Quire], quire: Quire) {
 
 // An invented quire's outer sheet is whole, so a loss always has a leaf on each side.
 pub fn changes(quire: Quire) -> List<Text> {
-  var notes = List<Text>(), passed = quire.first_leaf - 1
-  for place in 0..quire.place_count() {
-    if quire.holds_leaf(place) { passed += 1 }
-    if quire.content(place) == :lost_leaf { notes.push(say(:lost(passed, passed + 1))) }
-    if quire.content(place) == :added_leaf { notes.push(say(:added(passed))) }
-  }
-
-  notes
+  quire.alterations().map(alteration => say(match alteration {
+    :lost(after) => :lost(after, after + 1)
+    :added(leaf) => :added(leaf)
+  }))
 }

@@ -91,9 +91,10 @@ fn reasons(question: Question, given: Answer) -> List<Say> {
 
 fn about_partner(question: Question) -> List<Say> {
   (quire, leaf) = (question.quire, question.page.leaf)
-  other = question.partner() else {
-    is_added = quire.content(quire.place_of(leaf)) == :added_leaf
-    return [if is_added { :inserted(leaf) } else { :widowed(leaf) }]
+  other = match quire.join(leaf) {
+    :partner(partner) => partner
+    :partner_lost => return [:widowed(leaf)]
+    :added => return [:inserted(leaf)]
   }
 
   var found: List<Say> = [:joined(leaf, other)]
