@@ -4,6 +4,7 @@ import messages
 import ../desk_book
 import ../rules/notation { Description, Fault, Refusal }
 import ../study
+import ./book_reading
 import ./controls { DirectionSwitch, Sentence }
 
 table Say                       | text: Literal? {
@@ -79,16 +80,13 @@ task follow_saved_book {
   @refused = none
 }
 
-fn refusal_of(description: Description) -> Refusal? {
-  _ = notation.read(description, study.current.regular) catch refusal { return refusal }
-  none
-}
-
-live refusal = if (@refused else desk_book.saved) is some(it) { refusal_of(it) } else { none }
+// What was last refused is read again too, since the learner may have become secure.
+live reading = if @refused is some(it) { some(book_reading.read(it)) } else { book_reading.saved }
+live refusal: Refusal? = if @reading is some(:refused(why)) { why } else { none }
 
 fn show_book() {
   entered = @draft
-  if refusal_of(entered) is none {
+  if book_reading.read(entered) is :accepted(_) {
     @refused = none
     desk_book.save(entered)
     Window.scroll_into_view("totals")
@@ -97,7 +95,7 @@ fn show_book() {
   }
 }
 
-pub view BookForm(has_book: Bool) {
+pub view BookForm() {
   <form class="panel" on.submit={show_book()}>
     <hgroup><h2>{say(:title)}</h2><p>{say(:intro)}</p></hgroup>
     if desk_book.was_unreadable { <p class="alert warning" role="alert">{say(:unread)}</p> }
@@ -120,12 +118,12 @@ pub view BookForm(has_book: Bool) {
       ></textarea>
     </label>
     <button class="primary">{say(:show)}</button>
-    if @refusal is some(refusal) { <Refused refusal={refusal} has_book={has_book}/> }
+    if @refusal is some(refusal) { <Refused refusal={refusal}/> }
   </form>
   <Help/>
 }
 
-view Refused(refusal: Refusal, has_book: Bool) {
+view Refused(refusal: Refusal) {
   <div class="refusal alert danger" role="alert">
     <p>
       match refusal {
@@ -137,7 +135,7 @@ view Refused(refusal: Refusal, has_book: Bool) {
           " {say(reason(fault))}"
         }
       }
-      if has_book { " {say(:kept)}" }
+      if book_reading.saved is some(:accepted(_)) { " {say(:kept)}" }
     </p>
   </div>
 }

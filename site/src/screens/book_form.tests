@@ -129,6 +129,15 @@ test "a saved irregular book is hidden while the drill that unlocked it can't be
   expect totals(tab) == ["4", "36", "77"] and complaint(tab) == ""
 }
 
+test "a book that was refused as locked stops being refused when another tab becomes secure" {
+  tab = open_tab("/")
+  tab.click("Desk")
+  enter_book(tab, "8-3")
+  expect complaint(tab) == "Entry 1, 8-3, can't be used. {what_unlocks}"
+  _ = open_desk()
+  expect complaint(tab) == "" and totals(tab).is_empty() and tab.value("Quires") == "8-3"
+}
+
 test "the book survives a reload and a change of language, and the drill is as it was" {
   tab = open_desk()
   drill = tab.stored(:local, "drill")

@@ -1,12 +1,11 @@
 // A real book: its description, the scans that it needs, and a check of those that were made.
 import ../desk_book
-import ../rules/book { Book }
 import ../rules/label
-import ../rules/notation
 import ../rules/shots
 import ../study
-import ./finder { Finder }
 import ./book_form { BookForm }
+import ./book_reading
+import ./finder { Finder }
 import ./scan_check { ScanCheck }
 import ./shot_list { ShotList, Totals }
 
@@ -26,17 +25,10 @@ fn pick(scan: Int) {
   Window.scroll_into_view("finder")
 }
 
-// The book is read afresh, so an irregular one is hidden whenever the learner isn't secure.
-fn shown_book() -> Book? {
-  notation.read(try desk_book.saved, study.current.regular) catch _ { return none }
-}
-
 pub view Desk() {
-  live shown = shown_book()
+  <BookForm/>
 
-  <BookForm has_book={@shown is not none}/>
-
-  book = @shown else return
+  some(:accepted(book)) = book_reading.saved else return
   description = desk_book.saved else return
 
   <Totals book={book} description={description}/>
