@@ -1,6 +1,7 @@
 import test_tabs { BrowserTab, css, open_tab, wait }
 import ./helpers { answer, saved_drill }
 import ./rules/pages
+import ./rules/samples { with_both, with_loss }
 
 with test_tabs
 
@@ -36,7 +37,7 @@ test "a double click doesn't answer the question that appears under the pointer"
 
 test "nothing that's pressed at random breaks the page" {
   set_time_limit(120s)
-  tab = helpers.open_question(:join, pages.recto(11), about: helpers.cut)
+  tab = helpers.open_question(:join, pages.recto(11), about: with_loss(9))
   tab.set_frame_rate(4)
   tab.run_random_steps(120)
 }
@@ -134,7 +135,7 @@ test "in any window, a miss shows the unfolding, and a correct answer shows the 
   set_time_limit(180s)
   (width, height, has_room) = windows[each(0..windows.size)]
   for (choice, is_miss) in [("Page 13r", true), ("Both 13r and 13v", false)] {
-    tab = helpers.open_question(:loose_sheet, pages.verso(11), about: helpers.mended)
+    tab = helpers.open_question(:loose_sheet, pages.verso(11), about: with_both(9))
     tab.resize(width, height)
     tab.set_frame_rate(4)
     tab.click(choice)

@@ -12,18 +12,6 @@ import ./rules/quire { Quire }
 // Leaves 9 to 16, which are scans 17 to 32.
 pub const plain = quire.regular(9, 4)
 
-// Leaves 9 to 15, with a loss between 10 and 11.
-pub const cut = Quire { first_leaf: 9, sheets: [:intact, :intact, :lost(:first), :intact] }
-
-// Leaves 9 to 15, of which 11 was added.
-pub const patched = Quire { first_leaf: 9, sheets: [:intact, :intact, :added(:first), :intact] }
-
-// Leaves 9 to 16, with a loss between 10 and 11, and 12 added. So 11 joins 13, and 14 is alone.
-pub const mended = Quire {
-  first_leaf: 9,
-  sheets: [:intact, :intact, :lost(:first), :intact, :added(:second)],
-}
-
 pub fn open_saved(saved: Str) -> BrowserTab {
   tab = open_tab("/")
   tab.store(:local, "drill", saved)

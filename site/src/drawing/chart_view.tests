@@ -1,7 +1,8 @@
 // Each screen tells the chart and the picture which way its book is read, and no claim covers that.
 import test_tabs { BrowserTab, css, open_tab, wait }
-import ../helpers { cut, open_question, tag_x }
+import ../helpers { open_question, tag_x }
 import ../rules/pages
+import ../rules/samples { with_loss }
 
 with test_tabs
 
@@ -9,7 +10,7 @@ type Screen = question | answer | summary | guide | workbench
 
 // Opens the screen on a book that's read this way, and gives each quire's first and last leaves.
 fn open_screen(screen: Screen, direction: Direction) -> (BrowserTab, List<(Int, Int)>) {
-  tab = open_question(:join, pages.recto(11), about: cut, direction: direction)
+  tab = open_question(:join, pages.recto(11), about: with_loss(9), direction: direction)
   switch = if direction == :left_to_right { "Left to right" } else { "Right to left" }
   match screen {
     :question => (tab, [(9, 15)])

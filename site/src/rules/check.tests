@@ -66,8 +66,8 @@ test "a line that's unlike the others counts for no scan, wherever it's pasted" 
   }
 
   expect report(book_of("8"), names) == expected
-  mended = report(book_of("8"), names + ["MS7_0007.tif"])
-  expect mended == Report { ..expected, missing: [] } and not mended.is_complete()
+  filled = report(book_of("8"), names + ["MS7_0007.tif"])
+  expect filled == Report { ..expected, missing: [] } and not filled.is_complete()
 }
 
 test "capitals, and a page in place of a number, leave the pattern as it is" {

@@ -1,7 +1,8 @@
 import ./diagnosis { about }
 import ./pages { page_in_scan }
-import ./question { Form, can_ask }
+import ./question { Form }
 import ./quire { Quire }
+import ./samples { all_questions, with_both, with_loss }
 
 test "the right answer turns up in every position" {
   questions = List.filled_by(40, i => Question { ..about(:join, recto(2)), seed: u16(i) })
@@ -26,13 +27,7 @@ test "any question about a quire of four leaves or more has four choices" (
   seed: u16,
 ) {
   if quire.leaf_count() < 4 { return }
-  for scan in recto(quire.first_leaf).scan()..=verso(quire.last_leaf()).scan() {
-    page = page_in_scan(scan)
-    for form in Form.all {
-      if not can_ask(form, quire, page) { continue }
-      expect choices(Question { form, quire, direction: :left_to_right, page, seed }).size == 4
-    }
-  }
+  for question in all_questions(quire, :left_to_right, seed) { expect choices(question).size == 4 }
 }
 
 test "a quire of two sheets still has four choices when the scan's number gives no new one" {
@@ -53,20 +48,16 @@ fn verdicts(form: Form, quire: Quire, page: Page) -> Set<(Answer, List<Slip>)> {
 }
 
 test "the slips in a quire with both a loss and an addition" {
-  // Its places hold 1, 2, a loss, 3, a stub, 4 (added), 5, 6, 7 and 8. So leaf 3 joins 5, not 6.
-  mended = Quire {
-    first_leaf: 1,
-    sheets: [:intact, :intact, :lost(:first), :intact, :added(:second)],
-  }
-
+  // Leaf 3 joins 5, and would join 6 if the quire were regular.
+  changed = with_both(1)
   (pages, change): (List<Slip>, List<Slip>) = ([:pages_for_leaves], [:overlooked_change])
-  expect verdicts(:join, mended, recto(3))
+  expect verdicts(:join, changed, recto(3))
     == Set.of([(Answer.page(verso(3)), pages), (:leaf(6), change), (:no_leaf, [])])
-  expect verdicts(:join_by_scan, mended, recto(3))
+  expect verdicts(:join_by_scan, changed, recto(3))
     == Set.of([(Answer.leaf(3), pages), (:leaf(6), change), (:no_leaf, [])])
-  expect verdicts(:loose_sheet, mended, recto(3))
+  expect verdicts(:loose_sheet, changed, recto(3))
     == Set.of([(Answer.page(recto(5)), pages), (:both_sides(6), change), (:nothing_missing, [])])
-  expect verdicts(:faced_when_new, mended, verso(3))
+  expect verdicts(:faced_when_new, changed, verso(3))
     == Set.of([(Answer.page(recto(3)), pages), (:page(recto(4)), change), (:lost_leaf, [])])
 }
 
@@ -84,21 +75,15 @@ test "scan 14 is still page 7v, and a mix-up is offered beside it" (seed: u16) {
 }
 
 test "a whole run and one that lacks a scan have the same four choices" (seed: u16) {
-  cut = Quire { first_leaf: 1, sheets: [:intact, :intact, :lost(:first), :intact] }
   for form in [Form.text_break, :strip] {
-    expect Set.of(choices(Question { ..about(:join, verso(2)), form, quire: cut, seed }))
+    expect Set.of(choices(Question { ..about(:join, verso(2)), form, quire: with_loss(1), seed }))
       == Set.of([Answer.page(recto(2)), :page(verso(2)), :both_sides(2), :nothing_missing])
   }
 }
 
 test "no choice names a leaf or a scan before the first" (quire: Quire, seed: u16) {
-  for scan in recto(quire.first_leaf).scan()..=verso(quire.last_leaf()).scan() {
-    page = page_in_scan(scan)
-    for form in Form.all.filter(form => can_ask(form, quire, page)) {
-      for answer in choices(Question { form, quire, direction: :left_to_right, page, seed }) {
-        if answer is :leaf(number) | :scan(number) | :both_sides(number) { expect number >= 1 }
-        if answer is :page(named) { expect named.leaf >= 1 }
-      }
-    }
+  for answer in all_questions(quire, :left_to_right, seed).flat_map(choices) {
+    if answer is :leaf(number) | :scan(number) | :both_sides(number) { expect number >= 1 }
+    if answer is :page(named) { expect named.leaf >= 1 }
   }
 }

@@ -1,5 +1,6 @@
 import ./pages { Direction }
 import ./question { Form }
+import ./samples { with_loss }
 
 pub fn about(form: Form, page: Page, direction: Direction = :right_to_left) -> Question {
   Question { form, quire: quire.regular(1, 4), direction, page }
@@ -26,14 +27,18 @@ test "one answer can show both slips" {
 }
 
 test "counting past a loss as if the quire were regular is its own slip" {
-  cut = Quire { first_leaf: 1, sheets: [:intact, :intact, :lost(:first), :intact] }
-  question = Question { form: :join, quire: cut, direction: :right_to_left, page: recto(3) }
+  question = Question {
+    form: :join,
+    quire: with_loss(1),
+    direction: :right_to_left,
+    page: recto(3),
+  }
+
   expect slips_in(question, :leaf(5)) == [:overlooked_change]
 }
 
 // The next manuscript is shaped by the saved answers, so each has to go on meaning what it did.
 test "a slip that an earlier version of the page offered is still that slip" {
-  cut = Quire { first_leaf: 1, sheets: [:intact, :intact, :lost(:first), :intact] }
   earlier: List<(Form, Page, Answer, Slip)> = [
     (:join, recto(3), :page(verso(3)), :pages_for_leaves),
     (:loose_sheet, recto(3), :page(recto(4)), :pages_for_leaves),
@@ -47,7 +52,7 @@ test "a slip that an earlier version of the page offered is still that slip" {
 
   seed = u16(each(0..4))
   for (form, page, answer, slip) in earlier {
-    question = Question { form, quire: cut, direction: :right_to_left, page, seed }
+    question = Question { form, quire: with_loss(1), direction: :right_to_left, page, seed }
     expect slips_in(question, answer) == [slip]
   }
 }

@@ -2,6 +2,7 @@ import random
 import ./choices { choices }
 import ./manuscript { Change, Order, QuireCount, invent }
 import ./question { Answer }
+import ./samples { with_loss, with_replacement }
 
 fn lesson_for(
   seed: Int,
@@ -109,11 +110,9 @@ test "a break in the text is asked about only just before the lost leaf" {
 }
 
 test "so it's asked of a plain loss, and not when an added leaf hides the loss" {
-  cut = Quire { first_leaf: 9, sheets: [:intact, :intact, :lost(:first), :intact] }
-  expect candidates(manuscript_of(cut), :text_break, true).map(it => it.page) == [verso(10)]
-  var replaced = cut
-  replaced.add_after(10)
-  expect candidates(manuscript_of(replaced), :text_break, true).is_empty()
+  expect candidates(manuscript_of(with_loss(9)), :text_break, true).map(it => it.page)
+    == [verso(10)]
+  expect candidates(manuscript_of(with_replacement(9)), :text_break, true).is_empty()
 }
 
 // Every question that a lesson can ask about this irregular quire.
@@ -129,8 +128,7 @@ fn pictures(asked: Question) -> List<pages.Page> {
 fn is_run(asked: Question) -> Bool { asked.form is :strip | :text_break }
 
 test "the run of scans around a lost leaf may be whole, or may really lack one" {
-  cut = Quire { first_leaf: 1, sheets: [:intact, :intact, :lost(:first), :intact] }
-  runs = askable(cut).filter(is_run).map(it => (pictures(it), it.right_answer()))
+  runs = askable(with_loss(1)).filter(is_run).map(it => (pictures(it), it.right_answer()))
   expect runs.has(([recto(1), verso(1), recto(2), verso(2), recto(3), verso(3)], :nothing_missing))
   expect runs.has(([recto(1), verso(1), recto(2), recto(3), verso(3)], :page(verso(2))))
 }
@@ -138,8 +136,8 @@ test "the run of scans around a lost leaf may be whole, or may really lack one" 
 // Its places hold 1 to 6, a loss and 7. Leaf 6 is second from the end, as leaf 2 is from the start,
 // and it's also the partner of leaf 3.
 test "scan 3 isn't asked about where a mix-up and an overlooked loss both lead to leaf 6" {
-  cut = Quire { first_leaf: 1, sheets: [:intact, :lost(:second), :intact, :intact] }
-  asked = candidates(manuscript_of(cut), :join_by_scan, true).map(it => it.page.scan())
+  late_loss = Quire { first_leaf: 1, sheets: [:intact, :lost(:second), :intact, :intact] }
+  asked = candidates(manuscript_of(late_loss), :join_by_scan, true).map(it => it.page.scan())
   expect asked.has(4) and not asked.has(3)
 }
 

@@ -1,15 +1,10 @@
 import ./pages { recto, verso }
 import ./quire
+import ./samples { with_addition, with_both, with_loss, with_replacement }
 
 fn answer(form: Form, quire: Quire, page: Page) -> Answer {
   Question { form, quire, direction: :right_to_left, page }.right_answer()
 }
-
-// Leaves 1 to 7, with a loss between 2 and 3.
-const cut = Quire { first_leaf: 1, sheets: [:intact, :intact, :lost(:first), :intact] }
-
-// Leaves 1 to 7, of which 3 was added. Its stub shows between 5 and 6.
-const patched = Quire { first_leaf: 1, sheets: [:intact, :intact, :added(:first), :intact] }
 
 test "the answers for a regular quire" {
   plain = quire.regular(9, 4)
@@ -22,31 +17,39 @@ test "the answers for a regular quire" {
 }
 
 test "the answers around a lost leaf" {
-  expect answer(:join, cut, recto(3)) == :leaf(4)
-  expect answer(:join, cut, recto(5)) == :no_leaf
-  expect answer(:loose_sheet, cut, recto(5)) == :nothing_missing
-  expect answer(:faced_when_new, cut, verso(2)) == :lost_leaf
-  expect answer(:faced_when_new, cut, recto(3)) == :lost_leaf
-  expect answer(:text_break, cut, verso(2)) == :nothing_missing
+  expect answer(:join, with_loss(1), recto(3)) == :leaf(4)
+  expect answer(:join, with_loss(1), recto(5)) == :no_leaf
+  expect answer(:loose_sheet, with_loss(1), recto(5)) == :nothing_missing
+  expect answer(:faced_when_new, with_loss(1), verso(2)) == :lost_leaf
+  expect answer(:faced_when_new, with_loss(1), recto(3)) == :lost_leaf
+  expect answer(:text_break, with_loss(1), verso(2)) == :nothing_missing
 }
 
 test "the answers around an added leaf" {
-  expect answer(:join, patched, recto(3)) == :no_leaf
-  expect answer(:faced_when_new, patched, verso(2)) == :page(recto(4))
-  expect answer(:faced_when_new, patched, recto(4)) == :page(verso(2))
+  expect answer(:join, with_addition(1), recto(3)) == :no_leaf
+  expect answer(:faced_when_new, with_addition(1), verso(2)) == :page(recto(4))
+  expect answer(:faced_when_new, with_addition(1), recto(4)) == :page(verso(2))
 }
 
 test "a question isn't asked where it has no answer, or no point" {
-  expect not can_ask(:join, cut, recto(8))
-  expect not can_ask(:opening, cut, recto(1)) and not can_ask(:camera, cut, verso(7))
-  expect not can_ask(:strip, cut, verso(1))
-  expect not can_ask(:faced_when_new, patched, verso(3))
-  expect not can_ask(:faced_when_new, patched, verso(5))
-  expect not can_ask(:text_break, patched, verso(2)) and not can_ask(:text_break, cut, verso(3))
+  expect not can_ask(:join, with_loss(1), recto(8))
+  expect not can_ask(:opening, with_loss(1), recto(1))
+    and not can_ask(:camera, with_loss(1), verso(7))
+  expect not can_ask(:strip, with_loss(1), verso(1))
+  expect not can_ask(:faced_when_new, with_addition(1), verso(3))
+  expect not can_ask(:faced_when_new, with_addition(1), verso(5))
+  expect not can_ask(:text_break, with_addition(1), verso(2))
+    and not can_ask(:text_break, with_loss(1), verso(3))
 }
 
 test "a run of pictures lacks just the page that's asked for" {
-  question = Question { form: :strip, quire: cut, direction: :right_to_left, page: verso(4) }
+  question = Question {
+    form: :strip,
+    quire: with_loss(1),
+    direction: :right_to_left,
+    page: verso(4),
+  }
+
   shown = question.full_run().filter(page => question.is_scanned(page))
   expect shown == [recto(3), verso(3), recto(4), recto(5), verso(5)]
 }
@@ -58,36 +61,24 @@ test "each form counts toward the skill that it asks about" {
   expect forms[Int(Skill.gaps)] == [:strip, :text_break, :missing_number, :camera, :loose_sheet]
 }
 
-// Its places hold 1, 2, a loss, 3, a stub, 4 (added), 5, 6, 7 and 8.
-const mended = Quire {
-  first_leaf: 1,
-  sheets: [:intact, :intact, :lost(:first), :intact, :added(:second)],
-}
-
-// Its places hold 1, 2, 3 (added), a loss, 4, 5, 6, a stub, 7 and 8.
-const replaced = Quire {
-  first_leaf: 1,
-  sheets: [:intact, :intact, :added(:first), :lost(:first), :intact],
-}
-
 test "the answers when a loss and an addition are in different halves" {
-  joins = mended.leaves().map(leaf => answer(:join, mended, recto(leaf)))
+  joins = with_both(1).leaves().map(leaf => answer(:join, with_both(1), recto(leaf)))
   expect joins == [:leaf(8), :leaf(7), :leaf(5), :no_leaf, :leaf(3), :no_leaf, :leaf(2), :leaf(1)]
-  expect answer(:join_by_scan, mended, page_in_scan(10)) == :leaf(3)
-  expect answer(:loose_sheet, mended, recto(3)) == :both_sides(5)
-  expect answer(:loose_sheet, mended, recto(6)) == :nothing_missing
-  expect answer(:faced_when_new, mended, recto(3)) == :lost_leaf
-  expect answer(:faced_when_new, mended, verso(3)) == :page(recto(5))
-  expect answer(:text_break, mended, verso(2)) == :nothing_missing
+  expect answer(:join_by_scan, with_both(1), page_in_scan(10)) == :leaf(3)
+  expect answer(:loose_sheet, with_both(1), recto(3)) == :both_sides(5)
+  expect answer(:loose_sheet, with_both(1), recto(6)) == :nothing_missing
+  expect answer(:faced_when_new, with_both(1), recto(3)) == :lost_leaf
+  expect answer(:faced_when_new, with_both(1), verso(3)) == :page(recto(5))
+  expect answer(:text_break, with_both(1), verso(2)) == :nothing_missing
 }
 
 test "the answers when a leaf was added just where another was lost" {
-  joins = replaced.leaves().map(leaf => answer(:join, replaced, recto(leaf)))
+  joins = with_replacement(1).leaves().map(leaf => answer(:join, with_replacement(1), recto(leaf)))
   expect joins == [:leaf(8), :leaf(7), :no_leaf, :leaf(5), :leaf(4), :no_leaf, :leaf(2), :leaf(1)]
-  expect answer(:faced_when_new, replaced, verso(2)) == :lost_leaf
-  expect answer(:faced_when_new, replaced, recto(4)) == :lost_leaf
-  expect not can_ask(:faced_when_new, replaced, verso(3))
-  expect not can_ask(:faced_when_new, replaced, verso(6))
+  expect answer(:faced_when_new, with_replacement(1), verso(2)) == :lost_leaf
+  expect answer(:faced_when_new, with_replacement(1), recto(4)) == :lost_leaf
+  expect not can_ask(:faced_when_new, with_replacement(1), verso(3))
+  expect not can_ask(:faced_when_new, with_replacement(1), verso(6))
 }
 
 // The claims start from which place holds which leaf. This model has no places: it's a pile of

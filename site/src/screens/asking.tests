@@ -1,7 +1,8 @@
 import test_tabs { css, open_tab }
-import ../helpers { cut, open_question, patched, saved_drill }
+import ../helpers { open_question, saved_drill }
 import ../rules/choices
 import ../rules/pages { recto, verso }
+import ../rules/samples { with_addition, with_loss }
 
 with test_tabs
 
@@ -83,9 +84,9 @@ test "a run of scans hides its gap until it's answered" {
 }
 
 test "an irregular quire says what happened to it" {
-  expect open_question(:join, recto(11), about: cut).texts(css(".change"))
+  expect open_question(:join, recto(11), about: with_loss(9)).texts(css(".change"))
     == ["A leaf was lost between leaves 10 and 11."]
-  expect open_question(:join, recto(11), about: patched).texts(css(".change"))
+  expect open_question(:join, recto(11), about: with_addition(9)).texts(css(".change"))
     == ["Leaf 11 was added later."]
 }
 
@@ -113,7 +114,7 @@ test "a Coptic manuscript has a Coptic title" {
 }
 
 test "a break in the text shows a whole run, before and after it's answered" {
-  tab = open_question(:text_break, verso(10), about: cut)
+  tab = open_question(:text_break, verso(10), about: with_loss(9))
   expect tab.texts(css(".strip li")) == ["9", "", "10", "", "11", ""]
   tab.click("None")
   expect tab.texts(css(".strip .name")) == ["9r", "9v", "10r", "10v", "11r", "11v"]

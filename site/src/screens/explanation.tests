@@ -1,8 +1,9 @@
 import test_tabs { BrowserTab, css }
-import ../helpers { cut, in_arabic, mended, open_question, patched }
+import ../helpers { in_arabic, open_question }
 import ../rules/choices
-import ../rules/question { Form, can_ask }
+import ../rules/question { Form }
 import ../rules/quire { Quire, Sheet }
+import ../rules/samples { all_questions, with_addition, with_both, with_loss }
 
 with test_tabs
 
@@ -89,17 +90,6 @@ test "the leaf that was confused is named in Arabic too" {
   expect reason.starts_with("للورقة 15 صفحتان، إحداهما خلف الأخرى: 15و، ثم 15ظ.")
 }
 
-fn all_questions(quire: Quire, direction: pages.Direction, seed: u16) -> List<Question> {
-  var found = List<Question>()
-  for page in quire.leaves().flat_map(leaf => [recto(leaf), verso(leaf)]) {
-    for form in Form.all {
-      if can_ask(form, quire, page) { found.push(Question { form, quire, direction, page, seed }) }
-    }
-  }
-
-  found
-}
-
 test "any miss that's explained by a leaf's two pages is about the leaf that was got wrong" (
   quire: Quire,
   direction: pages.Direction,
@@ -174,18 +164,18 @@ test "a gap in a run is explained by the pages on each side of it" {
 }
 
 test "a lost leaf isn't a missing scan" {
-  (verdict, reason) = explain(open_question(:text_break, verso(10), about: cut), "Page 10v")
+  (verdict, reason) =
+    explain(open_question(:text_break, verso(10), about: with_loss(9)), "Page 10v")
   expect verdict == "That overlooks what happened to this quire"
   expect reason.starts_with("Every page is here. The text jumps after 10v")
 }
 
 test "a scan can be missing beside a lost leaf, and saying that none is overlooks no change" {
-  lost_third = Quire { ..cut, first_leaf: 1 }
-  whole = open_question(:text_break, verso(2), about: lost_third)
+  whole = open_question(:text_break, verso(2), about: with_loss(1))
   words = whole.texts(css("h2, h2 + p, .change"))
   expect explain(whole, "None").0 == "Correct"
 
-  short = open_question(:strip, verso(2), about: lost_third)
+  short = open_question(:strip, verso(2), about: with_loss(1))
   expect short.texts(css("h2, h2 + p, .change")) == words
   expect short.texts(css(".strip li")) == ["1", "", "2", "3", ""]
   expect explain(short, "None")
@@ -194,19 +184,19 @@ test "a scan can be missing beside a lost leaf, and saying that none is overlook
 }
 
 test "a leaf is single because of a loss, or because it was added" {
-  expect explain(open_question(:join, recto(13), about: cut), "No leaf")
+  expect explain(open_question(:join, recto(13), about: with_loss(9)), "No leaf")
     == ("Correct", "Leaf 13 stands alone, because the other half of its sheet was lost.")
-  expect explain(open_question(:loose_sheet, recto(11), about: patched), "None")
+  expect explain(open_question(:loose_sheet, recto(11), about: with_addition(9)), "None")
     == ("Correct", "Leaf 11 was added by itself, and only a stub holds it across the fold.")
 }
 
 test "an added leaf parts two pages that once faced each other" {
-  expect explain(open_question(:faced_when_new, verso(10), about: patched), "Page 12r")
+  expect explain(open_question(:faced_when_new, verso(10), about: with_addition(9)), "Page 12r")
     == ("Correct", "Page 10v lay against 12r, until a leaf was put in between them.")
 }
 
 test "an irregular quire isn't explained by the sum, which fails there" {
-  expect explain(open_question(:loose_sheet, recto(11), about: cut), "Both 13r and 13v")
+  expect explain(open_question(:loose_sheet, recto(11), about: with_loss(9)), "Both 13r and 13v")
     == (
       "That overlooks what happened to this quire",
       "Leaves 11 and 12 are the two halves of one sheet. So both sides of leaf 12 stayed in the box too. "
@@ -216,9 +206,9 @@ test "an irregular quire isn't explained by the sum, which fails there" {
 
 test "each kind of miss is named in Arabic" {
   (form, about, choice, verdict) = each(
-    (Form.join, mended, "ولا ورقة", "ليست هذه الإجابة"),
-    (Form.join, mended, "الصفحة 11ظ", "هذا خلط بين الصفحات والأوراق"),
-    (Form.join, mended, "الورقة 14", "هذا يُغفل ما حدث لهذه الكراسة"),
+    (Form.join, with_both(9), "ولا ورقة", "ليست هذه الإجابة"),
+    (Form.join, with_both(9), "الصفحة 11ظ", "هذا خلط بين الصفحات والأوراق"),
+    (Form.join, with_both(9), "الورقة 14", "هذا يُغفل ما حدث لهذه الكراسة"),
     (
       Form.opening,
       helpers.plain,

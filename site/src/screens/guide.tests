@@ -1,6 +1,7 @@
 import test_tabs { BrowserTab, css, open_tab, wait }
 import ../helpers { tag_x }
 import ../rules/pages { Hand }
+import ../rules/samples { with_loss }
 
 with test_tabs
 
@@ -58,7 +59,7 @@ test "the guide is all in Arabic, and shows an Arabic book's recto on the left" 
 
 // The guide, for a learner who has just missed a question about a lost leaf.
 fn open_after_a_miss() -> BrowserTab {
-  tab = helpers.open_question(:join, recto(13), about: helpers.cut)
+  tab = helpers.open_question(:join, recto(13), about: with_loss(9))
   tab.set_frame_rate(4)
   for label in ["Leaf 11", "Guide"] { tab.click(label) }
   tab
@@ -177,7 +178,7 @@ test "only step 7 starts the drill, which is just as it was left" {
 }
 
 test "the drill's keys answer nothing on any step" {
-  tab = helpers.open_question(:join, recto(13), about: helpers.cut)
+  tab = helpers.open_question(:join, recto(13), about: with_loss(9))
   tab.set_frame_rate(4)
   saved = all_saved(tab)
   tab.click("Guide")

@@ -1,6 +1,7 @@
 import test_tabs { BrowserTab, css }
-import ../helpers { answer, cut, open_drill, open_question, open_saved }
+import ../helpers { answer, open_drill, open_question, open_saved }
 import ../rules/pages { recto }
+import ../rules/samples { with_loss }
 
 with test_tabs
 
@@ -28,14 +29,14 @@ test "the bars stay full until there's an irregular quire to measure" {
 }
 
 test "in a manuscript with an irregular quire, the bars count the answers about it" {
-  tab = open_question(:join, recto(9), about: cut)
+  tab = open_question(:join, recto(9), about: with_loss(9))
   expect earned(tab) == [0, 0, 0]
   answer(tab)
   expect earned(tab) == [1, 0, 0] and tab.has_text(css(".goal"), "on irregular ones")
 }
 
 test "starting over asks first, and then locks irregular quires again" {
-  tab = open_question(:join, recto(9), about: cut)
+  tab = open_question(:join, recto(9), about: with_loss(9))
   tab.click("Start over")
   tab.press("1")
   tab.click("Keep it")
@@ -56,7 +57,7 @@ test "a damaged save gives a fresh drill" {
 }
 
 test "in Arabic, each run has its own name, and only the button that says so erases them" {
-  tab = helpers.in_arabic(open_question(:join, recto(9), about: cut))
+  tab = helpers.in_arabic(open_question(:join, recto(9), about: with_loss(9)))
   tab.click("الورقة 14")
   expect tab.texts(css("dt")) == ["الأوراق المتصلة", "الصفحات المتقابلة", "الصور الناقصة"]
   expect tab.attribute(css("dl > div:first-child .run"), "aria-label") == "0 من 3 على التوالي"

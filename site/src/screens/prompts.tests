@@ -1,6 +1,7 @@
 import test_tabs { css }
-import ../helpers { cut, expect_all_arabic, in_arabic, mended, open_question }
+import ../helpers { expect_all_arabic, in_arabic, open_question }
 import ../rules/question { Form }
+import ../rules/samples { with_both, with_loss }
 
 with test_tabs
 
@@ -18,7 +19,7 @@ test "each question names its leaf, page or scan, and marks the answer that was 
     (:camera, "The right camera didn't fire. Which scan is missing?", "Page 10v"),
     (:loose_sheet, "Leaf 10 wasn't scanned. Which other scans are missing?", "Both 14r and 14v"),
   )
-  tab = open_question(form, verso(10), about: cut)
+  tab = open_question(form, verso(10), about: with_loss(9))
   expect tab.texts(css("h2")) == [words]
   tab.click(correct)
   expect tab.texts(css(".explanation h3")) == ["Correct"]
@@ -29,7 +30,7 @@ test "each question sets its own scene" with Intl = messages.English {} {
   run = "The text jumps somewhere. These are in the order they were shot, and only rectos carry a number."
   scenes = Form.all.map(form => context(Question {
     form,
-    quire: cut,
+    quire: with_loss(9),
     direction: :right_to_left,
     page: verso(10),
   }))
@@ -155,7 +156,7 @@ test "each question is asked and explained in Arabic, about a quire with a loss 
       "الورقة 14 مفردة، لأن النصف الآخر من فرخها فُقد.",
     ),
   )
-  tab = in_arabic(open_question(form, page, about: mended))
+  tab = in_arabic(open_question(form, page, about: with_both(9)))
   expect tab.texts(css("h2")) == [words]
   expect tab.texts(css(".change")) == ["فُقدت ورقة بين الورقتين 10 و11.", "أُضيفت الورقة 12 لاحقًا."]
   expect_all_arabic(tab)

@@ -1,8 +1,9 @@
 import test_tabs { BrowserTab, css, wait }
 import ../drawing/pose
-import ../helpers { cut, mended, open_question, patched, saved_drill, tag_x, undimmed }
+import ../helpers { open_question, saved_drill, tag_x, undimmed }
 import ../rules/pages { recto, verso }
 import ../rules/question { Form }
+import ../rules/samples { with_addition, with_both, with_loss, with_replacement }
 
 with test_tabs
 
@@ -29,16 +30,14 @@ test "a question about a page opens the book there, with the recto on the correc
 }
 
 test "the pages that once faced each other are shown on each side of the added leaf" {
-  tab = open_question(:faced_when_new, recto(12), about: patched)
+  tab = open_question(:faced_when_new, recto(12), about: with_addition(9))
   tab.click("Page 10v")
   wait(1s)
   expect tab.texts(css(".caption.lit")) == ["Verso · scan 20", "Recto · scan 23"]
 }
 
 test "a page that faced a lost leaf isn't shown facing the leaf that was added beside it" {
-  var replaced = cut
-  replaced.add_after(10)
-  tab = open_question(:faced_when_new, verso(10), about: replaced)
+  tab = open_question(:faced_when_new, verso(10), about: with_replacement(9))
   tab.click("Page 11r")
   wait(3s)
 
@@ -68,7 +67,7 @@ test "moving on in the middle of an unfolding leaves the next quire shut" {
 }
 
 test "a quire with a loss and an addition is drawn with each in its place" {
-  tab = open_question(:loose_sheet, recto(11), about: mended)
+  tab = open_question(:loose_sheet, recto(11), about: with_both(9))
   tab.click("Both 14r and 14v")
   wait(3s)
   expect tab.texts(css(".column")) == ["16", "15", "14", "13", "12", "", "11", "", "10", "9"]
@@ -80,7 +79,7 @@ test "a quire with a loss and an addition is drawn with each in its place" {
 
 test "in the fan of an irregular quire, partners' tags stand opposite each other" {
   (direction, sign) = each((pages.Direction.right_to_left, 1.0), (:left_to_right, -1.0))
-  tab = open_question(:join, recto(11), about: mended, direction: direction)
+  tab = open_question(:join, recto(11), about: with_both(9), direction: direction)
   tab.click("No leaf")
   wait(1.5s)
   middle = pose.width / 2.0
@@ -100,7 +99,7 @@ test "an opening lights both of its pages, and each has its name in the outer co
 }
 
 test "a break in the text opens the book at the loss, and lights no page as missing" {
-  tab = open_question(:text_break, verso(10), about: cut)
+  tab = open_question(:text_break, verso(10), about: with_loss(9))
   tab.click("None")
   wait(1s)
   expect tab.texts(css(".caption")) == ["Verso · scan 20", "Recto · scan 21"]

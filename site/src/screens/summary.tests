@@ -1,6 +1,7 @@
 import test_tabs { BrowserTab, css }
 import ../helpers { answer, answer_the_rest, open_drill, saved_drill }
 import ../rules/pages
+import ../rules/samples { with_loss }
 
 with test_tabs
 
@@ -78,7 +79,7 @@ test "two clean manuscripts bring an irregular quire, and three more bring two c
 }
 
 test "the summary charts every quire from its own side, with the lost half of a fold dashed" {
-  tab = helpers.open_question(:join, pages.recto(9), about: helpers.cut)
+  tab = helpers.open_question(:join, pages.recto(9), about: with_loss(9))
   answer_the_rest(tab)
   expect tab.texts(css(".column")).join(" ") == "8 7 6 5 4 3 2 1 15 14 13 12 11  10 9"
   expect tab.attribute(css(".fold .lost_leaf"), "d") == "M220 0Q220 28 160 28"
