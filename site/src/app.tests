@@ -1,5 +1,5 @@
 import test_tabs { BrowserTab, css, open_tab, wait }
-import ./helpers { answer, saved_drill }
+import ./helpers { answer, is_in_sight, left_edge, saved_drill }
 import ./rules/pages
 import ./rules/samples { with_both, with_loss }
 
@@ -41,8 +41,6 @@ test "nothing that's pressed at random breaks the page" {
   tab.set_frame_rate(4)
   tab.run_random_steps(120)
 }
-
-fn left_edge(tab: BrowserTab, target: Str) -> F64 { tab.bounding_box(target).x }
 
 test "in Arabic, the drill carries on, and the book's left and right stay where they were" {
   tab = helpers.open_question(:opening, pages.verso(11))
@@ -91,11 +89,6 @@ test "a run of scans is laid out in the order that the page's language is read" 
   expect left_edge(tab, css(".name", text: "10r")) < left_edge(tab, css(".name", text: "12v"))
   tab.click("العربية")
   expect left_edge(tab, css(".name", text: "10و")) > left_edge(tab, css(".name", text: "12ظ"))
-}
-
-fn is_in_sight(tab: BrowserTab, target: Str, window_height: Int) -> Bool {
-  box = tab.bounding_box(target)
-  box.y > -1.0 and box.y + box.height < F64(window_height) + 1.0
 }
 
 test "on a short phone, a miss unfolds the quire where it can be seen" {

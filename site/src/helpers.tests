@@ -69,6 +69,11 @@ pub fn open_drill() -> BrowserTab {
   tab
 }
 
+pub fn start_over(tab: BrowserTab) {
+  tab.click("Start over")
+  tab.click("Erase it")
+}
+
 pub fn in_arabic(tab: BrowserTab) -> BrowserTab {
   tab.click("العربية")
   tab
@@ -88,6 +93,13 @@ pub fn tag_x(tab: BrowserTab, leaf: Int) -> F64 {
   transform = tab.attribute(css(".tag", text: "{leaf}"), "transform") else panic("no transform")
   (x, _) = transform.replace("translate(", "").cut(' ')
   x.to_float() else panic("the transform has another form")
+}
+
+pub fn left_edge(tab: BrowserTab, target: Str) -> F64 { tab.bounding_box(target).x }
+
+pub fn is_in_sight(tab: BrowserTab, target: Str, window_height: Int) -> Bool {
+  box = tab.bounding_box(target)
+  box.y > -1.0 and box.y + box.height < F64(window_height) + 1.0
 }
 
 // Whether the icon in this element is a check or a cross, going by its outline.

@@ -5,11 +5,6 @@ import ./rules/pages
 
 with test_tabs
 
-fn press_start_over(tab: BrowserTab) {
-  tab.click("Start over")
-  tab.click("Erase it")
-}
-
 fn open_new_browser() -> BrowserTab {
   tab = open_tab("/", browser: "trainer")
   tab.click("Drill")
@@ -29,7 +24,7 @@ test "starting over brings back the first question, unanswered, even after a rel
   expect_the_first_question(tab)
   tab.click("Leaf 9")
   expect tab.count(css(".explanation")) == 1
-  press_start_over(tab)
+  helpers.start_over(tab)
   expect_the_first_question(tab)
   tab.reload()
   tab.click("Drill")
@@ -42,7 +37,7 @@ test "starting over shuts the first quire at once, and turns it back to its own 
   tab.click("Left to right")
   wait(3s)
   expect tab.count(css(".tag")) == 10 and tab.count(css(".mirrored")) == 1
-  press_start_over(tab)
+  helpers.start_over(tab)
   expect tab.count(css(".tag")) == 0 and tab.count(css(".mirrored")) == 0
 }
 
@@ -55,7 +50,7 @@ test "a secure learner who starts over gets a new browser's six questions, and l
   }
 
   expect tab.has_text(css(".goal"), "on irregular ones")
-  press_start_over(tab)
+  helpers.start_over(tab)
   trainer = open_new_browser()
   for number in 1..=6 {
     expect tab.is_visible("Question {number} of 6") and tab.screen() == trainer.screen()
@@ -77,7 +72,7 @@ test "the second manuscript is invented afresh for each person" {
     answer_the_rest(tab)
     tab.click("Open the next manuscript")
     manuscripts.push(saved_drill(tab).manuscript)
-    press_start_over(tab)
+    helpers.start_over(tab)
   }
 
   expect manuscripts[0] != manuscripts[1]
@@ -154,7 +149,7 @@ test "a save that was cut short is owned up to until the first answer, and is ke
   expect not tab.is_visible(notice) and tab.stored(:local, "drill.unread") == damaged
   tab.reload()
   expect not tab.is_visible(notice) and tab.is_visible("1 of 1 correct so far")
-  press_start_over(tab)
+  helpers.start_over(tab)
   expect not tab.is_visible(notice) and not open_new_browser().is_visible(notice)
 }
 
@@ -270,7 +265,7 @@ test "whatever the last person did, starting over leaves no trace of it in any t
   for it in [tab, other_tab, trainer] { it.set_frame_rate(4) }
   tab.press("1")
   for step in visit { take_step(tab, step) }
-  press_start_over(tab)
+  helpers.start_over(tab)
   expect saved_drill(tab) == saved_drill(trainer)
   expect appearance(tab) == appearance(trainer) and appearance(other_tab) == appearance(trainer)
 
@@ -307,7 +302,7 @@ test "whatever was done at the workbench, in any tab, the next person finds it a
 
   for it in [tab, other_tab] { handle(it, handling) }
   tab.click("Drill")
-  press_start_over(tab)
+  helpers.start_over(tab)
   tab.click("Workbench")
   wait(2s)
   expect appearance(tab) == appearance(trainer) and appearance(other_tab) == appearance(trainer)
@@ -337,7 +332,7 @@ test "starting over says that it erases Desk's book, and does so only once it's 
   tab.click("Desk")
   expect helpers.totals(tab) == ["4", "36", "77"]
   tab.click("Drill")
-  press_start_over(tab)
+  helpers.start_over(tab)
   as_new = desk_appearance(open_new_browser())
   expect desk_appearance(tab) == as_new
   tab.reload()
@@ -360,7 +355,7 @@ test "whatever was left on Desk, in any tab, the next person finds it as new" {
   }
 
   tab.click("Drill")
-  press_start_over(tab)
+  helpers.start_over(tab)
   expect not tab.is_visible("Start over")
   as_new = desk_appearance(open_new_browser())
   expect desk_appearance(tab) == as_new and desk_appearance(other_tab) == as_new
@@ -372,7 +367,7 @@ test "the next person's book doesn't get the last one's page or file names" {
   tab.type("Page or scan", "3v")
   tab.type("File names", "0001.tif")
   tab.click("Drill")
-  press_start_over(tab)
+  helpers.start_over(tab)
   tab.click("Desk")
   helpers.enter_book(tab, "8")
   expect tab.value("Page or scan") == "" and tab.value("File names") == ""

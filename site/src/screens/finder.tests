@@ -1,15 +1,11 @@
 import test_tabs { BrowserTab, css, wait }
-import ../helpers { enter_book, open_book, open_desk }
+import ../helpers { enter_book, is_in_sight, left_edge, open_book, open_desk }
 
 with test_tabs
 
 fn look_up(tab: BrowserTab, query: Str) -> List<Text> {
   tab.type(css("#finder input"), query)
   tab.texts(css(".facts p"))
-}
-
-fn left_edge(tab: BrowserTab, selector: Str, text: Str) -> F64 {
-  tab.bounding_box(css(selector, text: text)).x
 }
 
 test "a page or a scan's number unfolds its quire, and says what faces it in the next" {
@@ -43,8 +39,10 @@ test "the picture and the chart follow the book's direction, and not the page's 
   tab.set_frame_rate(4)
   _ = look_up(tab, verso)
   wait(2s)
-  expect (left_edge(tab, ".folio", verso) < left_edge(tab, ".folio", recto)) == is_coptic
-  expect (left_edge(tab, ".column", "21") < left_edge(tab, ".column", "27")) == is_coptic
+  expect (left_edge(tab, css(".folio", text: verso)) < left_edge(tab, css(".folio", text: recto)))
+    == is_coptic
+  expect (left_edge(tab, css(".column", text: "21")) < left_edge(tab, css(".column", text: "27")))
+    == is_coptic
 }
 
 test "a leaf that stands alone, a loss, and the ends of the book are each explained" {
@@ -95,23 +93,19 @@ test "a sheet that has lost both leaves stands between its neighbors" {
   expect tab.texts(css(".caption")) == ["Verso · scan 6", "Recto · scan 7"]
 }
 
-fn is_in_sight(tab: BrowserTab, selector: Str) -> Bool {
-  box = tab.bounding_box(css(selector))
-  box.y > -1.0 and box.y + box.height < 701.0
-}
-
 test "on a phone, picking a row brings its quire into sight, and typing leaves it there" {
   set_time_limit(120s)
   tab = open_book()
-  tab.resize(340, 700)
+  height = 700
+  tab.resize(340, height)
   tab.set_frame_rate(4)
   tab.click("Scan 9")
   wait(2s)
   expect tab.texts(css(".facts p"))[0] == "Page 3v is scan 9, on the right, in quire 1."
-  expect is_in_sight(tab, ".facts") and is_in_sight(tab, ".chart")
+  expect is_in_sight(tab, css(".facts"), height) and is_in_sight(tab, css(".chart"), height)
   _ = look_up(tab, "36v")
   wait(2s)
-  expect is_in_sight(tab, "#finder input") and is_in_sight(tab, ".chart")
+  expect is_in_sight(tab, css("#finder input"), height) and is_in_sight(tab, css(".chart"), height)
 }
 
 test "in the largest books, the numbers fit their drawings" {

@@ -241,7 +241,7 @@ test "the later steps come and go as another tab becomes secure, or starts over"
   other = helpers.open_question(:join, recto(11))
   expect position(tab) == "Step 5 of 7"
   go_on(tab, each(1, 2))
-  for label in ["Start over", "Erase it"] { other.click(label) }
+  helpers.start_over(other)
   expect position(tab) == "Step 5 of 5" and row(tab) == "8 7 6 5 4 3 2 1"
   expect tab.count(css(".ghost-leaf, .stub")) == 0 and tab.is_visible("Start the drill")
   tab.click("Back")

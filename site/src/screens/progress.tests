@@ -41,8 +41,7 @@ test "starting over asks first, and then locks irregular quires again" {
   tab.press("1")
   tab.click("Keep it")
   expect tab.count(css(".change")) == 1 and tab.is_visible("9 of 9 correct so far")
-  tab.click("Start over")
-  tab.click("Erase it")
+  helpers.start_over(tab)
   tab.reload()
   tab.click("Drill")
   expect tab.count(css(".change")) == 0 and tab.has_text(css(".goal"), "to unlock")

@@ -97,8 +97,7 @@ test "starting over clears an irregular quire from the workbench" {
   tab.click("Cut out leaf 2")
   expect tab.count(css(".column.lost_leaf")) == 1
   tab.click("Drill")
-  tab.click("Start over")
-  tab.click("Erase it")
+  helpers.start_over(tab)
   tab.click("Workbench")
   tab.click("Leaf 8")
   expect tab.count(css(".column.lost_leaf")) == 0
@@ -110,8 +109,7 @@ test "it doesn't come back when the next learner becomes secure" {
   tab = open_unlocked_workbench()
   tab.click("Cut out leaf 2")
   tab.click("Drill")
-  tab.click("Start over")
-  tab.click("Erase it")
+  helpers.start_over(tab)
   for _ in 0..2 {
     helpers.answer_the_rest(tab)
     tab.click("Open the next manuscript")
