@@ -388,7 +388,7 @@ screens/workbench.stet -> screens/workbench
 + if shown.facing().leaf > 0 {
 
 Review: starting over leaves the workbench turned around
-screens/workbench.stet -> study
+screens/workbench.stet -> starting_over
 -   @direction = :right_to_left
 +   @direction = @direction
 
@@ -546,12 +546,12 @@ screens/scan_check.stet -> screens/scan_check
 + pages.hand(page.side, direction.opposite())
 
 Desk: Start over leaves the book
-study.stet -> study
+study.stet -> starting_over
 - desk_book.erase()
 + if @fresh_starts > 9 { desk_book.erase() }
 
 Desk: Start over leaves the file names
-screens/desk.stet -> study
+screens/desk.stet -> starting_over
 -   @pasted = ""
 +   @pasted = @pasted.trim()
 

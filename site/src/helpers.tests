@@ -69,6 +69,21 @@ pub fn open_drill() -> BrowserTab {
   tab
 }
 
+// The drill, in a browser that shares no storage with the others.
+pub fn open_new_browser() -> BrowserTab {
+  tab = open_tab("/", browser: "trainer")
+  tab.click("Drill")
+  tab
+}
+
+pub fn expect_the_first_question(tab: BrowserTab) {
+  expect tab.texts(css(".stage header span"))
+    == ["MS 448 · Arabic, read from right to left", "Leaves 1 to 10"]
+  expect tab.texts(css("h2")) == ["Which leaf shares a sheet with leaf 3?"]
+  expect tab.texts(css(".choice .words")) == ["Leaf 9", "Page 3v", "Leaf 8", "Page 2v"]
+  expect tab.is_enabled("Leaf 8") and tab.count(css(".explanation")) == 0
+}
+
 pub fn start_over(tab: BrowserTab) {
   tab.click("Start over")
   tab.click("Erase it")
