@@ -119,7 +119,7 @@ test "a tab that was open when the save was damaged has lost nothing, and saves 
   expect saved_drill(late).answered() == 3 and not late.is_visible(notice)
 }
 
-test "the notice goes with the first answer, even if that can't be saved" {
+test "the notice of a damaged save goes with the first answer, even if that can't be saved" {
   tab = helpers.open_saved("\{")
   tab.set_storage_full(true)
   tab.click("Drill")

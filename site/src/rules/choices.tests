@@ -47,7 +47,7 @@ fn verdicts(form: Form, quire: Quire, page: Page) -> Set<(Answer, List<Slip>)> {
   Set.of(wrong.map(answer => (answer, slips_in(question, answer))))
 }
 
-test "the slips in a quire with both a loss and an addition" {
+test "in a quire with a loss and an addition, each wrong choice shows its own slip" {
   // Leaf 3 joins 5, and would join 6 if the quire were regular.
   changed = with_both(1)
   (pages, change): (List<Slip>, List<Slip>) = ([:pages_for_leaves], [:overlooked_change])
@@ -61,7 +61,7 @@ test "the slips in a quire with both a loss and an addition" {
     == Set.of([(Answer.page(recto(3)), pages), (:page(recto(4)), change), (:lost_leaf, [])])
 }
 
-test "scan 14 is still page 7v, and a mix-up is offered beside it" (seed: u16) {
+test "a missing scan 14 is page 7v, and the mix-up 14v is offered beside it" (seed: u16) {
   question = Question {
     ..about(:missing_number, verso(1)),
     quire: quire.regular(5, 2),

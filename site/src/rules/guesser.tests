@@ -117,13 +117,13 @@ test "a guesser is right at most three times in five, with and without slips and
 }
 
 // Someone who really guesses would slip in nearly every manuscript, and so get only thin ones.
-test "so is one who always slips, or never does, on the way to being secure" {
+test "a guesser who always slips, or never does, is right at most three times in five" {
   set_time_limit(120s)
   expect six_scores(lessons(each(0.0, 1.0), 1)).filter(percent => percent > 60) == []
 }
 
 // A skill's other forms could hide one that gives itself away. The two kinds of run count as one.
-test "so is one who's only asked one form of question" {
+test "a guesser who's only asked one form of question is right at most three times in five" {
   set_time_limit(120s)
   var by_form = Map<(Form, Bool), List<Question>>()
   for question in lessons(0.5, 2) {

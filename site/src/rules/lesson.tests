@@ -93,7 +93,7 @@ test "every regular quire that can be invented has enough to ask about" {
 }
 
 // The quires before it are regular, so it starts at an odd leaf.
-test "so does every irregular one" {
+test "every irregular quire that can be invented has enough to ask about" {
   whole = quire.regular(2 * each(0..=10) + 1, each(3..=5))
   for changed in every_change(whole) { expect_enough_to_ask(changed, irregular_lesson) }
 }
@@ -109,7 +109,7 @@ test "a break in the text is asked about only just before the lost leaf" {
   }
 }
 
-test "so it's asked of a plain loss, and not when an added leaf hides the loss" {
+test "a break in the text is asked about at a plain loss, and not when an added leaf hides it" {
   expect candidates(manuscript_of(with_loss(9)), :text_break, true).map(it => it.page)
     == [verso(10)]
   expect candidates(manuscript_of(with_replacement(9)), :text_break, true).is_empty()

@@ -6,7 +6,7 @@ fn answer(form: Form, quire: Quire, page: Page) -> Answer {
   Question { form, quire, direction: :right_to_left, page }.right_answer()
 }
 
-test "the answers for a regular quire" {
+test "a regular quire's answers are those worked out by hand" {
   plain = quire.regular(9, 4)
   expect answer(:join, plain, recto(11)) == :leaf(14)
   expect answer(:join_by_scan, plain, page_in_scan(20)) == :leaf(15)
@@ -16,7 +16,7 @@ test "the answers for a regular quire" {
   expect answer(:loose_sheet, plain, recto(16)) == :both_sides(9)
 }
 
-test "the answers around a lost leaf" {
+test "the answers around a lost leaf are those worked out by hand" {
   expect answer(:join, with_loss(1), recto(3)) == :leaf(4)
   expect answer(:join, with_loss(1), recto(5)) == :no_leaf
   expect answer(:loose_sheet, with_loss(1), recto(5)) == :nothing_missing
@@ -25,7 +25,7 @@ test "the answers around a lost leaf" {
   expect answer(:text_break, with_loss(1), verso(2)) == :nothing_missing
 }
 
-test "the answers around an added leaf" {
+test "the answers around an added leaf are those worked out by hand" {
   expect answer(:join, with_addition(1), recto(3)) == :no_leaf
   expect answer(:faced_when_new, with_addition(1), verso(2)) == :page(recto(4))
   expect answer(:faced_when_new, with_addition(1), recto(4)) == :page(verso(2))
@@ -61,7 +61,7 @@ test "each form counts toward the skill that it asks about" {
   expect forms[Int(Skill.gaps)] == [:strip, :text_break, :missing_number, :camera, :loose_sheet]
 }
 
-test "the answers when a loss and an addition are in different halves" {
+test "the answers are right when a loss and an addition are in different halves" {
   joins = with_both(1).leaves().map(leaf => answer(:join, with_both(1), recto(leaf)))
   expect joins == [:leaf(8), :leaf(7), :leaf(5), :no_leaf, :leaf(3), :no_leaf, :leaf(2), :leaf(1)]
   expect answer(:join_by_scan, with_both(1), page_in_scan(10)) == :leaf(3)
@@ -72,7 +72,7 @@ test "the answers when a loss and an addition are in different halves" {
   expect answer(:text_break, with_both(1), verso(2)) == :nothing_missing
 }
 
-test "the answers when a leaf was added just where another was lost" {
+test "the answers are right when a leaf was added just where another was lost" {
   joins = with_replacement(1).leaves().map(leaf => answer(:join, with_replacement(1), recto(leaf)))
   expect joins == [:leaf(8), :leaf(7), :no_leaf, :leaf(5), :leaf(4), :no_leaf, :leaf(2), :leaf(1)]
   expect answer(:faced_when_new, with_replacement(1), verso(2)) == :lost_leaf

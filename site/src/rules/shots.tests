@@ -58,8 +58,8 @@ test "the largest book has 2,038 scans" {
   expect book.join(999) == :partner(991) and scan_of(book, verso(999)) == 2018
 }
 
-// The model lays a book out as a pile of leaves, by the ticket's words, and knows nothing of
-// places.
+// The model lays a book out as a pile of leaves, straight from what its notation means, and knows
+// nothing of places.
 type Pick = Int where 0 <= it <= 16
 type Sheets = Int where 1 <= it <= 8
 type Copies = Int where 1 <= it <= 3

@@ -155,7 +155,7 @@ test "the book survives a reload and a change of language, and the drill is as i
   expect tab.stored(:local, "drill") == drill
 }
 
-test "choosing a direction leaves what's being typed, and waits on another screen as that does" {
+test "a chosen direction and half-typed quires both wait, unsaved, while another screen is open" {
   tab = open_book()
   tab.type("Quires", "8x")
   for label in ["Left to right", "Drill", "Desk"] { tab.click(label) }

@@ -30,7 +30,7 @@ test "the outer sheet of a regular quire is explained without a sum" {
     )
 }
 
-test "the outer sheet is explained in Arabic too" {
+test "the outer sheet is explained in Arabic without a sum" {
   tab = open_question(:join, recto(9))
   tab.click("العربية")
   expect explain(tab, "الورقة 16").1
@@ -66,7 +66,7 @@ test "a mistaken opening is explained by the leaf whose wrong side was picked" {
   expect reason.starts_with("{sentence}, which are back to back. The back of one leaf faces")
 }
 
-test "so is one that's also from the wrong side" {
+test "an opening with both slips is explained by the leaf whose wrong side was picked" {
   tab = open_question(:opening, verso(11), direction: :left_to_right, seed: 1)
   (verdict, reason) = explain(tab, "12v on the left, 11v on the right")
   expect verdict == "That mixes up pages and leaves, and opens from the wrong side"
@@ -83,7 +83,7 @@ test "forgetting one side of a loose sheet's other leaf is explained by that lea
     )
 }
 
-test "the leaf that was confused is named in Arabic too" {
+test "the leaf whose pages were confused is named in Arabic" {
   tab = open_question(:loose_sheet, recto(10))
   tab.click("العربية")
   (_, reason) = explain(tab, "الصفحة 15و")
@@ -225,7 +225,7 @@ test "each kind of miss is named in Arabic" {
   expect explain(in_arabic(open_question(form, verso(11), about: about)), choice).0 == verdict
 }
 
-test "the sum is given in Arabic" {
+test "the sum that every pair of leaves shares is given in Arabic" {
   expect explain(in_arabic(open_question(:join, recto(11))), "الورقة 13").1
     == "الورقتان 11 و14 هما نصفا فرخ واحد. "
       + "في الكراسة المنتظمة يتساوى مجموع كل ورقتين متصلتين: 11 + 14 = 9 + 16."

@@ -137,7 +137,7 @@ test "in the largest books, the numbers fit their drawings" {
   }
 }
 
-test "the facts in Arabic" {
+test "a page that's looked up is described in Arabic" {
   set_time_limit(120s)
   tab = helpers.in_arabic(open_book())
   tab.click("المكتب")

@@ -45,7 +45,7 @@ test "a page that faced a lost leaf isn't shown facing the leaf that was added b
   expect tab.texts(css(".caption")) == ["Verso · scan 20", "Recto · scan 23"]
 }
 
-test "looking at it from the other direction changes neither the joins nor the manuscript" {
+test "turning a question's quire around changes neither the joins nor the manuscript" {
   tab = open_question(:join, recto(11))
   tab.click("Leaf 14")
   expect tab.texts(css(".column.lit")) == ["14", "11"]

@@ -92,7 +92,7 @@ test "the largest book's names are checked, whether they're all right or all wro
   expect tab.count(css(".cause")) == 499 and tab.count(css(".missing li")) == 499 + 2038
 }
 
-test "the report in Arabic" {
+test "the report on pasted names is given in Arabic" {
   set_time_limit(120s)
   tab = helpers.in_arabic(open_gappy_book())
   tab.click("المكتب")

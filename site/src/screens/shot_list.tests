@@ -45,7 +45,7 @@ test "each loss is marked once, with how many leaves it took" {
   }
 }
 
-test "the list in Arabic" {
+test "the shot list has its covers, pages, joins and losses in Arabic" {
   set_time_limit(120s)
   tab = helpers.in_arabic(open_desk())
   tab.click("المكتب")

@@ -104,7 +104,7 @@ test "starting over clears an irregular quire from the workbench" {
     and tab.texts(css("h2")) == ["Leaf 8 joins leaf 1"]
 }
 
-test "it doesn't come back when the next learner becomes secure" {
+test "a cut quire doesn't come back to the workbench when the next learner becomes secure" {
   set_time_limit(120s)
   tab = open_unlocked_workbench()
   tab.click("Cut out leaf 2")
