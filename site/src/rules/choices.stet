@@ -154,6 +154,8 @@ fn opening_options(question: Question) -> List<Answer> {
 
 // The quire's odd or even scans. The first four include the two beside this one, in any position.
 fn nearby_scans(question: Question) -> List<Int> {
+  claim not result.has(question.page.scan())
+
   middle = question.page.scan() + 2 * scan_shift(question)
   question.quire.leaves()
     .map(leaf => Page { leaf, side: question.page.facing().side }.scan())
