@@ -85,14 +85,8 @@ pub fn report(book: Book, names: [Text]) -> Report {
     result.openings.has(leaf) == is_skipped(book, result.missing, leaf)
   }
 
-  // No file of another kind, or of another book, can make up for a scan.
-  claim if result.is_complete() {
-    every name in names {
-      every other in names { pattern_named(book, name) == pattern_named(book, other) }
-    }
-  }
-
   // Nobody is told that a book is complete while a scan has no file or two, or a file has no scan.
+  // Nor can a file of another kind, or of another book, make up for one.
   claim result.is_complete()
     == ((every scan in 1..=shots.scan_count(book) { naming(book, pattern, names, scan).size == 1 })
       and every name in names { file_named(book, name) is some(it) and it.pattern == pattern })
@@ -112,6 +106,11 @@ pub fn report(book: Book, names: [Text]) -> Report {
       some(its) => if its.size > 1 { repeats.push(Repeat { scan, names: its }) }
     }
   }
+
+  prove (missing.is_empty() and repeats.is_empty())
+    == every scan in 1..=shots.scan_count(book) { naming(book, pattern, names, scan).size == 1 }
+  prove (strays.is_empty() and unlike.is_empty())
+    == every name in names { file_named(book, name) is some(it) and it.pattern == pattern }
 
   (sheets, openings) = (unscanned_sheets(book, missing), skipped_openings(book, missing))
   Report { missing, sheets, openings, repeats, strays, unlike, first_counted }

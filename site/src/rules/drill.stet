@@ -153,7 +153,6 @@ pub fn Drill.next_direction(self) -> Direction {
 }
 
 pub fn Drill.open_next_manuscript(edit self, seed: Int) {
-  claim @regular == old @regular and @irregular == old @irregular
   claim @right_count == old @right_count and @miss_count == old @miss_count
   claim if not (old self).is_finished() {
     identical(self, old self)

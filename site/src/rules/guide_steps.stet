@@ -18,14 +18,12 @@ const first_steps: List<Step> = [:quires, :sheets, :sides, :openings, :direction
 
 // `regular` is how the learner has done on regular quires.
 pub fn for_learner(regular: Runs) -> List<Step> {
-  // Irregular quires appear only after regular ones are secure.
-  claim regular.is_secure() or every step in result { step.quire().is_regular() }
-
-  // No other step is held back, and the steps keep their order.
+  // Irregular quires appear only after regular ones are secure, and no other step is held back.
   claim every step: Step {
     result.has(step) == (regular.is_secure() or step.quire().is_regular())
   }
 
+  // The steps keep their order.
   claim every i, step in result { Int(step) == i }
 
   if regular.is_secure() { Step.all } else { first_steps }

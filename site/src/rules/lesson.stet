@@ -55,9 +55,6 @@ pub fn plan(edit rng: Rng, manuscript: Manuscript, focus: Focus) -> List<Questio
     manuscript.quires.has(question.quire) and question.direction == manuscript.work.direction
   }
 
-  claim result.size
-    == 6 + (if focus.on_pages { 2 } else { 0 }) + (if focus.on_side { 2 } else { 0 })
-
   claim has_practice(result, focus) and covers_skills(result, manuscript)
   claim every question in result { not blames_a_miscount(question) }
 

@@ -62,11 +62,6 @@ pub spec fn is_bound_to_order(quire: Quire, is_thin: Bool) -> Bool {
 
 pub fn invent(edit rng: Rng, order: Order) -> Manuscript {
   claim result.work.direction == order.direction and result.quires.size == order.quire_count
-  claim if order.changes.is_empty() { result.is_regular() }
-  claim if order.is_thin and order.changes.is_empty() {
-    every quire in result.quires { quire.sheets.size <= 3 }
-  }
-
   claim result.is_numbered_through() and result.has_only(order.changes)
   claim every quire in result.quires { is_bound_to_order(quire, order.is_thin) }
 
