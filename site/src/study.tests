@@ -67,7 +67,7 @@ test "a save of an irregular quire, from before a sheet could lose both leaves, 
 const notice = "Your saved progress couldn't be read, so a new drill has begun."
 
 test "a save that was cut short is owned up to until the first answer, and is kept aside" {
-  damaged = earlier_save().first_bytes(200)
+  damaged: Text = each(earlier_save().first_bytes(200), `{"book":`)
   tab = helpers.open_saved(damaged)
   expect tab.is_visible(notice)
   tab.click("Skip to the drill")

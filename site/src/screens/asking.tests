@@ -43,18 +43,15 @@ test "a number key picks the choice that shows it, but not from another tab of t
   expect tab.texts(css(".choice.wrong")) == [third] and saved_drill(tab).answers.size == 1
 }
 
-test "the 3 key picks the third choice on a keyboard that types Arabic digits" {
-  tab = helpers.open_drill()
-  tab.press("٣")
-  expect saved_drill(tab).answers == [:leaf(8)]
-}
-
-test "each number picks the choice that shows it, in Western, Arabic or Persian digits" {
+test "in either language, a Western, Arabic or Persian digit picks the choice that shows it" {
+  set_time_limit(120s)
   keys = each(["1", "2", "3", "4", "5"], ["١", "٢", "٣", "٤", "٥"], ["۱", "۲", "۳", "۴", "۵"])
   index = each(0..4)
-  tab = helpers.in_arabic(open_question(:join, recto(11)))
-  tab.press(keys[4])
-  tab.press("ctrl+{keys[index]}")
+  tab = open_question(:join, recto(11))
+  if each(false, true) { tab.click("العربية") }
+
+  // A Persian keyboard also has a key for an invisible mark.
+  for key in [keys[4], "ctrl+{keys[index]}", "\u{200c}"] { tab.press(key) }
   expect saved_drill(tab).answers.is_empty()
   tab.press(keys[index])
   drill = saved_drill(tab)

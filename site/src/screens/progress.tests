@@ -1,5 +1,5 @@
 import test_tabs { BrowserTab, css }
-import ../helpers { answer, open_drill, open_question, open_saved }
+import ../helpers { answer, open_drill, open_question }
 import ../rules/pages { recto }
 import ../rules/samples { with_loss }
 
@@ -46,13 +46,6 @@ test "starting over asks first, and then locks irregular quires again" {
   tab.click("Drill")
   expect tab.count(css(".change")) == 0 and tab.has_text(css(".goal"), "to unlock")
   expect not tab.is_visible("Start over")
-}
-
-test "a damaged save gives a fresh drill" {
-  tab = open_saved(`{"book":`)
-  tab.click("Drill")
-  answer(tab)
-  expect tab.is_visible("1 of 1 correct so far")
 }
 
 test "in Arabic, each run has its own name, and only the button that says so erases them" {
