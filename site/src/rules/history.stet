@@ -15,6 +15,7 @@ pub fn secure_means_three_in_a_row(steps: [Step]) -> ProofOnly<Bool> {
   spec var regular: [Mark] = []
   spec var irregular: [Mark] = []
   for step in steps {
+    // The proof rests on this: after each step, the runs still sum up all the marks so far.
     invariant sums_up(drill.regular, regular) and sums_up(drill.irregular, irregular)
 
     match step {

@@ -70,15 +70,10 @@ pub fn invent(edit rng: Rng, order: Order) -> Manuscript {
   var quires = List<Quire>()
   for index in 0..order.quire_count {
     invariant quires.size == index
-    invariant every i, it in quires {
-      it.first_leaf == if i == 0 { 1 } else { quires[i - 1].last_leaf() + 1 }
-    }
 
     invariant every i, it in quires {
       if i == changed { shows(it, order.changes) } else { it.is_regular() }
     }
-
-    invariant every it in quires { is_bound_to_order(it, order.is_thin) }
 
     changes = if index == changed { order.changes } else { [] }
     first_leaf = (quires.last()?.last_leaf() else 0) + 1
@@ -96,7 +91,6 @@ pub fn invent(edit rng: Rng, order: Order) -> Manuscript {
 
   // Naming the quire that has the changes saves the prover a long search.
   prove shows(quires[changed], order.changes)
-  prove every i, it in quires { i == changed or it.is_regular() }
 
   works = Work.all.filter(work => work.direction == order.direction)
   work = rng.choice(works) else panic("there are works in both directions")

@@ -52,9 +52,6 @@ proof fn pairs_after_cut(was: Quire, now: Quire, leaf: Int) {
       }
   } by {
     leaf_after_cut(was, now, leaf, was.place_of(other))
-
-    // Its partner's place is across the fold, before and after.
-    leaf_after_cut(was, now, leaf, was.across(was.place_of(other)))
   }
 }
 
@@ -86,11 +83,6 @@ proof fn count_after_addition(was: Quire, now: Quire, depth: Int, added: Int, pl
     count_after_addition(was, now, depth, added, place - 1)
     count_one_more(was, place)
   }
-
-  // Both halves of the new sheet may lie between this place and the one before it.
-  if there > 0 { count_one_more(now, there) }
-  if there > 1 { count_one_more(now, there - 1) }
-  if there > 2 { count_one_more(now, there - 2) }
 }
 
 proof fn leaf_after_addition(was: Quire, now: Quire, leaf: Int, depth: Int, place: Int) {
