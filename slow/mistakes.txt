@@ -1,35 +1,8 @@
-# Mistakes for plant.py. Each has a title, its file in site/src and what should catch it (a file of
-# tests, or `prove`), and then the text to replace and its replacement.
+# Mistakes for plant.py. Each has a title that starts with what it breaks, then its file in site/src
+# and what should catch it (a file of tests, or `prove`), and then the text to replace and its
+# replacement.
 
-# The five that got past the build's tests. They weren't written down, so these are worked out from
-# the tests that were added for them.
-
-Build: a page's writing is mirrored
-drawing/pose.stet -> drawing/pose
-- if fold.x <= tip.x { (fold, tip) } else { (tip, fold) }
-+ (fold, tip)
-
-Build: an irregular quire is explained by the sum
-screens/explanation.stet -> screens/explanation
-- if not quire.is_regular() {
-+ if quire.sheets.size > 7 {
-
-Build: a prompt gives a leaf's number as a scan's
-screens/prompts.stet -> screens/prompts
-- :facing_scan(page.scan())
-+ :facing_scan(page.leaf)
-
-Build: the summary charts a book from the wrong side
-screens/summary.stet -> screens/summary
-- <Chart quire={quire} direction={drill.manuscript.work.direction}/>
-+ <Chart quire={quire} direction={:left_to_right}/>
-
-Build: the wrong half of a fold is dashed
-drawing/chart_view.stet -> screens/summary
-- @drawn.columns[end].content.name
-+ @drawn.columns[arc.left + arc.right - end].content.name
-
-# The rules, where a proof has to notice without help from the tests.
+# The drill's rules, where a proof has to notice without help from the tests.
 
 Rule: a miss doesn't end a run
 rules/drill.stet -> prove
@@ -76,385 +49,15 @@ rules/diagnosis.stet -> prove
 - side_lure(:page(page.facing())),
 + pages_lure(:page(page.facing())),
 
-# The screens.
-
-Screen: the sum is given for the wrong pair
-screens/explanation.stet -> screens/explanation
-- :sum(leaf, other, quire.first_leaf, quire.last_leaf())
-+ :sum(leaf, other, quire.last_leaf(), quire.first_leaf)
-
-Screen: a missing recto is explained as a verso
-screens/explanation.stet -> screens/prompts
-- { :recto_gap(name) }
-+ { :verso_gap(name) }
-
-Screen: a question on scans doesn't say how they're numbered
-screens/prompts.stet -> screens/prompts
-- :missing_number => :about_scans
-+ :missing_number => :about_join
-
-Screen: a break in the text is set in the wrong scene
-screens/prompts.stet -> screens/prompts
-- :faced_when_new => :about_offset
-+ :faced_when_new => :about_opening
-
-Screen: a break in the text has no run of scans
-screens/asking.stet -> screens/asking
-- if question.form is :strip | :text_break {
-+ if question.form is :strip {
-
-Screen: the right choice is marked before an answer
-screens/choice_grid.stet -> screens/asking
-- is_right = given is not none and choice
-+ is_right = choice
-
-Screen: the choices show the wrong keys
-screens/choice_grid.stet -> screens/asking
--             "{i + 1}"
-+             "{4 - i}"
-
-Screen: a scan's number is in the inner corner
-screens/scan_strip.stet -> screens/asking
-- { 48 } else { 162 }
-+ { 162 } else { 48 }
-
-Screen: a verso's thumbnail is read out with a number
-screens/scan_strip.stet -> screens/asking
-- say(if page.side == :recto {
-+ say(if page.side == :verso {
-
-Screen: the shut quire's chart colors each pair
-drawing/chart_view.stet -> screens/asking
-- class.colored={not is_hidden}
-+ class.colored={true}
-
-Screen: the chart doesn't mark the leaf that was picked by mistake
-drawing/chart_view.stet -> screens/question_stage
-- column.leaf is not none and column.leaf == marks.wrong
-+ false
-
-Screen: two leaves of a sheet have different colors in the chart
-drawing/chart_view.stet -> screens/workbench
-- sheet-{quire.depth(column.place)}
-+ sheet-{column.place}
-
-Screen: two leaves of a sheet have different colors in the picture
-drawing/bundle.stet -> screens/workbench
-- sheet-{quire.depth(place)}
-+ sheet-{place}
-
-Screen: a tag floats over another leaf
-drawing/bundle.stet -> screens/question_stage
-- place={quire.place_of(leaf)}
-+ place={leaf - quire.first_leaf}
-
-Screen: a stub is drawn as a lost leaf
-drawing/bundle.stet -> screens/question_stage
-- if @content == :lost_leaf {
-+ if @content is :lost_leaf | :stub {
-
-Screen: an added leaf isn't blue
-drawing/bundle.stet -> screens/question_stage
-- is_added={@content == :added_leaf}
-+ is_added={false}
-
-Screen: a page's name is beside the fold
-drawing/page_art.stet -> screens/question_stage
-- { width - 42.0 } else { 42.0 }
-+ { 42.0 } else { width - 42.0 }
-
-Screen: a book is opened one leaf late at a recto
-drawing/pose.stet -> screens/guide
-- { page.leaf } else { page.leaf - 1 }
-+ { page.leaf } else { page.leaf }
-
-Screen: the picture of a question is always of an Arabic book
-screens/question_stage.stet -> screens/question_stage
-- quire={question.quire} direction={@direction} pose
-+ quire={question.quire} direction={:right_to_left} pose
-
-Screen: an opening lights only one of its pages
-drawing/unfolding.stet -> screens/question_stage
-- => [page, page.facing()]
-+ => [page]
-
-Screen: a break in the text lights a page as missing
-drawing/unfolding.stet -> screens/question_stage
-- => List<pages.Page>()
-+ => List.filled(1, page)
-
-Screen: a loose sheet's wrong leaf isn't marked
-drawing/unfolding.stet -> screens/question_stage
-- :leaf(leaf) | :both_sides(leaf) if
-+ :leaf(leaf) if
-
-Screen: the summary stands a book up from the wrong side
-screens/summary.stet -> screens/summary
-- direction={drill.manuscript.work.direction} pose
-+ direction={:left_to_right} pose
-
-Screen: the summary ticks a miss
-screens/summary.stet -> screens/summary
-- { :was_right } else { :was_missed }
-+ { :was_missed } else { :was_right }
-
-Screen: the summary never foretells both changes
-screens/summary.stet -> screens/summary
-- { :two_changes } else { :one_change }
-+ { :thin } else { :one_change }
-
-Screen: mastering irregular quires goes unsaid
-screens/progress.stet -> screens/summary
-- {say(:mastered)}
-+ {say(:toward_irregular)}
-
-Screen: the direction switch shows the other direction as chosen
-screens/controls.stet -> screens/workbench
-- aria-pressed={choice == direction}
-+ aria-pressed={choice != direction}
-
-Screen: the direction switch's arrows point backward
-screens/controls.stet -> screens/workbench
-- { icons.arrow_left } else { icons.arrow_right }
-+ { icons.arrow_right } else { icons.arrow_left }
-
-Screen: the workbench pulls out the wrong sheet
-screens/workbench.stet -> screens/workbench
-- :apart(@bench.quire.sheet_of(@leaf))
-+ :apart(0)
-
-Screen: the workbench opens at the other side of the leaf
-screens/workbench.stet -> screens/workbench
-- pose.open_at(@bench.quire, @bench.picked)
-+ pose.open_at(@bench.quire, @bench.picked.overleaf())
-
-Screen: the workbench's tools are never locked
-screens/workbench.stet -> screens/workbench
-- is_unlocked={study.current.regular.is_secure()}
-+ is_unlocked={true}
-
-Screen: the guide pulls out a sheet that it doesn't speak of
-screens/guide.stet -> screens/guide
-- sample.sheet_of(2)
-+ sample.sheet_of(1)
-
-Screen: a Coptic work is given an Arabic title
-screens/catalog.stet -> screens/asking
-- :psalter   => :psalter
-+ :psalter   => :astrolabe
-
-# The Arabic.
-
-Arabic: left and right are swapped in a choice
-../catalogs/ar.json -> words
-- {left} على اليسار، {right} على اليمين
-+ {left} على اليمين، {right} على اليسار
-
-Arabic: the cameras are swapped
-../catalogs/ar.json -> words
-- left {اليسرى} other {اليمنى}
-+ left {اليمنى} other {اليسرى}
-
-Arabic: two numbers are swapped in the score
-../catalogs/ar.json -> words
-- "الصحيح: {right} من {count}"
-+ "الصحيح: {count} من {right}"
-
-Arabic: the guide gives a wrong number
-../catalogs/ar.json -> words
-- انفصلت معها الورقة 7
-+ انفصلت معها الورقة 6
-
-Arabic: a recto is written as a verso
-../catalogs/ar.json -> words
-- "{leaf}و"
-+ "{leaf}ظ"
-
-Arabic: a lost leaf is called an added one
-../catalogs/ar.json -> screens/prompts
-- فُقدت ورقة بين
-+ أُضيفت ورقة بين
-
-Arabic: a reworded sentence is left in English
-screens/prompts.stet -> screens/prompts
-- `Count in from both ends of the quire.`
-+ `Count inward from both ends of the quire.`
-
-Arabic: the chart is mirrored with the page
-drawing/chart_view.stet -> app
-- class="chart" dir="ltr"
-+ class="chart"
-
-Arabic: an opening is mirrored with the page
-screens/choice_grid.stet -> app
-- class="opening" dir="ltr"
-+ class="opening"
-
-# Those that the independent review tried.
-
-Review: an answer changes the question that it's kept with
+Rule: an answer changes the question that it's kept with
 rules/drill.stet -> prove
 -   @answers.push(answer)
 +   @answers.push(answer); @questions[@position].direction = :left_to_right
 
-Review: a miss isn't counted
+Rule: a miss isn't counted
 rules/drill.stet -> prove
 - else { @miss_count += 1 }
 + else { @miss_count += 0 }
-
-Review: the questions are read the other way from their book
-rules/drill.stet -> prove
--     questions,
-+     questions: questions.map(it => Question { ..it, direction: :left_to_right }),
-
-Review: the next manuscript forgets the misses
-rules/drill.stet -> prove
--     position: 0,
-+     position: 0, miss_count: 0,
-
-Review: the picture opens at an added leaf, and hides the loss behind it
-drawing/pose.stet -> prove
-- quire.content(place) == :original_leaf
-+ quire.holds_leaf(place)
-
-Review: the picture marks the leaf that was asked about as the wrong one
-drawing/unfolding.stet -> screens/question_stage
--  if not lit.has(leaf) => some(leaf)
-+  => some(leaf)
-
-Review: the picture lights the page that faces a missing one
-drawing/unfolding.stet -> screens/question_stage
-- (:opening | :facing_scan, _) =>
-+ (:opening | :facing_scan | :camera | :strip, _) =>
-
-Review: an opening lights only one of its pages
-drawing/unfolding.stet -> screens/question_stage
-- (:opening | :facing_scan, _) =>
-+ (:facing_scan, _) =>
-
-Review: turning the stage around leaves its picture as it was
-screens/question_stage.stet -> screens/question_stage
-- <Bundle quire={question.quire} direction={@direction}
-+ <Bundle quire={question.quire} direction={question.direction}
-
-Review: a Coptic quire is first drawn as an Arabic one
-screens/question_stage.stet -> screens/question_stage
-- var direction: Direction = question.direction
-+ var direction: Direction = :right_to_left
-
-Review: a page is written in the other language's script
-drawing/page_art.stet -> screens/question_stage
-- script.lines(direction, @baselines
-+ script.lines(direction.opposite(), @baselines
-
-Review: a run of a Coptic book's scans is drawn as Arabic pages
-screens/scan_strip.stet -> screens/question_stage
-- <PageArt page={page} direction={direction} label=""/>
-+ <PageArt page={page} direction={:right_to_left} label=""/>
-
-Review: a run of scans has its pages' names written on them
-screens/scan_strip.stet -> screens/asking
-- label=""/>
-+ label={page_name(page)}/>
-
-Review: the summary says that a right answer was missed
-screens/summary.stet -> screens/summary
-- if @is_right { :was_right } else { :was_missed }
-+ :was_missed
-
-Review: the summary puts a check beside a miss
-screens/summary.stet -> screens/summary
-- if @is_right { icons.check } else { icons.x }
-+ if @is_right { icons.x } else { icons.check }
-
-Review: the summary promises a thin manuscript after the other slip
-screens/summary.stet -> screens/summary
-- if focus.on_pages { lines
-+ if focus.on_pages or focus.on_side { lines
-
-Review: a wrong choice gets the check
-screens/choice_grid.stet -> screens/asking
-- <Icon name={icons.x}/>
-+ <Icon name={icons.check}/>
-
-Review: a missing recto is explained as a missing verso
-screens/explanation.stet -> screens/explanation
-- { :recto_gap(name) } else
-+ { :verso_gap(name) } else
-
-Review: the workbench says that the last page faces another
-screens/workbench.stet -> screens/workbench
-- if @bench.quire.has_leaf(shown.facing().leaf) {
-+ if shown.facing().leaf > 0 {
-
-Review: starting over leaves the workbench turned around
-screens/workbench.stet -> starting_over
--   @direction = :right_to_left
-+   @direction = @direction
-
-# A book that's drawn from the wrong side.
-
-Direction: the summary charts every book as Arabic
-screens/summary.stet -> screens/summary
-- <Chart quire={quire} direction={drill.manuscript.work.direction}/>
-+ <Chart quire={quire} direction={:right_to_left}/>
-
-Direction: the summary stands every book up as Arabic
-screens/summary.stet -> drawing/chart_view
-- direction={drill.manuscript.work.direction} pose
-+ direction={:right_to_left} pose
-
-Direction: a question's chart is Arabic until it's answered
-screens/question_stage.stet -> drawing/chart_view
-- <Chart quire={question.quire} direction={@direction}
-+ <Chart quire={question.quire} direction={if given is none { :right_to_left } else { @direction }}
-
-Direction: the guide's chart doesn't turn around
-screens/guide.stet -> drawing/chart_view
-- <Chart quire={@sample} direction={@direction}
-+ <Chart quire={@sample} direction={:right_to_left}
-
-Direction: the guide's picture doesn't turn around
-screens/guide.stet -> drawing/chart_view
--         direction={@direction}
-+         direction={:right_to_left}
-
-Direction: the workbench's chart doesn't turn around
-screens/workbench.stet -> drawing/chart_view
--       direction={@direction}
-+       direction={:right_to_left}
-
-Direction: the workbench's picture doesn't turn around
-screens/workbench.stet -> drawing/chart_view
-- direction={@direction} pose
-+ direction={:right_to_left} pose
-
-# Progress that's lost with no confirmation, or with no notice.
-
-Erasing: a task saves a new drill
-study.stet -> prove
-- { @fresh_starts += 1 }
-+ { @fresh_starts += 1 } else if was == 500 { @store.set(Drill()) }
-
-Erasing: the guide's last button clears the storage
-app.stet -> prove
-- fn start_drill() {
-+ fn start_drill() { _ = Storage.set(:local, "drill", none)
-
-Erasing: a late manuscript begins a new drill
-study.stet -> prove
-- saved => saved.open_next_manuscript(seed))
-+ saved => if saved.manuscripts_finished == 50 { saved = Drill() } else { saved.open_next_manuscript(seed) })
-
-Erasing: the count of manuscripts goes round
-rules/drill.stet -> prove
-- manuscripts_finished = @manuscripts_finished + 1
-+ manuscripts_finished = (@manuscripts_finished + 1) % 50
-
-Erasing: a new browser is told that its save couldn't be read
-study.stet -> study
-- @store.is_unreadable and @current
-+ @current
 
 # Choices that give the answer away, or that blame the wrong slip.
 
@@ -493,7 +96,403 @@ screens/choice_grid.stet -> study
 - some(answer) => choices.choices_with(question, answer)
 + some(_) => choices.choices(question)
 
-# Desk.
+# How a question and its choices are shown.
+
+Question: a prompt gives a leaf's number as a scan's
+screens/prompts.stet -> screens/prompts
+- :facing_scan(page.scan())
++ :facing_scan(page.leaf)
+
+Question: a question on scans doesn't say how they're numbered
+screens/prompts.stet -> screens/prompts
+- :missing_number => :about_scans
++ :missing_number => :about_join
+
+Question: a break in the text is set in the wrong scene
+screens/prompts.stet -> screens/prompts
+- :faced_when_new => :about_offset
++ :faced_when_new => :about_opening
+
+Question: a break in the text has no run of scans
+screens/asking.stet -> screens/asking
+- if question.form is :strip | :text_break {
++ if question.form is :strip {
+
+Question: the right choice is marked before an answer
+screens/choice_grid.stet -> screens/asking
+- is_right = given is not none and choice
++ is_right = choice
+
+Question: the choices show the wrong keys
+screens/choice_grid.stet -> screens/asking
+-             "{i + 1}"
++             "{4 - i}"
+
+Question: a scan's number is in the inner corner
+screens/scan_strip.stet -> screens/asking
+- { 48 } else { 162 }
++ { 162 } else { 48 }
+
+Question: a verso's thumbnail is read out with a number
+screens/scan_strip.stet -> screens/asking
+- say(if page.side == :recto {
++ say(if page.side == :verso {
+
+Question: a Coptic work is given an Arabic title
+screens/catalog.stet -> screens/asking
+- :psalter   => :psalter
++ :psalter   => :astrolabe
+
+Question: a run of scans has its pages' names written on them
+screens/scan_strip.stet -> screens/asking
+- label=""/>
++ label={page_name(page)}/>
+
+Question: a wrong choice gets the check
+screens/choice_grid.stet -> screens/asking
+- <Icon name={icons.x}/>
++ <Icon name={icons.check}/>
+
+# How an answer is explained.
+
+Explanation: an irregular quire is explained by the sum
+screens/explanation.stet -> screens/explanation
+- if not quire.is_regular() {
++ if quire.sheets.size > 7 {
+
+Explanation: the sum is given for the wrong pair
+screens/explanation.stet -> screens/explanation
+- :sum(leaf, other, quire.first_leaf, quire.last_leaf())
++ :sum(leaf, other, quire.last_leaf(), quire.first_leaf)
+
+Explanation: a missing recto is explained as a verso, in Arabic too
+screens/explanation.stet -> screens/prompts
+- { :recto_gap(name) }
++ { :verso_gap(name) }
+
+Explanation: a missing recto is explained as a missing verso
+screens/explanation.stet -> screens/explanation
+- { :recto_gap(name) } else
++ { :verso_gap(name) } else
+
+# What the picture and the chart of a quire show.
+
+Picture: a page's writing is mirrored
+drawing/pose.stet -> drawing/pose
+- if fold.x <= tip.x { (fold, tip) } else { (tip, fold) }
++ (fold, tip)
+
+Picture: the wrong half of a fold is dashed
+drawing/chart_view.stet -> screens/summary
+- @drawn.columns[end].content.name
++ @drawn.columns[arc.left + arc.right - end].content.name
+
+Picture: the shut quire's chart colors each pair
+drawing/chart_view.stet -> screens/asking
+- class.colored={not is_hidden}
++ class.colored={true}
+
+Picture: the chart doesn't mark the leaf that was picked by mistake
+drawing/chart_view.stet -> screens/question_stage
+- column.leaf is not none and column.leaf == marks.wrong
++ false
+
+Picture: two leaves of a sheet have different colors in the chart
+drawing/chart_view.stet -> screens/workbench
+- sheet-{quire.depth(column.place)}
++ sheet-{column.place}
+
+Picture: two leaves of a sheet have different colors in the picture
+drawing/bundle.stet -> screens/workbench
+- sheet-{quire.depth(place)}
++ sheet-{place}
+
+Picture: a tag floats over another leaf
+drawing/bundle.stet -> screens/question_stage
+- place={quire.place_of(leaf)}
++ place={leaf - quire.first_leaf}
+
+Picture: a stub is drawn as a lost leaf
+drawing/bundle.stet -> screens/question_stage
+- if @content == :lost_leaf {
++ if @content is :lost_leaf | :stub {
+
+Picture: an added leaf isn't blue
+drawing/bundle.stet -> screens/question_stage
+- is_added={@content == :added_leaf}
++ is_added={false}
+
+Picture: a page's name is beside the fold
+drawing/page_art.stet -> screens/question_stage
+- { width - 42.0 } else { 42.0 }
++ { 42.0 } else { width - 42.0 }
+
+Picture: a book is opened one leaf late at a recto
+drawing/pose.stet -> screens/guide
+- { page.leaf } else { page.leaf - 1 }
++ { page.leaf } else { page.leaf }
+
+Picture: an opening lights only one of its pages
+drawing/unfolding.stet -> screens/question_stage
+- => [page, page.facing()]
++ => [page]
+
+Picture: a break in the text lights a page as missing
+drawing/unfolding.stet -> screens/question_stage
+- => List<pages.Page>()
++ => List.filled(1, page)
+
+Picture: a loose sheet's wrong leaf isn't marked
+drawing/unfolding.stet -> screens/question_stage
+- :leaf(leaf) | :both_sides(leaf) if
++ :leaf(leaf) if
+
+Picture: the picture opens at an added leaf, and hides the loss behind it
+drawing/pose.stet -> prove
+- quire.content(place) == :original_leaf
++ quire.holds_leaf(place)
+
+Picture: the picture marks the leaf that was asked about as the wrong one
+drawing/unfolding.stet -> screens/question_stage
+-  if not lit.has(leaf) => some(leaf)
++  => some(leaf)
+
+Picture: the picture lights the page that faces a missing one
+drawing/unfolding.stet -> screens/question_stage
+- (:opening | :facing_scan, _) =>
++ (:opening | :facing_scan | :camera | :strip, _) =>
+
+Picture: a question on left and right lights only one page of its opening
+drawing/unfolding.stet -> screens/question_stage
+- (:opening | :facing_scan, _) =>
++ (:facing_scan, _) =>
+
+# A book that's read or drawn from the wrong side.
+
+Direction: the summary charts every book as Coptic
+screens/summary.stet -> screens/summary
+- <Chart quire={quire} direction={drill.manuscript.work.direction}/>
++ <Chart quire={quire} direction={:left_to_right}/>
+
+Direction: the picture of a question is always of an Arabic book
+screens/question_stage.stet -> screens/question_stage
+- quire={question.quire} direction={@direction} pose
++ quire={question.quire} direction={:right_to_left} pose
+
+Direction: the summary stands a book up from the wrong side
+screens/summary.stet -> screens/summary
+- direction={drill.manuscript.work.direction} pose
++ direction={:left_to_right} pose
+
+Direction: the direction switch shows the other direction as chosen
+screens/controls.stet -> screens/workbench
+- aria-pressed={choice == direction}
++ aria-pressed={choice != direction}
+
+Direction: the direction switch's arrows point backward
+screens/controls.stet -> screens/workbench
+- { icons.arrow_left } else { icons.arrow_right }
++ { icons.arrow_right } else { icons.arrow_left }
+
+Direction: the questions are read the other way from their manuscript
+rules/drill.stet -> prove
+-     questions,
++     questions: questions.map(it => Question { ..it, direction: :left_to_right }),
+
+Direction: turning the stage around leaves its picture as it was
+screens/question_stage.stet -> screens/question_stage
+- <Bundle quire={question.quire} direction={@direction}
++ <Bundle quire={question.quire} direction={question.direction}
+
+Direction: a Coptic quire is first drawn as an Arabic one
+screens/question_stage.stet -> screens/question_stage
+- var direction: Direction = question.direction
++ var direction: Direction = :right_to_left
+
+Direction: a page is written in the other language's script
+drawing/page_art.stet -> screens/question_stage
+- script.lines(direction, @baselines
++ script.lines(direction.opposite(), @baselines
+
+Direction: a run of a Coptic book's scans is drawn as Arabic pages
+screens/scan_strip.stet -> screens/question_stage
+- <PageArt page={page} direction={direction} label=""/>
++ <PageArt page={page} direction={:right_to_left} label=""/>
+
+Direction: the summary charts every book as Arabic
+screens/summary.stet -> screens/summary
+- <Chart quire={quire} direction={drill.manuscript.work.direction}/>
++ <Chart quire={quire} direction={:right_to_left}/>
+
+Direction: the summary stands every book up as Arabic
+screens/summary.stet -> drawing/chart_view
+- direction={drill.manuscript.work.direction} pose
++ direction={:right_to_left} pose
+
+Direction: a question's chart is Arabic until it's answered
+screens/question_stage.stet -> drawing/chart_view
+- <Chart quire={question.quire} direction={@direction}
++ <Chart quire={question.quire} direction={if given is none { :right_to_left } else { @direction }}
+
+Direction: the guide's chart doesn't turn around
+screens/guide.stet -> drawing/chart_view
+- <Chart quire={@sample} direction={@direction}
++ <Chart quire={@sample} direction={:right_to_left}
+
+Direction: the guide's picture doesn't turn around
+screens/guide.stet -> drawing/chart_view
+-         direction={@direction}
++         direction={:right_to_left}
+
+Direction: the workbench's chart doesn't turn around
+screens/workbench.stet -> drawing/chart_view
+-       direction={@direction}
++       direction={:right_to_left}
+
+Direction: the workbench's picture doesn't turn around
+screens/workbench.stet -> drawing/chart_view
+- direction={@direction} pose
++ direction={:right_to_left} pose
+
+# What's said at the end of a manuscript.
+
+Summary: the summary ticks a miss
+screens/summary.stet -> screens/summary
+- { :was_right } else { :was_missed }
++ { :was_missed } else { :was_right }
+
+Summary: the summary never foretells both changes
+screens/summary.stet -> screens/summary
+- { :two_changes } else { :one_change }
++ { :thin } else { :one_change }
+
+Summary: mastering irregular quires goes unsaid
+screens/progress.stet -> screens/summary
+- {say(:mastered)}
++ {say(:toward_irregular)}
+
+Summary: the summary says that a right answer was missed
+screens/summary.stet -> screens/summary
+- if @is_right { :was_right } else { :was_missed }
++ :was_missed
+
+Summary: the summary puts a check beside a miss
+screens/summary.stet -> screens/summary
+- if @is_right { icons.check } else { icons.x }
++ if @is_right { icons.x } else { icons.check }
+
+Summary: the summary promises a thin manuscript after the other slip
+screens/summary.stet -> screens/summary
+- if focus.on_pages { lines
++ if focus.on_pages or focus.on_side { lines
+
+# Progress that's lost with no confirmation, or with no notice.
+
+Erasing: the next manuscript forgets the misses
+rules/drill.stet -> prove
+-     position: 0,
++     position: 0, miss_count: 0,
+
+Erasing: a task saves a new drill
+study.stet -> prove
+- { @fresh_starts += 1 }
++ { @fresh_starts += 1 } else if was == 500 { @store.set(Drill()) }
+
+Erasing: the guide's last button clears the storage
+app.stet -> prove
+- fn start_drill() {
++ fn start_drill() { _ = Storage.set(:local, "drill", none)
+
+Erasing: a late manuscript begins a new drill
+study.stet -> prove
+- saved => saved.open_next_manuscript(seed))
++ saved => if saved.manuscripts_finished == 50 { saved = Drill() } else { saved.open_next_manuscript(seed) })
+
+Erasing: the count of manuscripts goes round
+rules/drill.stet -> prove
+- manuscripts_finished = @manuscripts_finished + 1
++ manuscripts_finished = (@manuscripts_finished + 1) % 50
+
+Erasing: a new browser is told that its save couldn't be read
+study.stet -> study
+- @store.is_unreadable and @current
++ @current
+
+# The Guide's steps.
+
+Guide: the guide pulls out a sheet that it doesn't speak of
+screens/guide.stet -> screens/guide
+- sample.sheet_of(2)
++ sample.sheet_of(1)
+
+Guide: a learner who isn't secure gets the irregular steps
+rules/guide_steps.stet -> prove
+-   if regular.is_secure() { Step.all }
++   if regular.joins == 3 { Step.all }
+
+Guide: the later steps wait for irregular quires to be secure
+screens/guide.stet -> screens/guide
+- study.current.regular
++ study.current.irregular
+
+Guide: the leaf is lost from the wrong half
+rules/guide_steps.stet -> screens/guide
+- :lost(:first)
++ :lost(:second)
+
+Guide: the leaf is added after the third
+rules/guide_steps.stet -> screens/guide
+- :added(:first), :intact, :intact]
++ :intact, :added(:first), :intact]
+
+Guide: an added leaf is counted as a sheet
+screens/guide.stet -> screens/guide
+- if quire.is_regular() {
++ if leaves >= 8 {
+
+Guide: only the last step can be turned around
+screens/guide.stet -> screens/guide
+- Int(@step) >= Int(Step.directions)
++ @is_last
+
+Guide: Back counts from a step that starting over took away
+screens/guide.stet -> screens/guide
+- @reached = @index - 1
++ @reached -= 1
+
+Guide: the drill's keys answer while it's being read
+app.stet -> screens/guide
+- if @section == :drill =>
++ if @section != :desk =>
+
+# The workbench.
+
+Workbench: the workbench pulls out the wrong sheet
+screens/workbench.stet -> screens/workbench
+- :apart(@bench.quire.sheet_of(@leaf))
++ :apart(0)
+
+Workbench: the workbench opens at the other side of the leaf
+screens/workbench.stet -> screens/workbench
+- pose.open_at(@bench.quire, @bench.picked)
++ pose.open_at(@bench.quire, @bench.picked.overleaf())
+
+Workbench: the workbench's tools are never locked
+screens/workbench.stet -> screens/workbench
+- is_unlocked={study.current.regular.is_secure()}
++ is_unlocked={true}
+
+Workbench: the workbench says that the last page faces another
+screens/workbench.stet -> screens/workbench
+- if @bench.quire.has_leaf(shown.facing().leaf) {
++ if shown.facing().leaf > 0 {
+
+Workbench: starting over leaves the workbench turned around
+screens/workbench.stet -> starting_over
+-   @direction = :right_to_left
++   @direction = @direction
+
+# The book on Desk, its shot list and its check of names.
 
 Desk: a learner who isn't secure is shown an irregular book
 rules/notation.stet -> prove
@@ -590,42 +589,49 @@ screens/shot_list.stet -> screens/shot_list
 - for i, row in @rows key i {
 + for i, row in @rows.filter(it => it is not :loss(_)) key i {
 
-Guide: a learner who isn't secure gets the irregular steps
-rules/guide_steps.stet -> prove
--   if regular.is_secure() { Step.all }
-+   if regular.joins == 3 { Step.all }
+# The Arabic.
 
-Guide: the later steps wait for irregular quires to be secure
-screens/guide.stet -> screens/guide
-- study.current.regular
-+ study.current.irregular
+Arabic: left and right are swapped in a choice
+../catalogs/ar.json -> words
+- {left} على اليسار، {right} على اليمين
++ {left} على اليمين، {right} على اليسار
 
-Guide: the leaf is lost from the wrong half
-rules/guide_steps.stet -> screens/guide
-- :lost(:first)
-+ :lost(:second)
+Arabic: the cameras are swapped
+../catalogs/ar.json -> words
+- left {اليسرى} other {اليمنى}
++ left {اليمنى} other {اليسرى}
 
-Guide: the leaf is added after the third
-rules/guide_steps.stet -> screens/guide
-- :added(:first), :intact, :intact]
-+ :intact, :added(:first), :intact]
+Arabic: two numbers are swapped in the score
+../catalogs/ar.json -> words
+- "الصحيح: {right} من {count}"
++ "الصحيح: {count} من {right}"
 
-Guide: an added leaf is counted as a sheet
-screens/guide.stet -> screens/guide
-- if quire.is_regular() {
-+ if leaves >= 8 {
+Arabic: the guide gives a wrong number
+../catalogs/ar.json -> words
+- انفصلت معها الورقة 7
++ انفصلت معها الورقة 6
 
-Guide: only the last step can be turned around
-screens/guide.stet -> screens/guide
-- Int(@step) >= Int(Step.directions)
-+ @is_last
+Arabic: a recto is written as a verso
+../catalogs/ar.json -> words
+- "{leaf}و"
++ "{leaf}ظ"
 
-Guide: Back counts from a step that starting over took away
-screens/guide.stet -> screens/guide
-- @reached = @index - 1
-+ @reached -= 1
+Arabic: a lost leaf is called an added one
+../catalogs/ar.json -> screens/prompts
+- فُقدت ورقة بين
++ أُضيفت ورقة بين
 
-Guide: the drill's keys answer while it's being read
-app.stet -> screens/guide
-- if @section == :drill =>
-+ if @section != :desk =>
+Arabic: a reworded sentence is left in English
+screens/prompts.stet -> screens/prompts
+- `Count in from both ends of the quire.`
++ `Count inward from both ends of the quire.`
+
+Arabic: the chart is mirrored with the page
+drawing/chart_view.stet -> app
+- class="chart" dir="ltr"
++ class="chart"
+
+Arabic: an opening is mirrored with the page
+screens/choice_grid.stet -> app
+- class="opening" dir="ltr"
++ class="opening"
