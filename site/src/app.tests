@@ -7,6 +7,22 @@ with test_tabs
 
 fn fits(tab: BrowserTab) -> Bool { not tab.overflows_horizontally(css("html")) }
 
+test "README.md's example runs as it's shown, in a new browser" {
+  set_time_limit(120s)
+  tab = helpers.open_drill()
+  helpers.expect_the_first_question(tab)
+  tab.press("3")
+  expect tab.texts(css(".explanation h3")) == ["Correct"]
+  expect tab.has_text(css(".explanation"), "Leaves 3 and 8 are the two halves of one sheet")
+  tab.click("Desk")
+  tab.type("Quires", "2")
+  tab.click("Show the book")
+  expect tab.texts(css(".shots .shot")).size == 4
+  tab.paste("File names", [1, 2, 4].map(scan => "MS7_000{scan}.tif").join("\n"))
+  expect tab.texts(css(".report :is(p, h3, li)"))
+    == ["Missing scans: 1", "Scan 3: page 2r, on the left"]
+}
+
 test "every screen fits a small phone" {
   set_time_limit(120s)
   tab = open_tab("/")
