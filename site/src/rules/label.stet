@@ -5,12 +5,11 @@ import ./typed
 pub type Label = scan(Int) | page(Page)
 
 // A label that's typed into a field, where spaces don't matter.
-pub fn from_field(text: Str) -> Label? { parse(typed.squeezed(text)) }
+pub fn from_field(text: Str) -> Label? { from_name(typed.squeezed(text)) }
 
 // A label that's part of a file's name, where a space makes it something else.
-pub fn from_name(text: Str) -> Label? { parse(typed.plain(text)) }
-
-fn parse(plain: Str) -> Label? {
+pub fn from_name(text: Str) -> Label? {
+  plain = typed.plain(text)
   end = plain.bytes.skip(0, typed.western_digits)
   number = try typed.number(plain[..end])
   if end == plain.size { return Label.scan(number) }
